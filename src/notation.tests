@@ -1,0 +1,29 @@
+test "a note has a head, a length, a tie and a lyric" {
+  expect parse_note("F#4/8.~=õn-") == Note {
+    head: Head { step: 31, accidental: 1 },
+    rhythm: Rhythm { division: 8, dots: 1 },
+    is_tied: true,
+    lyric: "õn-",
+  }
+
+  expect parse_note("r/2") == Note { head: none, rhythm: Rhythm { division: 2 } }
+}
+
+test parse_head {
+  "C4"   => Head { step: 28, accidental: none }
+  "B3"   => Head { step: 27, accidental: none }
+  "Bb3"  => Head { step: 27, accidental: -1 }
+  "Cn0"  => Head { step: 0, accidental: 0 }
+  "B##9" => Head { step: 69, accidental: 2 }
+}
+
+test "a note is written just as it was read" {
+  head = each("C4", "Fn5", "Bbb0", "G###9")
+  word = "{head}/{each("4", "12..", "0~")}{each("", "=", "=rõõm!", "=a=b/4~", "=|")}"
+  expect parse_note(word)?.written() == word
+}
+
+test "other words aren't notes" {
+  expect parse_note(each("", "C", "4", "C4", "C/4", "C4/", "c4/4", "H4/4", "C#b4/4")) is none
+  expect parse_note(each("C10/4", "C4/4~~", "C4/~4", "r/4~", "r/4=la", "Cõ/4", "!C4/4")) is none
+}

@@ -1,0 +1,43 @@
+// Note lengths, as they're written and as exact amounts of time.
+
+// An amount of time, in parts of a whole note.
+pub type Ticks = Int
+
+// The divisions of a whole note that can be written are this number's factors, which allows for
+// triplets, quintuplets and septuplets.
+const finest_division = 128 * 9 * 5 * 7
+
+const max_dots = 3
+
+// Each dot adds half of the one before, so this keeps every length a whole number of ticks.
+pub const whole_note = finest_division << max_dots
+
+// How many such notes fill a whole note: 4 is a quarter, and 12 a triplet eighth. 0 is a breve.
+pub type Division = Int where 0 <= it <= 128 and (it == 0 or finest_division % it == 0)
+pub type Dots = Int where 0 <= it <= max_dots
+
+pub data Rhythm { division: Division, dots: Dots = 0 }
+
+// Reads a length such as "4" or "8.".
+pub fn parse_rhythm(word: Str) -> Rhythm? {
+  digits = word.trim_end_chars(".")
+  Rhythm {
+    division: try Division.of(try parse_number(digits)),
+    dots: try Dots.of(word.size - digits.size),
+  }
+}
+
+// Only the plain way to write a number is accepted, so that a rhythm goes back exactly as it came.
+fn parse_number(digits: Str) -> Int? {
+  number = try digits.to_int()
+  if "{number}" == digits { number } else { none }
+}
+
+pub fn Rhythm.written(self) -> Text { "{@division}{".".repeat(@dots)}" }
+
+pub fn Rhythm.ticks(self) -> Ticks {
+  claim result > 0
+
+  undotted = if @division == 0 { 2 * whole_note } else { whole_note / @division }
+  2 * undotted - (undotted >> @dots)
+}
