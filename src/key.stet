@@ -28,8 +28,21 @@ pub fn parse_key(word: Str) -> Key? {
 
 pub fn Key.name(self) -> Text { "{@tonic.name()}{@mode.suffix}" }
 
-// Returns what the key signature does to a note at `step`.
+// A letter's place in F C G D A E B, where each is a fifth above the last.
+spec fn place_by_fifths(step: Step) -> Int { (2 * step + 1).floor_mod(7) }
+
+// The rule for signatures. C major and A minor have none, and each fifth up from there sharpens the
+// next of F C G D A E B. Each fifth down undoes that.
+pub spec fn in_signature(key: Key, step: Step) -> Int {
+  unaltered = if key.mode is :major { 1 } else { 4 }
+  fifths_up = place_by_fifths(key.tonic.step) + 7 * key.tonic.alteration - unaltered
+  (fifths_up + 6 - place_by_fifths(step)).floor_div(7)
+}
+
+// Returns what the key signature does to a note at `step`, which is to put it in the key's scale.
 pub fn Key.alteration_at(self, step: Step) -> Alteration {
+  claim result == in_signature(self, step)
+
   white_tonic = @mode.white_tonic
   above_tonic = natural_semitone(white_tonic + step - @tonic.step) - natural_semitone(white_tonic)
   spelled_at(step, @tonic.semitone() + above_tonic).alteration

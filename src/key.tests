@@ -1,6 +1,6 @@
-pub fn key(name: Str) -> Key { parse_key(name) else panic("not a key") }
+import ./helpers { key_of }
 
-fn signature_of(name: Str) -> Text { key(name).signature().map(note => note.name()).join(" ") }
+fn signature_of(name: Str) -> Text { key_of(name).signature().map(note => note.name()).join(" ") }
 
 test signature_of {
   "C"   => ""
@@ -17,13 +17,13 @@ test signature_of {
 
 test "the signatures follow the circle of fifths" {
   for at, name in "Cb Gb Db Ab Eb Bb F C G D A E B F# C#".words().list() {
-    expect key(name).sharps() == at - 7
-    expect key(name).name() == name
+    expect key_of(name).sharps() == at - 7
+    expect key_of(name).name() == name
   }
 
   for at, name in "Abm Ebm Bbm Fm Cm Gm Dm Am Em Bm F#m C#m G#m D#m A#m".words().list() {
-    expect key(name).sharps() == at - 7
-    expect key(name).name() == name
+    expect key_of(name).sharps() == at - 7
+    expect key_of(name).name() == name
   }
 }
 
@@ -32,7 +32,7 @@ test "other words aren't keys" {
 }
 
 fn steps_and_semitones(from: Str, to: Str, direction: Direction?) -> (Int, Int) {
-  interval = interval_between(key(from), key(to), direction)
+  interval = interval_between(key_of(from), key_of(to), direction)
   (interval.steps, interval.semitones)
 }
 

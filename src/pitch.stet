@@ -12,8 +12,20 @@ pub data Pitch { step: Step, alteration: Alteration }
 // They're negative for a move down.
 pub data Interval { steps: Int, semitones: Int }
 
-// Returns how many semitones the white key at `step` is above C0.
-pub fn natural_semitone(step: Step) -> Int { 12 * step.floor_div(7) + above_c(step.floor_mod(7)) }
+// How many semitones the white key at `step` is above C0. The lemma below pins the formula down.
+pub spec fn white_key(step: Step) -> Int { (12 * step + 5).floor_div(7) }
+
+// White keys are a tone apart, except from E to F and from B to C.
+pub proof fn white_keys_are_spaced_as_on_a_piano(step: Step) {
+  claim white_key(0) == 0
+  claim white_key(step + 1) - white_key(step) == if step.floor_mod(7) is 2 | 6 { 1 } else { 2 }
+}
+
+pub fn natural_semitone(step: Step) -> Int {
+  claim result == white_key(step)
+
+  12 * step.floor_div(7) + above_c(step.floor_mod(7))
+}
 
 table above_c(letter: Int) -> Int {
   0    => 0
@@ -23,14 +35,6 @@ table above_c(letter: Int) -> Int {
   4    => 7
   5    => 9
   else => 11
-}
-
-// White keys are a tone apart, except from E to F and from B to C.
-pub proof fn white_keys_are_spaced_as_on_a_piano(step: Step) {
-  require step < Int.max_value()
-  claim natural_semitone(0) == 0
-  claim natural_semitone(step + 1) - natural_semitone(step)
-    == if step.floor_mod(7) is 2 | 6 { 1 } else { 2 }
 }
 
 // Returns how the pitch sounds, in semitones above C0.

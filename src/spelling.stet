@@ -1,0 +1,132 @@
+// Accidentals: which pitch each note in a bar means, and how to write the bar in another key.
+import ./key { Key, in_signature }
+import ./notation { Head, Note }
+import ./pitch { Alteration, Interval, Pitch, Step, white_key }
+
+// By the book an accidental applies in its own octave, but many singers carry it to the others.
+pub spec type Habit = by_the_book | across_octaves
+
+// The rule for reading music. After `notes`, a note at `step` is altered by the latest accidental
+// in the bar that applies to it, or else by the key signature.
+spec fn in_force(habit: Habit, key: Key, notes: [Note], step: Step) -> Int {
+  last = notes.last() else return in_signature(key, step)
+  if last.head is some(head) and head.accidental is some(alteration) {
+    same_letter = head.step.floor_mod(7) == step.floor_mod(7)
+    if head.step == step or (habit is :across_octaves and same_letter) { return alteration }
+  }
+
+  in_force(habit, key, notes[..notes.size - 1], step)
+}
+
+// The semitone that a singer takes the bar's note at `at` for, or none if it's a rest.
+pub spec fn sung(habit: Habit, key: Key, bar: [Note], at: Int) -> Int? {
+  head = try (try bar.get(at)).head
+  white_key(head.step) + in_force(habit, key, bar[..at + 1], head.step)
+}
+
+// Whether a singer takes the bar's note at `at` for `meant`, which is none for a rest.
+spec fn reads_as(habit: Habit, key: Key, bar: [Note], at: Int, meant: Pitch?) -> Bool {
+  match (bar[at].head, meant) {
+    (none, none) => true
+    (some(head), some(Pitch { step, alteration })) =>
+      head.step == step and in_force(habit, key, bar[..at + 1], step) == alteration
+    else => false
+  }
+}
+
+// Returns the bar moved by `interval`, and written for the key that `key` moves to.
+pub fn transpose(key: Key, bar: [Note], interval: Interval) -> List<Note> {
+  // Nothing changes but the heads, and a rest stays a rest.
+  claim result.size == bar.size
+  claim every at in 0..bar.size { result[at] == Note { ..bar[at], head: result[at].head } }
+  claim every at in 0..bar.size { (result[at].head is none) == (bar[at].head is none) }
+
+  // Every note moves by exactly the interval, both on the staff and as anyone would sing it.
+  claim every at in 0..bar.size {
+    if bar[at].head is some(head) { result[at].head?.step == head.step + interval.steps }
+  }
+
+  claim every at in 0..bar.size {
+    if sung(:by_the_book, key, bar, at) is some(before) {
+      sung(:by_the_book, key.moved(interval), result, at) == before + interval.semitones
+        and sung(:across_octaves, key.moved(interval), result, at) == before + interval.semitones
+    }
+  }
+
+  moved = read_pitches(key, bar).map(written => written?.moved(interval))
+  respell(key.moved(interval), bar, moved)
+}
+
+// Returns the pitch of each note in the bar, and none for each rest.
+pub fn read_pitches(key: Key, bar: [Note]) -> List<Pitch?> {
+  claim result.size == bar.size
+  claim every at in 0..bar.size { reads_as(:by_the_book, key, bar, at, result[at]) }
+
+  var pitches = List<Pitch?>(), by_step = Map<Step, Alteration>()
+  for at, note in bar {
+    invariant pitches.size == at
+    invariant every done in 0..at { reads_as(:by_the_book, key, bar, done, pitches[done]) }
+    invariant every step: Step {
+      in_force(:by_the_book, key, bar[..at], step)
+        == (by_step.get(step) else in_signature(key, step))
+    }
+
+    Head { step, accidental } = note.head else {
+      pitches.push(none)
+      continue
+    }
+
+    if accidental is some(alteration) { by_step[step] = alteration }
+    pitches.push(Pitch { step, alteration: by_step.get(step) else key.alteration_at(step) })
+  }
+
+  pitches
+}
+
+// Returns the bar with each note put at its entry in `pitches`. A note gets an accidental if a
+// singer with either habit would misread it without one.
+fn respell(key: Key, bar: [Note], pitches: [Pitch?]) -> List<Note> {
+  require pitches.size == bar.size
+  claim result.size == bar.size
+  claim every at in 0..bar.size { result[at] == Note { ..bar[at], head: result[at].head } }
+  claim every at in 0..bar.size { reads_as(:by_the_book, key, result, at, pitches[at]) }
+  claim every at in 0..bar.size { reads_as(:across_octaves, key, result, at, pitches[at]) }
+
+  var written = List<Note>(), by_step = Map<Step, Alteration>(), by_letter = Map<Int, Alteration>()
+  for at, note in bar {
+    invariant written.size == at
+    invariant every done in 0..at {
+      written[done] == Note { ..bar[done], head: written[done].head }
+    }
+
+    invariant every done in 0..at { reads_as(:by_the_book, key, written, done, pitches[done]) }
+    invariant every done in 0..at { reads_as(:across_octaves, key, written, done, pitches[done]) }
+    invariant every step: Step {
+      in_force(:by_the_book, key, written, step) == (by_step.get(step) else in_signature(key, step))
+    }
+
+    invariant every step: Step {
+      in_force(:across_octaves, key, written, step)
+        == (by_letter.get(step.floor_mod(7)) else in_signature(key, step))
+    }
+
+    Pitch { step, alteration } = pitches[at] else {
+      written.push(Note { ..note, head: none })
+      continue
+    }
+
+    letter = step.floor_mod(7)
+    by_key = key.alteration_at(step)
+    is_clear = alteration == (by_step.get(step) else by_key)
+      and alteration == (by_letter.get(letter) else by_key)
+    if is_clear {
+      written.push(Note { ..note, head: Head { step } })
+    } else {
+      by_step[step] = alteration
+      by_letter[letter] = alteration
+      written.push(Note { ..note, head: Head { step, accidental: alteration } })
+    }
+  }
+
+  written
+}
