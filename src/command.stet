@@ -1,8 +1,12 @@
 // Reads the lines that a member sends. README.md describes them.
 import ./key { Direction, Key }
+import ./range { Range, Ranges }
 import ./refusal { Refusal, not_a }
 
-pub type Command = | transpose(from: Key, to: Key, direction: Direction?)
+pub type Command =
+  | transpose(from: Key, to: Key, direction: Direction?)
+  | voice(name: Text, ranges: Ranges)
+  | bar(voice: Text, words: List<Text>)
 
 // Returns none for a blank line or a comment.
 pub fn parse_command(line: [u8]) -> Command? {
@@ -16,11 +20,17 @@ pub fn parse_command(line: [u8]) -> Command? {
     fail Refusal { reason: "the line has a control character" }
   }
 
+  if first.strip_suffix(":") is some(voice) {
+    return :bar(voice, words[1..].map(word => copy word))
+  }
+
   match words {
     ["transpose", from, "to", to] => :transpose(read_key(from), read_key(to), none)
     ["transpose", from, "to", to, "up"] => :transpose(read_key(from), read_key(to), :up)
     ["transpose", from, "to", to, "down"] => :transpose(read_key(from), read_key(to), :down)
     ["transpose", ..] => fail expected("transpose KEY to KEY [up|down]")
+    ["voice", name, "comfortable", inner, "outer", outer] => :voice(name, read_ranges(inner, outer))
+    ["voice", ..] => fail expected("voice NAME comfortable LOW-HIGH outer LOW-HIGH")
     else => fail not_a("a command", first)
   }
 }
@@ -29,4 +39,18 @@ fn expected(form: Str) -> Refusal { Refusal { reason: "expected '{form}'" } }
 
 fn read_key(word: Str) -> Key {
   key.parse_key(word) else fail not_a("a key, such as G, Bb or F#m", word)
+}
+
+fn read_ranges(comfortable_word: Str, outer_word: Str) -> Ranges {
+  comfortable = read_range(comfortable_word)
+  outer = read_range(outer_word)
+  if not outer.covers(comfortable) {
+    fail Refusal { reason: "the outer range must include the comfortable one" }
+  }
+
+  Ranges { comfortable, outer }
+}
+
+fn read_range(word: Str) -> Range {
+  range.parse_range(word) else fail not_a("a range from low to high, such as Bb3-E5", word)
 }

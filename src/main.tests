@@ -1,5 +1,6 @@
 // These tests run the real main on a simulated network and clock. They're about connections, and
 // session.tests is about what's said on one.
+import tasks
 import server/scenarios { checkpoint, send_sigterm, wait, write_bytes }
 
 fn with_server(scenario: fn()) {
@@ -58,5 +59,19 @@ test "a shutdown tells an idle client, and doesn't wait for it" with scenarios {
     expect since.exit_codes() == [0]
     expect checkpoint().at - since.at < 3000
     expect receive("a") == "error: the server is stopping\n"
+  })
+}
+
+test "members who send at the same time each get their own piece back" with scenarios {
+  with_server(() => {
+    keys = ["D", "E", "F"]
+    bars = simulate(only: [], () => tasks.map(keys, to => {
+      _ = send(to, "transpose C to {to}\n")
+      _ = send(to, "voice alto comfortable C4-D4 outer C4-E4\n")
+      send(to, "alto: C4/1={to}\n")
+    }))
+
+    expect bars
+      == ["bar 1 alto: D4/1=D |\n", "bar 1 alto: E4/1=E |\n", "bar 1 alto: !F4/1=F | too-high\n"]
   })
 }

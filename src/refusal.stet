@@ -4,6 +4,11 @@ pub data Refusal { reason: Text }
 // Refuses a word that should have been `expected`, such as "a key".
 pub fn not_a(expected: Str, word: Str) -> Refusal {
   // Estonian scores write H where this notation has B.
-  hint = if word.starts_with("H") { " (write B for H, and Bb for B)" } else { "" }
+  hint = if word.starts_with("H") or word.contains("-H") {
+    " (write B for H, and Bb for B)"
+  } else {
+    ""
+  }
+
   Refusal { reason: "'{word}' isn't {expected}{hint}" }
 }

@@ -1,9 +1,12 @@
-// One member's conversation: it carries out each command, and words the reply. Nothing here waits.
+// One member's conversation: it carries out each command, and returns the reply. Nothing here
+// waits.
 import ./command { Command }
 import ./key { Direction, Key }
+import ./piece { Piece }
 import ./refusal { Refusal }
+import ./wording { bar_line, error_line, key_line, moving_line, ok_line }
 
-pub type Session { line_number: Int = 0 }
+pub type Session { line_number: Int = 0, piece: Piece? = none }
 
 // `text` is whole lines, each with its line ending.
 pub data Reply { text: Text, is_last: Bool = false }
@@ -24,35 +27,28 @@ pub fn Session.answer(edit self, line: [u8]) -> Reply {
 // Returns the error for a line that couldn't be received.
 pub fn Session.refuse_next_line(self, reason: Str) -> Text { error_line(@line_number + 1, reason) }
 
-fn error_line(number: Int, reason: Str) -> Text { "error line {number}: {reason}\n" }
-
 fn Session.run(edit self, parsed: Command) -> Text {
   match parsed {
     :transpose(from, to, direction) => @begin_piece(from, to, direction)
+    :voice(name, ranges) => {
+      @open_piece().add_voice(name, ranges)
+      ok_line
+    }
+    :bar(voice, words) => bar_line(voice, @open_piece().add_bar(voice, words))
   }
 }
 
 fn Session.begin_piece(edit self, from: Key, to: Key, direction: Direction?) -> Text {
+  if @piece is not none { fail Refusal { reason: "the last piece hasn't ended" } }
   if from.mode != to.mode {
     fail Refusal { reason: "the keys must both be major, or both minor" }
   }
 
-  interval = key.interval_between(from, to, direction)
-  "moving {describe_move(interval.semitones)}\n{key_line(from.moved(interval))}"
+  piece = Piece(from, key.interval_between(from, to, direction))
+  @piece = piece
+  moving_line(piece.interval) + key_line(piece.new_key())
 }
 
-fn describe_move(semitones: Int) -> Text {
-  distance = semitones.abs().with_noun("semitone", "semitones")
-  if semitones == 0 {
-    distance
-  } else if semitones > 0 {
-    "up {distance}"
-  } else {
-    "down {distance}"
-  }
-}
-
-fn key_line(new_key: Key) -> Text {
-  signature = new_key.signature().map(note => note.name())
-  "key {new_key.name()} ({if signature.is_empty() { "no signs" } else { signature.join(" ") }})\n"
+fn Session.open_piece(self) -> edit Piece fails Refusal {
+  @piece else fail Refusal { reason: "a piece begins with 'transpose KEY to KEY'" }
 }

@@ -35,3 +35,53 @@ test "a line has to be UTF-8" {
   expect conversation.answer([0xf5])
     == Reply { text: "error line 1: the line isn't UTF-8\n", is_last: true }
 }
+
+const alto = "voice alto comfortable C4-C5 outer A3-E5"
+
+// Returns the replies to `lines`, in a piece for one alto that's moved up a tone from C.
+fn sing(lines: Str) -> List<Text> { replies("transpose C to D\n{alto}\n{lines}").split_off(3) }
+
+test "each bar comes back with its number, and its accidentals end with it" {
+  expect sing("alto: F#4/2=Mu F4/2=i-\nalto: F4/2=sa r/2")
+    == ["bar 1 alto: G#4/2=Mu G4/2=i- |", "bar 2 alto: G4/2=sa r/2 |"]
+}
+
+test "the notes outside the outer range are marked, by how they sound" {
+  expect sing("alto: G3/2 D5/2") == ["bar 1 alto: A3/2 E5/2 |"]
+  expect sing("alto: D#5/2 D5/2") == ["bar 1 alto: !E#5/2 !E5/2 | too-high"]
+  expect sing("alto: Ebb5/2 F##3/2") == ["bar 1 alto: Fb5/2 G##3/2 |"]
+  expect sing("alto: Gb3/2=la E5/2") == ["bar 1 alto: !Ab3/2=la !F5/2 | too-high too-low"]
+}
+
+test "each voice has its own range and its own count of bars" {
+  expect sing("alto: C3/1\nvoice bass comfortable G2-C4 outer E2-E4\nbass: C3/1\nalto: C4/1")
+    == ["bar 1 alto: !D3/1 | too-low", "ok", "bar 1 bass: D3/1 |", "bar 2 alto: D4/1 |"]
+}
+
+test "a bar that can't be read is skipped, and keeps its number" {
+  expect sing("alto: C4/2 C4\nalto: C4/1")
+    == ["skipped 1 alto: 'C4' isn't a note or a rest", "bar 2 alto: D4/1 |"]
+}
+
+fn refusal_of(lines: Str) -> Text {
+  (start, reason) = (sing(lines).last() else panic("no reply")).cut_text(": ")
+  if start.starts_with("error line ") { reason else "" } else { panic("it wasn't refused") }
+}
+
+test refusal_of {
+  "tenor: C4/1"                            => "there's no voice called 'tenor'"
+  alto                                     => "there's already a voice called 'alto'"
+  "voice a C4-C5"                          => "expected 'voice NAME comfortable LOW-HIGH outer LOW-HIGH'"
+  "voice a comfortable C5-C4 outer C3-C6"  => "'C5-C4' isn't a range from low to high, such as Bb3-E5"
+  "voice a comfortable C4-C#5 outer C4-C5" => "the outer range must include the comfortable one"
+  "transpose C to E"                       => "the last piece hasn't ended"
+}
+
+test "a piece begins with its keys" {
+  expect replies(alto) == ["error line 1: a piece begins with 'transpose KEY to KEY'"]
+}
+
+test "a piece can have 64 voices" {
+  voices = List.filled_by(64, number => "voice v{number} comfortable C4-C4 outer C4-C4").join("\n")
+  expect sing(voices) == List<Text>.filled(63, "ok") + ["error line 66: a piece can have 64 voices"]
+}

@@ -1,0 +1,40 @@
+// The lines that the server sends, each with its line ending. README.md describes them.
+import ./key { Key }
+import ./part { Mark }
+import ./piece { BarOutcome }
+import ./pitch { Interval }
+
+pub const ok_line = "ok\n"
+
+pub fn error_line(number: Int, reason: Str) -> Text { "error line {number}: {reason}\n" }
+
+pub fn moving_line(interval: Interval) -> Text {
+  distance = interval.semitones.abs().with_noun("semitone", "semitones")
+  match interval.semitones.sign() {
+    1 => "moving up {distance}\n"
+    -1 => "moving down {distance}\n"
+    else => "moving {distance}\n"
+  }
+}
+
+pub fn key_line(key: Key) -> Text {
+  signature = key.signature().map(note => note.name())
+  "key {key.name()} ({if signature.is_empty() { "no signs" } else { signature.join(" ") }})\n"
+}
+
+pub fn bar_line(voice: Str, outcome: BarOutcome) -> Text {
+  match outcome {
+    :skipped(number, reason) => "skipped {number} {voice}: {reason}\n"
+    :transposed(number, bar) => {
+      words = bar.words + ["|"] + bar.marks.map(mark => mark_word(mark))
+      "bar {number} {voice}: {words.join(" ")}\n"
+    }
+  }
+}
+
+fn mark_word(mark: Mark) -> Text {
+  match mark {
+    :too_high => "too-high"
+    :too_low => "too-low"
+  }
+}
