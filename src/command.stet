@@ -2,10 +2,13 @@
 import ./key { Direction, Key }
 import ./range { Range, Ranges }
 import ./refusal { Refusal, not_a }
+import ./rhythm { Ticks }
 
 pub type Command =
   | transpose(from: Key, to: Key, direction: Direction?)
   | voice(name: Text, ranges: Ranges)
+  | time(bar_length: Ticks)
+  | pickup(length: Ticks)
   | bar(voice: Text, words: List<Text>)
 
 // Returns none for a blank line or a comment.
@@ -31,6 +34,10 @@ pub fn parse_command(line: [u8]) -> Command? {
     ["transpose", ..] => fail expected("transpose KEY to KEY [up|down]")
     ["voice", name, "comfortable", inner, "outer", outer] => :voice(name, read_ranges(inner, outer))
     ["voice", ..] => fail expected("voice NAME comfortable LOW-HIGH outer LOW-HIGH")
+    ["time", length] => :time(read_bar_length(length))
+    ["time", ..] => fail expected("time BEATS/UNIT")
+    ["pickup", length] => :pickup(read_bar_length(length))
+    ["pickup", ..] => fail expected("pickup BEATS/UNIT")
     else => fail not_a("a command", first)
   }
 }
@@ -39,6 +46,10 @@ fn expected(form: Str) -> Refusal { Refusal { reason: "expected '{form}'" } }
 
 fn read_key(word: Str) -> Key {
   key.parse_key(word) else fail not_a("a key, such as G, Bb or F#m", word)
+}
+
+fn read_bar_length(word: Str) -> Ticks {
+  rhythm.parse_bar_length(word) else fail not_a("a length, such as 3/4", word)
 }
 
 fn read_ranges(comfortable_word: Str, outer_word: Str) -> Ranges {

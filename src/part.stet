@@ -3,30 +3,49 @@ import ./key { Key }
 import ./notation { Note }
 import ./pitch { Interval }
 import ./range { Ranges }
+import ./rhythm { Ticks }
 import ./spelling
 
-pub type Part { ranges: Ranges, pub readonly bar_number: Int = 0 }
+pub type Part { ranges: Ranges, pub readonly bar_count: Int = 0 }
 
-pub type Mark = too_high | too_low
+// Where a bar falls in the score: its number, the key that it's written in, and its proper length.
+pub data Place { number: Int, key: Key, length: Ticks }
+
+// `short` and `long` hold the difference from the bar's proper length.
+pub type Mark = short(Ticks) | long(Ticks) | too_high | too_low
 
 // A transposed bar. Each word is a note or a rest.
 pub data Bar { words: List<Text>, marks: List<Mark> }
 
 pub fn Part.new(ranges: Ranges) -> Part { Part { ranges } }
 
-// Transposes and marks the next bar, which is written in `key`.
-pub fn Part.add_bar(edit self, key: Key, notes: [Note], interval: Interval) -> Bar {
-  @bar_number += 1
-  semitones = spelling.read_pitches(key, notes).filter_map(pitch => pitch?.semitone())
+// Transposes and marks the next bar.
+pub fn Part.add_bar(edit self, place: Place, notes: [Note], interval: Interval) -> Bar {
+  @bar_count += 1
+  semitones = spelling.read_pitches(place.key, notes).filter_map(pitch => pitch?.semitone())
 
   var marks = List<Mark>()
+  if length_mark(notes, place.length) is some(mark) { marks.push(mark) }
   outer = @ranges.outer
   if semitones.any(each => each + interval.semitones > outer.highest) { marks.push(:too_high) }
   if semitones.any(each => each + interval.semitones < outer.lowest) { marks.push(:too_low) }
 
-  moved = spelling.transpose(key, notes, interval)
-  Bar { words: range.mark_unreachable(key.moved(interval), moved, outer), marks }
+  moved = spelling.transpose(place.key, notes, interval)
+  Bar { words: range.mark_unreachable(place.key.moved(interval), moved, outer), marks }
 }
 
 // Counts a bar that couldn't be read, so that the later ones keep their numbers in the score.
-pub fn Part.skip_bar(edit self) { @bar_number += 1 }
+pub fn Part.skip_bar(edit self) { @bar_count += 1 }
+
+fn length_mark(notes: [Note], proper: Ticks) -> Mark? {
+  spec total = notes.sum(note => note.rhythm.ticks())
+  claim match result {
+    none => total == proper
+    some(:short(missing)) => missing > 0 and total + missing == proper
+    some(:long(extra)) => extra > 0 and total - extra == proper
+    else => false
+  }
+
+  excess = notes.sum(note => note.rhythm.ticks()) - proper
+  if excess == 0 { none } else if excess < 0 { :short(-excess) } else { :long(excess) }
+}

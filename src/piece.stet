@@ -1,15 +1,22 @@
-// A piece that's being transposed: its key, its interval and its voices.
+// A piece that's being transposed: its key, its interval, its time and its voices.
 import ./key { Key }
 import ./notation { Note }
-import ./part { Bar, Part }
+import ./part { Bar, Part, Place }
 import ./pitch { Interval }
 import ./range { Ranges }
 import ./refusal { Refusal }
+import ./rhythm { Ticks, whole_note }
 
 const max_voices = 64
 
-// `key` is the one that the arriving bars are written in.
-pub type Piece { key: Key, pub readonly interval: Interval, parts: Map<Text, Part> = Map() }
+// `key` and `bar_length` apply to the bars that arrive next, whichever voice they're for.
+pub type Piece {
+  key: Key,
+  pub readonly interval: Interval,
+  pub bar_length: Ticks = whole_note,
+  pickup: Ticks? = none,  // the length of each voice's first bar, which is then bar 0
+  parts: Map<Text, Part> = Map(),
+}
 
 pub type BarOutcome = transposed(number: Int, bar: Bar) | skipped(number: Int, reason: Text)
 
@@ -29,15 +36,26 @@ pub fn Piece.add_voice(edit self, name: Str, ranges: Ranges) {
   @parts[name] = Part(ranges)
 }
 
+pub fn Piece.set_pickup(edit self, length: Ticks) {
+  if @parts.any((_, part) => part.bar_count > 0) {
+    fail Refusal { reason: "the pickup has to be given before the first bar" }
+  }
+
+  @pickup = length
+}
+
 // A mistake in the notes costs only that bar, since it can't change how the others are read.
 pub fn Piece.add_bar(edit self, voice: Str, words: [Text]) -> BarOutcome {
   edit part = @parts.get(voice) else fail Refusal { reason: "there's no voice called '{voice}'" }
-  bar = part.add_bar(@key, read_notes(words), @interval) catch Refusal { reason } {
+  number = if @pickup is none { part.bar_count + 1 } else { part.bar_count }
+  length = if number == 0 and @pickup is some(pickup) { pickup } else { @bar_length }
+  place = Place { number, key: @key, length }
+  bar = part.add_bar(place, read_notes(words), @interval) catch Refusal { reason } {
     part.skip_bar()
-    return :skipped(part.bar_number, reason)
+    return :skipped(number, reason)
   }
 
-  :transposed(part.bar_number, bar)
+  :transposed(number, bar)
 }
 
 fn read_notes(words: [Text]) -> List<Note> {

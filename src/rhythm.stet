@@ -41,3 +41,19 @@ pub fn Rhythm.ticks(self) -> Ticks {
   undotted = if @division == 0 { 2 * whole_note } else { whole_note / @division }
   2 * undotted - (undotted >> @dots)
 }
+
+const max_beats = 999
+
+// Reads the length of a bar, such as "3/4".
+pub fn parse_bar_length(word: Str) -> Ticks? {
+  (above, below) = word.cut('/')
+  beats = try parse_number(above)
+  division = try Division.of(try parse_number(try below))
+  if 1 <= beats <= max_beats and division > 0 { beats * Rhythm { division }.ticks() } else { none }
+}
+
+// Writes an amount of time in whole notes, such as "3/8" or "2".
+pub fn as_fraction(ticks: Ticks) -> Text {
+  common = ticks.gcd(whole_note)
+  if common == whole_note { "{ticks / common}" } else { "{ticks / common}/{whole_note / common}" }
+}

@@ -18,3 +18,16 @@ test "the usual lengths and tuplets can be written" {
 test "other words aren't lengths" {
   expect parse_rhythm(each("", ".", ".4", "4....", "04", "+4", "-4", "-0", "11", "256")) is none
 }
+
+fn reduced(word: Str) -> Text? { as_fraction(try parse_bar_length(word)) }
+
+test reduced {
+  "3/4"     => "3/4"
+  "6/8"     => "3/4"
+  "4/2"     => "2"
+  "999/128" => "999/128"
+}
+
+test "other words aren't the length of a bar" {
+  expect parse_bar_length(each("3", "0/4", "-3/4", "3/0", "3/4.", "3/11", "1000/4")) is none
+}

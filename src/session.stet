@@ -34,6 +34,14 @@ fn Session.run(edit self, parsed: Command) -> Text {
       @open_piece().add_voice(name, ranges)
       ok_line
     }
+    :time(bar_length) => {
+      @open_piece().bar_length = bar_length
+      ok_line
+    }
+    :pickup(length) => {
+      @open_piece().set_pickup(length)
+      ok_line
+    }
     :bar(voice, words) => bar_line(voice, @open_piece().add_bar(voice, words))
   }
 }

@@ -85,3 +85,27 @@ test "a piece can have 64 voices" {
   voices = List.filled_by(64, number => "voice v{number} comfortable C4-C4 outer C4-C4").join("\n")
   expect sing(voices) == List<Text>.filled(63, "ok") + ["error line 66: a piece can have 64 voices"]
 }
+
+test "a bar of the wrong length is still transposed, and says how far out it is" {
+  expect sing("alto: C4/2 r/4.") == ["bar 1 alto: D4/2 r/4. | short:1/8"]
+  expect sing("alto: C4/0 C6/12") == ["bar 1 alto: D4/0 !D6/12 | long:13/12 too-high"]
+  expect sing("alto:") == ["bar 1 alto: | short:1"]
+}
+
+test "the time applies to the bars after it" {
+  expect sing("time 3/4\nalto: C4/2 C4/12 r/6\ntime 5/8\nalto: C4/2.")
+    == ["ok", "bar 1 alto: D4/2 D4/12 r/6 |", "ok", "bar 2 alto: D4/2. | long:1/8"]
+  expect refusal_of("time C") == "'C' isn't a length, such as 3/4"
+}
+
+test "a pickup is each voice's bar 0" {
+  bass = "voice bass comfortable G2-C4 outer E2-E4"
+  expect sing("pickup 1/4\nalto: C4/4\nalto: C4/4\n{bass}\nbass: C3/8") == [
+    "ok",
+    "bar 0 alto: D4/4 |",
+    "bar 1 alto: D4/4 | short:3/4",
+    "ok",
+    "bar 0 bass: D3/8 | short:1/8",
+  ]
+  expect refusal_of("alto: r/4\npickup 1/4") == "the pickup has to be given before the first bar"
+}

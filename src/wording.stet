@@ -3,6 +3,7 @@ import ./key { Key }
 import ./part { Mark }
 import ./piece { BarOutcome }
 import ./pitch { Interval }
+import ./rhythm { as_fraction }
 
 pub const ok_line = "ok\n"
 
@@ -34,6 +35,8 @@ pub fn bar_line(voice: Str, outcome: BarOutcome) -> Text {
 
 fn mark_word(mark: Mark) -> Text {
   match mark {
+    :short(missing) => "short:{as_fraction(missing)}"
+    :long(extra) => "long:{as_fraction(extra)}"
     :too_high => "too-high"
     :too_low => "too-low"
   }
