@@ -7,6 +7,7 @@ import ./rhythm { Ticks }
 pub type Command =
   | transpose(from: Key, to: Key, direction: Direction?)
   | voice(name: Text, ranges: Ranges)
+  | key(Key)
   | time(bar_length: Ticks)
   | pickup(length: Ticks)
   | bar(voice: Text, words: List<Text>)
@@ -34,6 +35,8 @@ pub fn parse_command(line: [u8]) -> Command? {
     ["transpose", ..] => fail expected("transpose KEY to KEY [up|down]")
     ["voice", name, "comfortable", inner, "outer", outer] => :voice(name, read_ranges(inner, outer))
     ["voice", ..] => fail expected("voice NAME comfortable LOW-HIGH outer LOW-HIGH")
+    ["key", name] => :key(read_key(name))
+    ["key", ..] => fail expected("key KEY")
     ["time", length] => :time(read_bar_length(length))
     ["time", ..] => fail expected("time BEATS/UNIT")
     ["pickup", length] => :pickup(read_bar_length(length))

@@ -24,6 +24,9 @@ pub fn Piece.new(key: Key, interval: Interval) -> Piece { Piece { key, interval 
 
 pub fn Piece.new_key(self) -> Key { @key.moved(@interval) }
 
+// The music changes key, and still moves by the same interval.
+pub fn Piece.change_key(edit self, written: Key) { @key = written }
+
 pub fn Piece.add_voice(edit self, name: Str, ranges: Ranges) {
   if @parts.has(name) {
     fail Refusal { reason: "there's already a voice called '{name}'" }

@@ -34,6 +34,11 @@ fn Session.run(edit self, parsed: Command) -> Text {
       @open_piece().add_voice(name, ranges)
       ok_line
     }
+    :key(written) => {
+      edit piece = @open_piece()
+      piece.change_key(written)
+      key_line(piece.new_key())
+    }
     :time(bar_length) => {
       @open_piece().bar_length = bar_length
       ok_line

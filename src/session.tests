@@ -109,3 +109,12 @@ test "a pickup is each voice's bar 0" {
   ]
   expect refusal_of("alto: r/4\npickup 1/4") == "the pickup has to be given before the first bar"
 }
+
+test "a change of key moves by the same interval, and sets how the next bars are read" {
+  expect sing("key Gm\nalto: B4/2 F#4/2\nkey F#\nalto: E4/2 B4/2") == [
+    "key Am (no signs)",
+    "bar 1 alto: C5/2 G#4/2 |",
+    "key G# (F## C# G# D# A# E# B#)",
+    "bar 2 alto: F4/2 C5/2 |",
+  ]
+}
