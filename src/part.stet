@@ -1,12 +1,17 @@
 // One voice's part, which arrives a bar at a time.
 import ./key { Key }
 import ./notation { Note }
-import ./pitch { Interval }
+import ./pitch { Interval, Pitch }
 import ./range { Ranges }
+import ./refusal { Refusal }
 import ./rhythm { Ticks }
 import ./spelling
 
-pub type Part { ranges: Ranges, pub readonly bar_count: Int = 0 }
+pub type Part {
+  ranges: Ranges,
+  pub readonly bar_count: Int = 0,
+  open_tie: Pitch? = none,  // the last bar's final note, if it's tied over the barline
+}
 
 // Where a bar falls in the score: its number, the key that it's written in, and its proper length.
 pub data Place { number: Int, key: Key, length: Ticks }
@@ -19,10 +24,12 @@ pub data Bar { words: List<Text>, marks: List<Mark> }
 
 pub fn Part.new(ranges: Ranges) -> Part { Part { ranges } }
 
-// Transposes and marks the next bar.
+// Transposes and marks the next bar. If it's refused, nothing changes.
 pub fn Part.add_bar(edit self, place: Place, notes: [Note], interval: Interval) -> Bar {
+  pitches = spelling.read_pitches(place.key, notes)
+  @open_tie = follow_ties(@open_tie, notes, pitches)
   @bar_count += 1
-  semitones = spelling.read_pitches(place.key, notes).filter_map(pitch => pitch?.semitone())
+  semitones = pitches.filter_map(pitch => pitch?.semitone())
 
   var marks = List<Mark>()
   if length_mark(notes, place.length) is some(mark) { marks.push(mark) }
@@ -35,7 +42,27 @@ pub fn Part.add_bar(edit self, place: Place, notes: [Note], interval: Interval) 
 }
 
 // Counts a bar that couldn't be read, so that the later ones keep their numbers in the score.
-pub fn Part.skip_bar(edit self) { @bar_count += 1 }
+pub fn Part.skip_bar(edit self) {
+  @bar_count += 1
+  @open_tie = none
+}
+
+// Returns the tie that the bar leaves open. In print a tie carries its accidental over the barline,
+// so without this check a part that was copied faithfully could be misread by a semitone.
+fn follow_ties(incoming: Pitch?, notes: [Note], pitches: [Pitch?]) -> Pitch? {
+  var open_tie = incoming
+  for at, note in notes {
+    if open_tie is some(from) and pitches[at]?.semitone() != from.semitone() {
+      to = pitches[at]?.name_and_octave() else "a rest"
+      hint = if pitches[at]?.step == from.step { " (repeat the accidental)" } else { "" }
+      fail Refusal { reason: "{from.name_and_octave()} is tied to {to}{hint}" }
+    }
+
+    open_tie = if note.is_tied { pitches[at] } else { none }
+  }
+
+  open_tie
+}
 
 fn length_mark(notes: [Note], proper: Ticks) -> Mark? {
   spec total = notes.sum(note => note.rhythm.ticks())

@@ -66,3 +66,5 @@ pub fn signs_of(alteration: Alteration) -> Text {
 
 // Returns the name without an octave, such as "F#".
 pub fn Pitch.name(self) -> Text { "{letter_of(@step)}{signs_of(@alteration)}" }
+
+pub fn Pitch.name_and_octave(self) -> Text { "{@name()}{@step.floor_div(7)}" }

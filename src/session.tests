@@ -118,3 +118,19 @@ test "a change of key moves by the same interval, and sets how the next bars are
     "bar 2 alto: F4/2 C5/2 |",
   ]
 }
+
+test "a note that's tied over the barline has its accidental again" {
+  expect sing("alto: r/2 F#4/4~=aa F4/4~\nalto: F#4/2 F4/2")
+    == ["bar 1 alto: r/2 G#4/4~=aa G4/4~ |", "bar 2 alto: G#4/2 G4/2 |"]
+}
+
+test "a tie may change its spelling, but not its sound" {
+  expect sing("alto: F#4/2~ Gb4/2") == ["bar 1 alto: G#4/2~ Ab4/2 |"]
+  expect sing("alto: C4/2~ D4/2") == ["skipped 1 alto: C4 is tied to D4"]
+  expect sing("alto: C4/2~ r/2") == ["skipped 1 alto: C4 is tied to a rest"]
+  expect sing("alto: F#4/1~\nalto: F4/1\nalto: G4/1") == [
+    "bar 1 alto: G#4/1~ |",
+    "skipped 2 alto: F#4 is tied to F4 (repeat the accidental)",
+    "bar 3 alto: A4/1 |",
+  ]
+}
