@@ -6,9 +6,12 @@ import ./range { Ranges }
 import ./refusal { Refusal }
 import ./rhythm { Ticks }
 import ./spelling
+import ./strain { Gauge, Sound }
 
 pub type Part {
   ranges: Ranges,
+  interval: Interval,
+  gauge: Gauge,
   pub readonly bar_count: Int = 0,
   open_tie: Pitch? = none,  // the last bar's final note, if it's tied over the barline
 }
@@ -16,29 +19,40 @@ pub type Part {
 // Where a bar falls in the score: its number, the key that it's written in, and its proper length.
 pub data Place { number: Int, key: Key, length: Ticks }
 
-// `short` and `long` hold the difference from the bar's proper length.
-pub type Mark = short(Ticks) | long(Ticks) | too_high | too_low
+// `short` and `long` hold the difference from the bar's proper length. A bar is sent before the
+// next arrives, so a passage's mark also names the earlier bars, which went before it was long.
+pub type Mark = short(Ticks) | long(Ticks) | too_high | too_low | high_passage(first_bar: Int)
 
 // A transposed bar. Each word is a note or a rest.
 pub data Bar { words: List<Text>, marks: List<Mark> }
 
-pub fn Part.new(ranges: Ranges) -> Part { Part { ranges } }
+pub fn Part.new(ranges: Ranges, interval: Interval) -> Part {
+  Part { ranges, interval, gauge: Gauge(ranges, interval.semitones) }
+}
 
 // Transposes and marks the next bar. If it's refused, nothing changes.
-pub fn Part.add_bar(edit self, place: Place, notes: [Note], interval: Interval) -> Bar {
+pub fn Part.add_bar(edit self, place: Place, notes: [Note]) -> Bar {
   pitches = spelling.read_pitches(place.key, notes)
   @open_tie = follow_ties(@open_tie, notes, pitches)
   @bar_count += 1
-  semitones = pitches.filter_map(pitch => pitch?.semitone())
 
   var marks = List<Mark>()
   if length_mark(notes, place.length) is some(mark) { marks.push(mark) }
-  outer = @ranges.outer
-  if semitones.any(each => each + interval.semitones > outer.highest) { marks.push(:too_high) }
-  if semitones.any(each => each + interval.semitones < outer.lowest) { marks.push(:too_low) }
+  semitones = pitches.filter_map(pitch => pitch?.moved(@interval).semitone())
+  if semitones.any(semitone => semitone > @ranges.outer.highest) { marks.push(:too_high) }
+  if semitones.any(semitone => semitone < @ranges.outer.lowest) { marks.push(:too_low) }
+  for at, note in notes {
+    sound = Sound {
+      semitone: pitches[at]?.semitone(),
+      length: note.rhythm.ticks(),
+      bar_number: place.number,
+    }
 
-  moved = spelling.transpose(place.key, notes, interval)
-  Bar { words: range.mark_unreachable(place.key.moved(interval), moved, outer), marks }
+    if @gauge.add(sound) is some(first_bar) { marks.push_unique(:high_passage(first_bar)) }
+  }
+
+  moved = spelling.transpose(place.key, notes, @interval)
+  Bar { words: range.mark_unreachable(place.key.moved(@interval), moved, @ranges.outer), marks }
 }
 
 // Counts a bar that couldn't be read, so that the later ones keep their numbers in the score.

@@ -36,7 +36,7 @@ pub fn Piece.add_voice(edit self, name: Str, ranges: Ranges) {
     fail Refusal { reason: "a piece can have {max_voices} voices" }
   }
 
-  @parts[name] = Part(ranges)
+  @parts[name] = Part(ranges, @interval)
 }
 
 pub fn Piece.set_pickup(edit self, length: Ticks) {
@@ -53,7 +53,7 @@ pub fn Piece.add_bar(edit self, voice: Str, words: [Text]) -> BarOutcome {
   number = if @pickup is none { part.bar_count + 1 } else { part.bar_count }
   length = if number == 0 and @pickup is some(pickup) { pickup } else { @bar_length }
   place = Place { number, key: @key, length }
-  bar = part.add_bar(place, read_notes(words), @interval) catch Refusal { reason } {
+  bar = part.add_bar(place, read_notes(words)) catch Refusal { reason } {
     part.skip_bar()
     return :skipped(number, reason)
   }

@@ -134,3 +134,29 @@ test "a tie may change its spelling, but not its sound" {
     "bar 3 alto: A4/1 |",
   ]
 }
+
+// Returns the marks on each of the alto's bars, which `bars` separates by "|".
+fn marks(bars: Str) -> List<Text> {
+  lines = bars.split('|').map(bar => "alto: {bar}")
+  sing(lines.join("\n")).map(reply => copy (reply.cut_last('|').1 else panic("no bar")).trim())
+}
+
+// In this piece B4 is high and Bb4 isn't.
+test marks {
+  "Bb4/1 | Bb4/1 | Bb4/1"                  => ["", "", ""]
+  "C4/1 | B4/1 | B4/1 | B4/4 C4/2. | B4/1" => ["", "", "high-passage:2-3", "high-passage:2-4", ""]
+  // It takes eight quarters of high notes.
+  "B4/1 | B4/2... r/16"                    => ["", ""]
+  // A short breath or dip doesn't end it, and doesn't count toward it.
+  "B4/2.. r/8 | C4/16 B4/2... | B4/4 r/2." => ["", "", "high-passage:1-3"]
+  // A quarter note of relief does, however it's made up.
+  "B4/2.. r/8 | C4/8 B4/2.. | B4/1"        => ["", "", ""]
+  // A note that's out of reach is high too.
+  "C6/1 | C6/1"                            => ["too-high", "too-high high-passage:1-2"]
+}
+
+test "a passage is followed through other voices' bars" {
+  soprano = "voice soprano comfortable C4-F5 outer A3-A5"
+  expect sing("{soprano}\nalto: C5/1\nsoprano: C5/1\nsoprano: C5/1\nalto: C5/1").last_items(2)
+    == ["bar 2 soprano: D5/1 |", "bar 2 alto: D5/1 | high-passage:1-2"]
+}

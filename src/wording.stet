@@ -27,17 +27,18 @@ pub fn bar_line(voice: Str, outcome: BarOutcome) -> Text {
   match outcome {
     :skipped(number, reason) => "skipped {number} {voice}: {reason}\n"
     :transposed(number, bar) => {
-      words = bar.words + ["|"] + bar.marks.map(mark => mark_word(mark))
+      words = bar.words + ["|"] + bar.marks.map(mark => mark_word(mark, number))
       "bar {number} {voice}: {words.join(" ")}\n"
     }
   }
 }
 
-fn mark_word(mark: Mark) -> Text {
+fn mark_word(mark: Mark, bar_number: Int) -> Text {
   match mark {
     :short(missing) => "short:{as_fraction(missing)}"
     :long(extra) => "long:{as_fraction(extra)}"
     :too_high => "too-high"
     :too_low => "too-low"
+    :high_passage(first_bar) => "high-passage:{first_bar}-{bar_number}"
   }
 }
