@@ -11,6 +11,7 @@ pub type Command =
   | time(bar_length: Ticks)
   | pickup(length: Ticks)
   | bar(voice: Text, words: List<Text>)
+  | end
 
 // Returns none for a blank line or a comment.
 pub fn parse_command(line: [u8]) -> Command? {
@@ -41,6 +42,8 @@ pub fn parse_command(line: [u8]) -> Command? {
     ["time", ..] => fail expected("time BEATS/UNIT")
     ["pickup", length] => :pickup(read_bar_length(length))
     ["pickup", ..] => fail expected("pickup BEATS/UNIT")
+    ["end"] => :end
+    ["end", ..] => fail expected("end")
     else => fail not_a("a command", first)
   }
 }

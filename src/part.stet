@@ -6,13 +6,15 @@ import ./range { Ranges }
 import ./refusal { Refusal }
 import ./rhythm { Ticks }
 import ./spelling
-import ./strain { Gauge, Sound }
+import ./strain { Gauge, Sound, Strain }
 
 pub type Part {
   ranges: Ranges,
   interval: Interval,
   gauge: Gauge,
   pub readonly bar_count: Int = 0,
+  pub readonly skipped_count: Int = 0,
+  pub readonly wrong_length_count: Int = 0,
   open_tie: Pitch? = none,  // the last bar's final note, if it's tied over the barline
 }
 
@@ -37,7 +39,11 @@ pub fn Part.add_bar(edit self, place: Place, notes: [Note]) -> Bar {
   @bar_count += 1
 
   var marks = List<Mark>()
-  if length_mark(notes, place.length) is some(mark) { marks.push(mark) }
+  if length_mark(notes, place.length) is some(mark) {
+    marks.push(mark)
+    @wrong_length_count += 1
+  }
+
   semitones = pitches.filter_map(pitch => pitch?.moved(@interval).semitone())
   if semitones.any(semitone => semitone > @ranges.outer.highest) { marks.push(:too_high) }
   if semitones.any(semitone => semitone < @ranges.outer.lowest) { marks.push(:too_low) }
@@ -58,8 +64,11 @@ pub fn Part.add_bar(edit self, place: Place, notes: [Note]) -> Bar {
 // Counts a bar that couldn't be read, so that the later ones keep their numbers in the score.
 pub fn Part.skip_bar(edit self) {
   @bar_count += 1
+  @skipped_count += 1
   @open_tie = none
 }
+
+pub fn Part.strain(self) -> Strain { @gauge.strain }
 
 // Returns the tie that the bar leaves open. In print a tie carries its accidental over the barline,
 // so without this check a part that was copied faithfully could be misread by a semitone.

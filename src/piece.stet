@@ -15,7 +15,7 @@ pub type Piece {
   pub readonly interval: Interval,
   pub bar_length: Ticks = whole_note,
   pickup: Ticks? = none,  // the length of each voice's first bar, which is then bar 0
-  parts: Map<Text, Part> = Map(),
+  pub readonly parts: Map<Text, Part> = Map(),
 }
 
 pub type BarOutcome = transposed(number: Int, bar: Bar) | skipped(number: Int, reason: Text)

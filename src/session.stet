@@ -27,6 +27,11 @@ pub fn Session.answer(edit self, line: [u8]) -> Reply {
 // Returns the error for a line that couldn't be received.
 pub fn Session.refuse_next_line(self, reason: Str) -> Text { error_line(@line_number + 1, reason) }
 
+// Returns what to send once the member has finished sending.
+pub fn Session.last_words(self) -> Text {
+  if @piece is none { "" } else { @refuse_next_line("expected 'end'") }
+}
+
 fn Session.run(edit self, parsed: Command) -> Text {
   match parsed {
     :transpose(from, to, direction) => @begin_piece(from, to, direction)
@@ -48,6 +53,11 @@ fn Session.run(edit self, parsed: Command) -> Text {
       ok_line
     }
     :bar(voice, words) => bar_line(voice, @open_piece().add_bar(voice, words))
+    :end => {
+      summary = wording.summary_lines(@open_piece())
+      @piece = none
+      summary
+    }
   }
 }
 

@@ -160,3 +160,27 @@ test "a passage is followed through other voices' bars" {
   expect sing("{soprano}\nalto: C5/1\nsoprano: C5/1\nsoprano: C5/1\nalto: C5/1").last_items(2)
     == ["bar 2 soprano: D5/1 |", "bar 2 alto: D5/1 | high-passage:1-2"]
 }
+
+test "the end of a piece sums up each part" {
+  bars = "alto: B4/1\nalto: B4/1\nalto: E5/4 C3/8\nalto: oops\nalto: B4/1"
+  lines = sing("{bars}\nvoice bass comfortable G2-C4 outer E2-E4\nend")
+  expect lines.filter(line => line.starts_with("part ")) == [
+    "part alto: bars:5 skipped:1 wrong-length:1 | unreachable:2 long-high:13/4 uncomfortable:27/8",
+    "part bass: bars:0 skipped:0 wrong-length:0 | unreachable:0 long-high:0 uncomfortable:0",
+  ]
+  expect lines.last() == "done"
+}
+
+test "nothing carries over to the next piece" {
+  first = "time 3/4\npickup 1/4\nalto: C5/0~\nend"
+  expect sing("{first}\ntranspose C to C\n{alto}\nalto: D5/1").last() == "bar 1 alto: D5/1 |"
+  expect refusal_of("end\nend") == "a piece begins with 'transpose KEY to KEY'"
+}
+
+test "a member who stops sending partway through a piece is told" {
+  var conversation = Session()
+  _ = conversation.answer("transpose C to D")
+  expect conversation.last_words() == "error line 2: expected 'end'\n"
+  _ = conversation.answer("end")
+  expect conversation.last_words() == ""
+}

@@ -11,17 +11,33 @@ const enough_relief = whole_note / 4
 // A note, or a rest if `semitone` is none.
 pub data Sound { semitone: Int?, length: Ticks, bar_number: Int }
 
+pub data Strain {
+  unreachable: Size = 0,     // how many notes are outside the outer range
+  long_high: Ticks = 0,      // how long the high notes of long passages last
+  uncomfortable: Ticks = 0,  // how long the notes outside the comfortable range last
+}
+
 type Passage { first_bar: Int, high: Ticks = 0, relief: Ticks = 0 }
 
 // Follows one part, as it would be sung when moved by `shift` semitones.
-pub type Gauge { ranges: Ranges, shift: Int, passage: Passage? = none }
+pub type Gauge {
+  ranges: Ranges,
+  shift: Int,
+  passage: Passage? = none,
+  pub readonly strain: Strain = Strain {},
+}
 
 pub fn Gauge.new(ranges: Ranges, shift: Int) -> Gauge { Gauge { ranges, shift } }
 
 // If the sound is a high note of a passage that's now long, returns the bar where that began.
 pub fn Gauge.add(edit self, sound: Sound) -> Int? {
-  is_high = sound.semitone is some(written) and written + @shift > @ranges.comfortable.highest
-  if is_high { return @extend_passage(sound) }
+  if sound.semitone is some(written) {
+    semitone = written + @shift
+    if not @ranges.outer.has(semitone) { @strain.unreachable += 1 }
+    if not @ranges.comfortable.has(semitone) { @strain.uncomfortable += sound.length }
+    if semitone > @ranges.comfortable.highest { return @extend_passage(sound) }
+  }
+
   @relieve(sound.length)
   none
 }
@@ -30,7 +46,11 @@ fn Gauge.extend_passage(edit self, sound: Sound) -> Int? {
   before = @passage else Passage { first_bar: sound.bar_number }
   high = before.high + sound.length
   @passage = Passage { first_bar: before.first_bar, high }
-  if high >= long_passage { before.first_bar } else { none }
+  if high < long_passage { return none }
+
+  // The note that makes a passage long brings the earlier ones into the count.
+  @strain.long_high += if before.high < long_passage { high } else { sound.length }
+  before.first_bar
 }
 
 fn Gauge.relieve(edit self, length: Ticks) {

@@ -26,7 +26,7 @@ pub fn handle_connection(edit connection: listener.Connection) {
       return send(edit connection, conversation.refuse_next_line("over {max_line_size} bytes"))
     }
 
-    reply = conversation.answer(line else return)
+    reply = conversation.answer(line else return send(edit connection, conversation.last_words()))
     send(edit connection, reply.text)
     if reply.is_last { return }
   }

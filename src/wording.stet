@@ -1,9 +1,10 @@
 // The lines that the server sends, each with its line ending. README.md describes them.
 import ./key { Key }
-import ./part { Mark }
-import ./piece { BarOutcome }
+import ./part { Mark, Part }
+import ./piece { BarOutcome, Piece }
 import ./pitch { Interval }
 import ./rhythm { as_fraction }
+import ./strain { Strain }
 
 pub const ok_line = "ok\n"
 
@@ -41,4 +42,20 @@ fn mark_word(mark: Mark, bar_number: Int) -> Text {
     :too_low => "too-low"
     :high_passage(first_bar) => "high-passage:{first_bar}-{bar_number}"
   }
+}
+
+pub fn summary_lines(piece: Piece) -> Text {
+  var lines = ""
+  for voice, part in piece.parts { lines.add(part_line(voice, part)) }
+  lines + "done\n"
+}
+
+fn part_line(voice: Str, part: Part) -> Text {
+  bars = "bars:{part.bar_count} skipped:{part.skipped_count} wrong-length:{part.wrong_length_count}"
+  "part {voice}: {bars} | {strain_words(part.strain())}\n"
+}
+
+fn strain_words(strain: Strain) -> Text {
+  "unreachable:{strain.unreachable} long-high:{as_fraction(strain.long_high)}"
+    + " uncomfortable:{as_fraction(strain.uncomfortable)}"
 }
