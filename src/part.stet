@@ -1,5 +1,6 @@
 // One voice's part, which arrives a bar at a time.
 import ./key { Key }
+import ./kinder { Shift }
 import ./notation { Note }
 import ./pitch { Interval, Pitch }
 import ./range { Ranges }
@@ -11,7 +12,7 @@ import ./strain { Gauge, Sound, Strain }
 pub type Part {
   ranges: Ranges,
   interval: Interval,
-  gauge: Gauge,
+  gauges: Map<Shift, Gauge>,  // With one for every shift, no bar has to be kept.
   pub readonly bar_count: Int = 0,
   pub readonly skipped_count: Int = 0,
   pub readonly wrong_length_count: Int = 0,
@@ -29,7 +30,8 @@ pub type Mark = short(Ticks) | long(Ticks) | too_high | too_low | high_passage(f
 pub data Bar { words: List<Text>, marks: List<Mark> }
 
 pub fn Part.new(ranges: Ranges, interval: Interval) -> Part {
-  Part { ranges, interval, gauge: Gauge(ranges, interval.semitones) }
+  gauges = Map.of(kinder.all_shifts, shift => (shift, Gauge(ranges, shift)))
+  Part { ranges, interval, gauges }
 }
 
 // Transposes and marks the next bar. If it's refused, nothing changes.
@@ -47,18 +49,28 @@ pub fn Part.add_bar(edit self, place: Place, notes: [Note]) -> Bar {
   semitones = pitches.filter_map(pitch => pitch?.moved(@interval).semitone())
   if semitones.any(semitone => semitone > @ranges.outer.highest) { marks.push(:too_high) }
   if semitones.any(semitone => semitone < @ranges.outer.lowest) { marks.push(:too_low) }
-  for at, note in notes {
-    sound = Sound {
-      semitone: pitches[at]?.semitone(),
-      length: note.rhythm.ticks(),
-      bar_number: place.number,
-    }
-
-    if @gauge.add(sound) is some(first_bar) { marks.push_unique(:high_passage(first_bar)) }
+  for first_bar in @measure_strain(place.number, notes, pitches) {
+    marks.push(:high_passage(first_bar))
   }
 
   moved = spelling.transpose(place.key, notes, @interval)
   Bar { words: range.mark_unreachable(place.key.moved(@interval), moved, @ranges.outer), marks }
+}
+
+// Returns the first bar of each long high passage that this bar is part of, in the requested key.
+fn Part.measure_strain(edit self, bar_number: Int, notes: [Note], pitches: [Pitch?]) -> List<Int> {
+  var first_bars = List<Int>()
+  for at, note in notes {
+    sound = Sound { semitone: pitches[at]?.semitone(), length: note.rhythm.ticks(), bar_number }
+    for shift, edit gauge in @gauges {
+      passage = gauge.add(sound)
+      if shift == @interval.semitones and passage is some(first_bar) {
+        first_bars.push_unique(first_bar)
+      }
+    }
+  }
+
+  first_bars
 }
 
 // Counts a bar that couldn't be read, so that the later ones keep their numbers in the score.
@@ -68,7 +80,7 @@ pub fn Part.skip_bar(edit self) {
   @open_tie = none
 }
 
-pub fn Part.strain(self) -> Strain { @gauge.strain }
+pub fn Part.strain_at(self, shift: Shift) -> Strain { @gauges[shift].strain }
 
 // Returns the tie that the bar leaves open. In print a tie carries its accidental over the barline,
 // so without this check a part that was copied faithfully could be misread by a semitone.

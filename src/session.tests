@@ -184,3 +184,21 @@ test "a member who stops sending partway through a piece is told" {
   _ = conversation.answer("end")
   expect conversation.last_words() == ""
 }
+
+test "kinder keys are suggested for the choir as a whole" {
+  bass = "voice bass comfortable G2-C4 outer F2-E4"
+  expect sing("{bass}\nalto: E5/2 C5/2\nbass: G2/4 C3/2.\nend").last_items(5) == [
+    "asked C to D up | unreachable:1 long-high:0 uncomfortable:1",
+    "kinder C to C | unreachable:0 long-high:0 uncomfortable:1/2",
+    "kinder C to B down | unreachable:0 long-high:0 uncomfortable:3/4",
+    "kinder C to Bb down | unreachable:0 long-high:0 uncomfortable:3/4",
+    "done",
+  ]
+}
+
+test "nothing is suggested when no key is kinder" {
+  expect sing("alto: G4/1\nend").last_items(2)
+    == ["asked C to D up | unreachable:0 long-high:0 uncomfortable:0", "done"]
+  expect replies("transpose Em to Em\nend").last_items(2)
+    == ["asked Em to Em | unreachable:0 long-high:0 uncomfortable:0", "done"]
+}

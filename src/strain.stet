@@ -17,6 +17,12 @@ pub data Strain {
   uncomfortable: Ticks = 0,  // how long the notes outside the comfortable range last
 }
 
+pub fn Strain.add(edit self, other: Strain) {
+  @unreachable += other.unreachable
+  @long_high += other.long_high
+  @uncomfortable += other.uncomfortable
+}
+
 type Passage { first_bar: Int, high: Ticks = 0, relief: Ticks = 0 }
 
 // Follows one part, as it would be sung when moved by `shift` semitones.

@@ -1,5 +1,6 @@
 // The lines that the server sends, each with its line ending. README.md describes them.
 import ./key { Key }
+import ./kinder { Shift, Trial }
 import ./part { Mark, Part }
 import ./piece { BarOutcome, Piece }
 import ./pitch { Interval }
@@ -45,14 +46,28 @@ fn mark_word(mark: Mark, bar_number: Int) -> Text {
 }
 
 pub fn summary_lines(piece: Piece) -> Text {
+  asked = piece.asked()
+  from = piece.keys_used.first
   var lines = ""
-  for voice, part in piece.parts { lines.add(part_line(voice, part)) }
+  for voice, part in piece.parts { lines.add(part_line(voice, part, asked.shift)) }
+  lines.add(trial_line("asked", from, from.moved(piece.interval), asked))
+  for trial in piece.suggestions() {
+    lines.add(trial_line("kinder", from, piece.keys_used.easiest_key(trial.shift), trial))
+  }
+
   lines + "done\n"
 }
 
-fn part_line(voice: Str, part: Part) -> Text {
+fn part_line(voice: Str, part: Part, shift: Shift) -> Text {
   bars = "bars:{part.bar_count} skipped:{part.skipped_count} wrong-length:{part.wrong_length_count}"
-  "part {voice}: {bars} | {strain_words(part.strain())}\n"
+  "part {voice}: {bars} | {strain_words(part.strain_at(shift))}\n"
+}
+
+// The words between the label and the "|" are what to send after "transpose" to get that key.
+fn trial_line(label: Str, from: Key, to: Key, trial: Trial) -> Text {
+  var request = "{from.name()} to {to.name()}"
+  if kinder.direction_of(trial.shift) is some(direction) { request.add(" {direction.name}") }
+  "{label} {request} | {strain_words(trial.strain)}\n"
 }
 
 fn strain_words(strain: Strain) -> Text {
