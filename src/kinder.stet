@@ -54,21 +54,22 @@ pub fn KeysUsed.add(edit self, key: Key) {
   @most_sharps = max(@most_sharps, key.sharps())
 }
 
-// Returns the key that the piece begins in when it's moved by `shift`. Of its spellings, this is
-// the one that keeps the longest signature in the piece shortest, with flats if that's a tie.
+// Returns the key that the piece begins in when it's moved by `shift`. Of its spellings with at
+// most seven signs, this is the one that keeps the piece's longest signature shortest, with flats
+// if that's a tie.
 pub fn KeysUsed.easiest_key(self, shift: Shift) -> Key {
   // An octave keeps its spelling, since "C# to Db up" would be a request to stay in place.
   if shift % 12 == 0 { return @first }
 
   semitone = (@first.tonic.semitone() + shift).floor_mod(12)
   var spellings = List<Key>()
-  for step in -1..=7 {  // From the B below the octave to the C above it, for B# and Cb.
-    tonic = pitch.spelled_at(step, semitone)
-    if tonic.alteration.abs() <= 1 { spellings.push(Key { tonic, mode: @first.mode }) }
+  for step in 0..=7 {  // This includes the C above the octave, for Cb.
+    spelling = Key { tonic: pitch.spelled_at(step, semitone), mode: @first.mode }
+    if spelling.sharps().abs() <= 7 { spellings.push(spelling) }
   }
 
   spellings.min_by(key => (@longest_signature(key), key.sharps()))
-    else panic("every semitone is a white key or next to one")
+    else panic("every semitone has a key with at most seven signs")
 }
 
 fn KeysUsed.longest_signature(self, new_first: Key) -> Int {

@@ -36,6 +36,8 @@ test easiest {
   "C#", 12  => "C#"
   // Db would take the second key to Bbb, with nine flats.
   "C Ab", 1 => "C#"
+  // D# would spare the second key, but it has nine sharps itself.
+  "C Cb", 3 => "Eb"
 }
 
 test "asking for a suggested key gives the shift that it was suggested for" {
