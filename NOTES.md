@@ -21,3 +21,20 @@ SPEC.md is a brief, so these were decided here. The committee may want them othe
 5. I'm told about every bar that is too short or too long.
 6. A suggested key really is kinder, and never has more unreachable notes than the one I asked for.
 7. Nobody else's piece affects mine.
+
+## Other rules
+- The returned accidentals are worked out afresh. A member's own reminders are dropped, and none is
+  added after a barline. One is added where an accidental in another octave could mislead.
+- A tie may join two spellings of one pitch. One that's left open at `end` or before a skipped bar is ignored.
+- A skipped bar keeps its number. It adds nothing to the summary's strain or the suggestions, and it
+  doesn't end a high passage.
+- Each written note counts toward `unreachable`, even if it's tied to the one before.
+- Voices aren't compared with each other. The summary gives each one's number of bars.
+- Of equally kind keys, the nearest to the requested one is suggested first, and then the lower.
+- A suggested key has at most seven signs. If it has two such spellings, it gets the one that's easier
+  over all of the piece's keys, or flats if that's a tie. The written key and its octaves keep their spelling.
+- A requested key with more than seven signs, such as D#, is given as it was asked for.
+- A length's number has to divide 40,320, so 11 and 13 are refused. A bar has at most 999 beats.
+- A line with a control character or a change of text direction is refused, unless it's a comment.
+- A byte order mark is ignored, lines may end with CR LF, and the last needs no ending. A client that
+  stops sending before `end` gets an error and no summary.

@@ -1,3 +1,125 @@
 # Choir Parts in New Keys
 
-A TCP server that transposes choral parts, and marks the bars that strain each voice.
+A TCP server that transposes choral parts as they stream in. It respells the accidentals, checks each
+bar's length, marks what strains each voice, and suggests kinder keys. It saves nothing, and has no
+sign-in or encryption.
+
+    stet build
+    tmp/main --listen 127.0.0.1:8080
+
+Any TCP client will do. In bash, from another terminal:
+
+    exec 3<>/dev/tcp/127.0.0.1/8080; cat examples/laul.txt >&3; sed '/^done$/q' <&3
+
+That sends this:
+
+```
+# A made-up tune for two voices of a children's choir.
+transpose G to Bb
+voice soprano comfortable C4-D5 outer A3-G5
+voice alto comfortable A3-B4 outer G3-D5
+time 3/4
+pickup 1/4
+soprano: G4/4=Mu
+alto: D4/4=Mu
+soprano: D5/4.=lau- C#5/8=lu- C5/4=ke
+alto: G4/4.=lau- E4/8=lu- F4/4=ke
+soprano: E5/2=len- F5/4=dab
+alto: G4/4=len- Fn4/4 Eb4/4=dab
+soprano: D5/2.=taas
+alto: D4/2=taas r/4
+end
+```
+
+and prints:
+
+```
+moving up 3 semitones
+key Bb (Bb Eb)
+ok
+ok
+ok
+ok
+bar 0 soprano: B4/4=Mu |
+bar 0 alto: F4/4=Mu |
+bar 1 soprano: F5/4.=lau- En5/8=lu- E5/4=ke |
+bar 1 alto: B4/4.=lau- G4/8=lu- A4/4=ke |
+bar 2 soprano: G5/2=len- !A5/4=dab | too-high
+bar 2 alto: B4/4=len- Ab4/4 Gb4/4=dab |
+bar 3 soprano: F5/2.=taas | high-passage:1-3
+bar 3 alto: F4/2=taas r/4 |
+part soprano: bars:4 skipped:0 wrong-length:0 | unreachable:1 long-high:9/4 uncomfortable:9/4
+part alto: bars:4 skipped:0 wrong-length:0 | unreachable:0 long-high:0 uncomfortable:0
+asked G to Bb up | unreachable:1 long-high:9/4 uncomfortable:9/4
+kinder G to Eb down | unreachable:0 long-high:0 uncomfortable:0
+kinder G to D down | unreachable:0 long-high:0 uncomfortable:0
+kinder G to F down | unreachable:0 long-high:0 uncomfortable:1/4
+done
+```
+
+## Commands
+Each is a line of UTF-8. Blank lines, and lines that begin with `#`, get no reply.
+
+| Send | To |
+|-|-|
+| `transpose G to Bb` | Begin a piece. Keys are like `G`, `Bb` and `F#m`, and both must be major or both minor. It moves the nearer way, or down for a tritone. Add `up` or `down` to choose, so that `G to G up` is an octave. The reply gives the new key's signature. |
+| `voice NAME comfortable C4-D5 outer A3-G5` | Add a voice. The ends are part of a range, and no key signature applies to them. Give a divided part a voice for each line. |
+| `time 3/4` | Set the length of the bars that follow, which is 4/4 at first. Use it for a short last bar too. |
+| `pickup 1/4` | Set the length of each voice's first bar, which is then bar 0. Send it before any bar. |
+| `key Em` | Say that the bars that follow are written in another key. They move by the same interval, and the reply gives their new key. |
+| `NAME: NOTE NOTE …` | Send a voice's next bar. |
+| `end` | Get the summary and the suggestions. Another piece may follow. |
+
+Voices can take turns, or go one after another. `time` and `key` apply to whatever is sent next, so
+if you go back to the start for another voice, send them again.
+
+## Notes
+`F#4/8.~=ma` is the F sharp above middle C, a dotted eighth long, tied to the next note, and sung to
+"ma". `r/4` is a quarter rest.
+- **Pitch** is a letter from A to G (B, and not H), an optional accidental, and an octave from 0 to 9.
+  C4 is middle C. Write a tenor where it sounds.
+- **Accidentals** are `#`, `##`, `###`, `b`, `bb`, `bbb` and `n` for a natural. As in a score, a note
+  without one follows the latest in the bar on the same letter and octave, or else the key signature.
+  So in G major `F4` is an F sharp. Unlike in a score, a note that's tied over the barline needs its
+  accidental again.
+- **Length** is how many such notes fill a whole note, with up to three dots: `4` is a quarter, `12`
+  a triplet eighth and `20` a quintuplet sixteenth. It goes down to `128`, and `0` is a breve.
+- **A lyric** is all that follows the `=`, up to the next space.
+
+## Replies
+A bar comes back at once, in the same notation, with `!` before each note that's outside the outer
+range. Its marks follow the `|`. Amounts of time are in whole notes.
+
+| Mark | Meaning |
+|-|-|
+| `short:1/8`, `long:1/8` | The bar's length is out by that much. |
+| `too-high`, `too-low` | It has a note outside the outer range. |
+| `high-passage:1-3` | Bars 1 to 3 are a long high passage: eight quarters or more above the comfortable range, with no break as long as a quarter. The mark appears from the bar in which the passage becomes long. |
+
+After `end`, each `part` line counts a voice's unreachable notes, its time in long high passages, and
+its time outside the comfortable range. `asked` adds those up for the choir. Up to three `kinder`
+keys follow, best first, from those within an octave of the written key. They're compared by those
+three numbers, in that order. To try one, send `transpose` and the words before its `|`.
+
+A bar with a mistake in its notes gets `skipped 3 alto: REASON`, and the piece goes on without it.
+Any other mistake gets `error line 7: REASON`, and closes the connection. A line may have 4096 bytes,
+a piece may have 64 voices and any number of bars, and a client may be silent for ten minutes between
+lines. A client that sends over a megabyte has to read the replies as it goes.
+
+## What's proved, and what's tested
+These are proved for every bar, key and interval, of the functions that do the job:
+- The interval lands on the key that was asked for, in the direction asked, within an octave.
+- Every note moves by exactly that interval, on the staff and in sound. No note or rest is added,
+  lost or reordered, and rhythms, ties and lyrics don't change.
+- Every note reads correctly from the new key and the earlier notes in the bar, even to a singer who
+  carries accidentals into other octaves. Key signatures follow the circle of fifths.
+- A note gets a `!` exactly when it's outside the outer range.
+- A bar is marked short or long exactly when its lengths don't add up, and by the right amount.
+- Going by the strain that was measured, each suggestion is kinder than the key that was asked for,
+  and has no more unreachable notes. If any key is kinder, one is suggested, and the first is the kindest.
+
+The rest is only tested: reading and writing the text, each note's length, giving those functions the
+right key, time and voice, ties, the bars' other marks, measuring strain, naming the suggested keys,
+and connections. Most of that is also compared with a separate, slow model on generated pieces, and a
+script sends the built server the largest bars, a piece of 200,000 bars and a hundred clients at once.
+Overflow is checked at run time, and would end only that connection.

@@ -74,6 +74,10 @@ test refusal_of {
   "voice a C4-C5"                          => "expected 'voice NAME comfortable LOW-HIGH outer LOW-HIGH'"
   "voice a comfortable C5-C4 outer C3-C6"  => "'C5-C4' isn't a range from low to high, such as Bb3-E5"
   "voice a comfortable C4-C#5 outer C4-C5" => "the outer range must include the comfortable one"
+  "key G major"                            => "expected 'key KEY'"
+  "time 3 4"                               => "expected 'time BEATS/UNIT'"
+  "pickup"                                 => "expected 'pickup BEATS/UNIT'"
+  "end now"                                => "expected 'end'"
   "transpose C to E"                       => "the last piece hasn't ended"
 }
 

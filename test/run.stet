@@ -3,6 +3,10 @@
 import exec
 import net
 import settings
+import tasks
+
+const example: [u8] = embed "../examples/laul.txt"
+const readme: [u8] = embed "../README.md"
 
 fn main() {
   program = Env.get("PROGRAM") else panic("PROGRAM isn't set")
@@ -12,9 +16,62 @@ fn main() {
     else panic("the server didn't start")
   if Exec.stream(server, :output)?.next() is none { panic("the server didn't start") }
 
-  client = net.connect("127.0.0.1", port)
-  client.add("transpose C to D\n".bytes)
-  if client.next() != "moving up 2 semitones\nkey D (F# C#)\n" { panic("wrong reply") }
+  check_example(port)
+  check_unfinished_piece(port)
+  check_largest_bars(port)
+  check_long_piece(port)
 
   if exec.stop(server, :term, 10s) is not :exited(0) { panic("the server didn't stop cleanly") }
+}
+
+// Sends all of `input` before it reads anything, as the simplest clients do.
+fn exchange(port: net.Port, input: [u8]) -> Text {
+  client = net.connect("127.0.0.1", port)
+  send_all(client, input)
+  receive_all(client)
+}
+
+fn send_all(client: net.Conn, input: [u8]) {
+  client.add(input)
+  Net.shutdown(client)
+}
+
+fn receive_all(client: net.Conn) -> Text {
+  var output = List<u8>()
+  while client.next() is some(bytes) { output.extend(bytes) }
+  output.into_text() else panic("the reply isn't UTF-8")
+}
+
+// A hundred members send the example at once, without its last line ending.
+fn check_example(port: net.Port) {
+  for reply in tasks.map_index(100, _ => exchange(port, example.trim_end())) {
+    if not readme.contains("```\n{reply}```") { panic("README.md doesn't show this:\n{reply}") }
+  }
+}
+
+fn check_unfinished_piece(port: net.Port) {
+  reply = exchange(port, "transpose C to D\n")
+  if not reply.ends_with("error line 2: expected 'end'\n") { panic("wrong reply: {reply}") }
+}
+
+// The most voices, and nearly a megabyte of the longest lines.
+fn check_largest_bars(port: net.Port) {
+  var input = "transpose C to D\n"
+  for voice in 0..64 { input.add("voice v{voice} comfortable C4-C5 outer C4-C5\n") }
+  for bar in 0..250 { input.add("v{bar % 64}:{" C5/4".repeat(818)}\n") }
+  reply = exchange(port, "{input}end\n")
+  if reply.count(" !D5/4") != 250 * 818 { panic("the largest bars lack marks") }
+  if not reply.ends_with("done\n") { panic("the largest bars weren't finished") }
+}
+
+fn check_long_piece(port: net.Port) {
+  bars = "alto: C4/4=la F#4/4=la F4/4=la C5/4=la\n".repeat(200_000)
+  input = "transpose C to D\nvoice alto comfortable C4-C5 outer C4-C5\n{bars}end\n"
+  client = net.connect("127.0.0.1", port)
+  (_, reply) = tasks.all(() => send_all(client, input), () => receive_all(client))
+  if not reply.contains("bar 200000 alto: D4/4=la G#4/4=la G4/4=la !D5/4=la | too-high\n") {
+    panic("the long piece's last bar is wrong")
+  }
+
+  if not reply.contains("kinder C to C | unreachable:0 ") { panic("the long piece has no advice") }
 }
