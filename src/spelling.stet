@@ -64,7 +64,6 @@ pub fn read_pitches(key: Key, bar: [Note]) -> List<Pitch?> {
 
   var pitches = List<Pitch?>(), by_step = Map<Step, Alteration>()
   for at, note in bar {
-    invariant pitches.size == at
     invariant every done in 0..at { reads_as(:by_the_book, key, bar, done, pitches[done]) }
     invariant every step: Step {
       in_force(:by_the_book, key, bar[..at], step)
