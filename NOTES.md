@@ -29,6 +29,7 @@ SPEC.md is a brief, so these were decided here. The committee may want them othe
 - A skipped bar keeps its number. It adds nothing to the summary's strain or the suggestions, and it
   doesn't end a high passage.
 - Each written note counts toward `unreachable`, even if it's tied to the one before.
+- A voice's name can't begin with `#` or a byte order mark, since its bars wouldn't reach it.
 - Voices aren't compared with each other. The summary gives each one's number of bars.
 - Of equally kind keys, the nearest to the requested one is suggested first, and then the lower.
 - A suggested key has at most seven signs. If it has two such spellings, it gets the one that's easier

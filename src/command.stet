@@ -13,10 +13,12 @@ pub type Command =
   | bar(voice: Text, words: List<Text>)
   | end
 
+const byte_order_mark = "\u{feff}"  // Some editors begin a file with this.
+
 // Returns none for a blank line or a comment.
 pub fn parse_command(line: [u8]) -> Command? {
   text = line.utf8() else fail Refusal { reason: "the line isn't UTF-8" }
-  words = text.trim_prefix("\u{feff}").words().list()  // Some editors begin a file with this mark.
+  words = text.trim_prefix(byte_order_mark).words().list()
   first = try words.first()
   if first.starts_with("#") { return none }
 
@@ -34,7 +36,8 @@ pub fn parse_command(line: [u8]) -> Command? {
     ["transpose", from, "to", to, "up"] => :transpose(read_key(from), read_key(to), :up)
     ["transpose", from, "to", to, "down"] => :transpose(read_key(from), read_key(to), :down)
     ["transpose", ..] => fail expected("transpose KEY to KEY [up|down]")
-    ["voice", name, "comfortable", inner, "outer", outer] => :voice(name, read_ranges(inner, outer))
+    ["voice", name, "comfortable", inner, "outer", outer] =>
+      :voice(read_voice_name(name), read_ranges(inner, outer))
     ["voice", ..] => fail expected("voice NAME comfortable LOW-HIGH outer LOW-HIGH")
     ["key", name] => :key(read_key(name))
     ["key", ..] => fail expected("key KEY")
@@ -49,6 +52,19 @@ pub fn parse_command(line: [u8]) -> Command? {
 }
 
 fn expected(form: Str) -> Refusal { Refusal { reason: "expected '{form}'" } }
+
+// Each of a voice's bars begins with its name, which therefore has to be read as itself there.
+fn read_voice_name(word: Str) -> Text {
+  if word.starts_with("#") {
+    fail Refusal { reason: "a voice's name can't begin with '#', since its bars would be comments" }
+  }
+
+  if word.starts_with(byte_order_mark) {
+    fail Refusal { reason: "a voice's name can't begin with a byte order mark" }
+  }
+
+  word
+}
 
 fn read_key(word: Str) -> Key {
   key.parse_key(word) else fail not_a("a key, such as G, Bb or F#m", word)

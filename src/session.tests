@@ -81,6 +81,24 @@ test refusal_of {
   "transpose C to E"                       => "the last piece hasn't ended"
 }
 
+test "a voice whose bars would be lost, or go to another voice, is refused" {
+  expect refusal_of("voice #1 comfortable C4-C5 outer A3-E5")
+    == "a voice's name can't begin with '#', since its bars would be comments"
+  expect refusal_of("voice \u{feff}alto comfortable C2-C3 outer C2-C3")
+    == "a voice's name can't begin with a byte order mark"
+}
+
+test "a voice that's accepted gets its own bars" {
+  marks = ["", "#", ":", "|", "=", "/", "!", "õ", "\u{feff}", "\u{a0}"]
+  name = "{each(marks)}{each("alto", "end", "1")}{each(marks)}"
+  lines = sing("voice {name} comfortable C2-C3 outer C2-C3\n{name}: C4/1")
+  if name == "alto" or name.starts_with("#") or name.starts_with("\u{feff}") {
+    expect lines.size == 1 and lines[0].starts_with("error line 3: ")
+  } else {
+    expect lines == ["ok", "bar 1 {name}: !D4/1 | too-high"]
+  }
+}
+
 test "a piece begins with its keys" {
   expect replies(alto) == ["error line 1: a piece begins with 'transpose KEY to KEY'"]
 }
