@@ -36,6 +36,9 @@ pub fn handle_connection(edit connection: listener.Connection) {
 fn read_line(edit connection: listener.Connection) -> List<u8>? {
   connection.read_line(max_line_size) catch :closed {
     if connection.buffered_size() == 0 { return none }
+
+    // Without a line ending, one byte too many gets past the listener's own check.
+    if connection.buffered_size() > max_line_size { fail listener.EndReason.too_long }
     connection.read_some(max_line_size)
   }
 }

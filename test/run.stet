@@ -18,6 +18,7 @@ fn main() {
 
   check_example(port)
   check_unfinished_piece(port)
+  check_longest_last_line(port)
   check_largest_bars(port)
   check_long_piece(port)
 
@@ -52,6 +53,20 @@ fn check_example(port: net.Port) {
 fn check_unfinished_piece(port: net.Port) {
   reply = exchange(port, "transpose C to D\n")
   if not reply.ends_with("error line 2: expected 'end'\n") { panic("wrong reply: {reply}") }
+}
+
+// A last line that has no ending is answered whole or refused whole, and is never cut in two.
+fn check_longest_last_line(port: net.Port) {
+  start = "transpose C to C\nvoice alto comfortable C4-C5 outer C4-C5\n"
+  answered = "moving 0 semitones\nkey C (no signs)\nok\n"
+  bar = "alto: C4/1=".pad_end(4096, 'a')
+  if exchange(port, "{start}{bar}") != "{answered}bar 1 {bar} |\nerror line 4: expected 'end'\n" {
+    panic("a last line of 4096 bytes wasn't answered")
+  }
+
+  if exchange(port, "{start}{bar}h") != "{answered}error line 3: over 4096 bytes\n" {
+    panic("a last line of 4097 bytes wasn't refused")
+  }
 }
 
 // The most voices, and nearly a megabyte of the longest lines.
