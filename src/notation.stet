@@ -1,6 +1,6 @@
 // Notes as they're written, such as `F#4/8.~=ma` and the rest `r/4`.
 import ./pitch { Alteration, Step }
-import ./rhythm { Rhythm }
+import ./rhythm { Rhythm, rhythm_text }
 
 // A note's place on the staff, and the accidental in front of it, if it has one. What it sounds
 // like depends on the key and the bar.
@@ -9,7 +9,63 @@ pub data Head { step: Step, accidental: Alteration? = none }
 // A rest has no head. `is_tied` joins a note to the next.
 pub data Note { head: Head?, rhythm: Rhythm, is_tied: Bool = false, lyric: Text? = none }
 
+// The notation, as README.md gives it. A note is its head, a "/", and then all that's to stay the
+// same in every key.
+pub spec fn note_text(note: Note) -> [u8] { head_text(note.head) + "/" + rhythm_and_lyric(note) }
+
+spec fn head_text(head: Head?) -> [u8] {
+  Head { step, accidental } = head else return "r"
+  ["CDEFGAB"[step.floor_mod(7)]] + accidental_text(accidental) + signed_decimal(step.floor_div(7))
+}
+
+spec fn accidental_text(accidental: Alteration?) -> [u8] {
+  amount = accidental else return ""
+  if amount == 0 { return "n" }
+  if amount > 0 { repeated_byte('#', amount) } else { repeated_byte('b', -amount) }
+}
+
+spec fn rhythm_and_lyric(note: Note) -> [u8] {
+  if note.lyric is some(lyric) { length_text(note) + "=" + lyric } else { length_text(note) }
+}
+
+spec fn length_text(note: Note) -> [u8] {
+  if note.is_tied { rhythm_text(note.rhythm) + "~" } else { rhythm_text(note.rhythm) }
+}
+
+// A note's text comes apart where it was joined, whatever its lyric holds.
+proof fn comes_apart(note: Note) {
+  spec music = head_text(note.head) + "/" + length_text(note)
+  claim note_text(note).cut('=').0 == music
+  claim (note_text(note).cut('=').1 is none) == (note.lyric is none)
+  claim if note.lyric is some(lyric) { note_text(note).cut('=').1 is some(rest) and rest == lyric }
+  claim music.cut('/').0 == head_text(note.head) and music.cut('/').1 == some(length_text(note))
+  claim length_text(note).ends_with("~") == note.is_tied
+
+  prove every byte in head_text(note.head) { byte != '=' and byte != '/' }
+  prove every byte in rhythm_text(note.rhythm) { byte != '=' and byte != '~' }
+  prove not music.has('=')
+  cut_join(head_text(note.head), '/', length_text(note))
+  cut_join(music, '=', "")
+  if note.lyric is some(lyric) { cut_join(music, '=', lyric) }
+}
+
+// What a member may send. A reply can have other octaves, and more signs.
+pub spec fn can_be_sent(note: Note) -> Bool {
+  head = note.head else return not note.is_tied and note.lyric is none
+  is_usual(head)
+}
+
+spec fn is_usual(head: Head) -> Bool { 0 <= head.step < 70 and -3 <= (head.accidental else 0) <= 3 }
+
 pub fn parse_note(word: Str) -> Note? {
+  // Every byte of the word is in the note, and no note that may be sent is refused or misread.
+  claim if result is some(note) { word == note_text(note) and can_be_sent(note) }
+  claim every note: Note {
+    if word == note_text(note) and can_be_sent(note) { result == note }
+  } by {
+    comes_apart(note)
+  }
+
   (music, lyric) = word.cut('=')
   (place, after_place) = music.cut('/')
   length = try after_place
@@ -24,6 +80,11 @@ pub fn parse_note(word: Str) -> Note? {
 
 // Reads a letter, an optional accidental and an octave from 0 to 9, such as "C4" or "Bb3".
 pub fn parse_head(word: Str) -> Head? {
+  claim if result is some(head) { word == head_text(head) and is_usual(head) }
+  claim every head: Head {
+    if word == head_text(head) and is_usual(head) { result == head }
+  }
+
   letter = try pitch.parse_letter(try word.get(0))
   octave = try word[word.size - 1].to_digit(10)
   step = 7 * Int(octave) + letter
@@ -43,6 +104,8 @@ table parse_signs(signs: Str) -> Alteration? {
 }
 
 pub fn Head.written(self) -> Text {
+  claim result == head_text(self)
+
   signs: Text = match @accidental {
     none => ""
     some(0) => "n"
@@ -53,6 +116,8 @@ pub fn Head.written(self) -> Text {
 }
 
 pub fn Note.written(self) -> Text {
+  claim result == note_text(self)
+
   var word = "{@head?.written() else "r"}/{@rhythm.written()}"
   if @is_tied { word.add("~") }
   if @lyric is some(lyric) { word.add("={lyric}") }

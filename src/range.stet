@@ -1,6 +1,6 @@
 // What a voice can sing, and the marks on the notes that it can't.
 import ./key { Key }
-import ./notation { Note }
+import ./notation { Note, note_text }
 import ./pitch { Pitch }
 import ./spelling { sung }
 
@@ -33,9 +33,9 @@ pub fn mark_unreachable(key: Key, bar: [Note], outer: Range) -> List<Text> {
   claim every at in 0..bar.size {
     if sung(:by_the_book, key, bar, at) is some(semitone)
         and (semitone < outer.lowest or semitone > outer.highest) {
-      result[at] == "!" + bar[at].written()
+      result[at] == "!" + note_text(bar[at])
     } else {
-      result[at] == bar[at].written()
+      result[at] == note_text(bar[at])
     }
   }
 

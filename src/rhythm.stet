@@ -18,8 +18,18 @@ pub type Dots = Int where 0 <= it <= max_dots
 
 pub data Rhythm { division: Division, dots: Dots = 0 }
 
+// How a length is written: its number, and then its dots.
+pub spec fn rhythm_text(rhythm: Rhythm) -> [u8] {
+  signed_decimal(rhythm.division) + repeated_byte('.', rhythm.dots)
+}
+
 // Reads a length such as "4" or "8.".
 pub fn parse_rhythm(word: Str) -> Rhythm? {
+  claim if result is some(rhythm) { word == rhythm_text(rhythm) }
+  claim every rhythm: Rhythm {
+    if word == rhythm_text(rhythm) { result == rhythm }
+  }
+
   digits = word.trim_end_chars(".")
   Rhythm {
     division: try Division.of(try parse_number(digits)),
@@ -29,11 +39,17 @@ pub fn parse_rhythm(word: Str) -> Rhythm? {
 
 // Only the plain way to write a number is accepted, so that a rhythm goes back exactly as it came.
 fn parse_number(digits: Str) -> Int? {
+  claim every number: Int { (result == number) == (digits == signed_decimal(number)) }
+
   number = try digits.to_int()
   if "{number}" == digits { number } else { none }
 }
 
-pub fn Rhythm.written(self) -> Text { "{@division}{".".repeat(@dots)}" }
+pub fn Rhythm.written(self) -> Text {
+  claim result == rhythm_text(self)
+
+  "{@division}{".".repeat(@dots)}"
+}
 
 pub fn Rhythm.ticks(self) -> Ticks {
   claim result > 0

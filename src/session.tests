@@ -46,6 +46,23 @@ test "each bar comes back with its number, and its accidentals end with it" {
     == ["bar 1 alto: G#4/2=Mu G4/2=i- |", "bar 2 alto: G4/2=sa r/2 |"]
 }
 
+fn check_lyric(lyric: Str) {
+  expect sing("alto: C4/2={lyric} C6/2~={lyric}")
+    == ["bar 1 alto: D4/2={lyric} !D6/2~={lyric} | too-high"]
+}
+
+test "a lyric keeps its punctuation, wherever that stands" {
+  for byte in u8('!')..='~' {
+    mark = Char(byte)
+    check_lyric("{mark}")
+    check_lyric("{mark}õn{mark}{mark}ne{mark}")
+  }
+}
+
+test "a lyric keeps its letters as they were typed" {
+  check_lyric(each("ÕÄÖÜŠŽ", "o\u{303}", "ja\u{a0}ma\u{a0}", "sa\u{203f}o", "ра\u{ad}", "„isa…“"))
+}
+
 test "the notes outside the outer range are marked, by how they sound" {
   expect sing("alto: G3/2 D5/2") == ["bar 1 alto: A3/2 E5/2 |"]
   expect sing("alto: D#5/2 D5/2") == ["bar 1 alto: !E#5/2 !E5/2 | too-high"]
