@@ -2,8 +2,8 @@
 // model keeps every note, reads accidentals by looking back, and calls nothing of the server's.
 import ./session { Session }
 
-type Signature = Int where -7 <= it <= 7  // sharps, or minus the flats
-type Height = Int where 26 <= it <= 38    // letters above C0, so A3 to F5
+type Tonic = Int where -8 <= it <= 12   // fifths above C, so Fb to B#
+type Height = Int where 26 <= it <= 38  // letters above C0, so A3 to F5
 type Sign = Int where -2 <= it <= 2
 type Event = note(Height, Sign?) | rest
 
@@ -19,14 +19,55 @@ table Voice | ranges: Str                       | comfortable: (Int, Int) | oute
   alto      | "comfortable Bb3-F#4 outer A3-D5" | (46, 54)                | (45, 62)
 }
 
-type Line = bar(Voice, List<(Event, Length)>) | change_key(Signature)
+type Way = nearest | up | down
+type Line = bar(Voice, List<(Event, Length)>) | change_key(Tonic, is_minor: Bool)
+
+data Request { from: Tonic, to: Tonic, is_minor: Bool, way: Way }
 
 data Heard { height: Int, semitone: Int }
 data Sung { semitone: Int?, eighths: Int, bar: Int }
 
-const major_keys = "Cb Gb Db Ab Eb Bb F C G D A E B F# C#"
+// A key, whose tonic is counted in fifths above C. A moved key can be any distance away.
+data Scale { tonic: Int, is_minor: Bool }
 
-fn key_name(signature: Int) -> Text { copy major_keys.words().list()[signature + 7] }
+// Returns the number of sharps, or minus the number of flats.
+fn Scale.signature(self) -> Int {
+  if @is_minor { @tonic - 3 } else { @tonic }
+}
+
+fn Scale.up(self, fifths: Int) -> Scale { Scale { ..self, tonic: @tonic + fifths } }
+
+fn Scale.name(self) -> Text {
+  name = Char("FCGDAEB"[(@tonic + 1).floor_mod(7)])
+  "{name}{sharps_or_flats((@tonic + 1).floor_div(7))}{if @is_minor { "m" } else { "" }}"
+}
+
+fn Scale.line(self) -> Text {
+  order = if @signature() > 0 { "F C G D A E B" } else { "B E A D G C F" }
+  signs = order.words()
+    .list()
+    .first_items(@signature().abs())
+    .map(name => "{name}{sharps_or_flats(by_signature(@signature(), name))}")
+  "key {@name()} ({if signs.is_empty() { "no signs" } else { signs.join(" ") }})\n"
+}
+
+fn sharps_or_flats(count: Int) -> Text { "#".repeat(count) + "b".repeat(-count) }
+
+// Returns the move in semitones and in letters. A fifth is seven semitones and four letters.
+fn Request.distance(self) -> (Int, Int) {
+  fifths = @to - @from
+  moves = List
+    .filled_by(25, at => at - 12)
+    .filter(shift => (shift - 7 * fifths) % 12 == 0)
+    .map(shift => (shift, 4 * fifths + 7 * ((shift - 7 * fifths) / 12)))
+  chosen = match @way {
+    :nearest => moves.min_by(((shift, _)) => (shift.abs(), shift))
+    :up => moves.first_where(move => move > (0, 0))
+    :down => moves.last_where(move => move < (0, 0))
+  }
+
+  chosen else panic("no move")
+}
 
 fn letter(height: Int) -> Text { copy "CDEFGAB"[height % 7..height % 7 + 1] }
 
@@ -39,7 +80,7 @@ fn event_text(event: Event) -> Text {
 // Returns what a signature, which may have more than seven signs, does to a letter.
 fn by_signature(signature: Int, name: Str) -> Int {
   order = if signature > 0 { "FCGDAEB" } else { "BEADGCF" }
-  order.repeat(4)[..signature.abs()].count(name) * signature.sign()
+  order.repeat(5)[..signature.abs()].count(name) * signature.sign()
 }
 
 // Sings a bar from its text, as "F#4" or "r" for each note.
@@ -114,96 +155,153 @@ fn marks_for(voice: Voice, part: [Sung], number: Int, shift: Int) -> Text {
   marks
 }
 
-fn choir_strain(parts: [List<Sung>], shift: Int) -> (Int, Int, Int) {
-  var unreachable = 0, long_high = 0, uncomfortable = 0
-  for voice in Voice.all {
-    part = parts[Int(voice)]
-    unreachable += part.count(note => is_outside(note.semitone, shift, voice.outer))
-    long_high += high_passages(voice, part, shift)
-      .map(notes => eighths_in(notes))
-      .filter(total => total >= 16)
-      .sum()
-    uncomfortable += eighths_in(
-      part.filter(note => is_outside(note.semitone, shift, voice.comfortable))
-    )
+// Returns the unreachable notes, the time in long high passages, and the uncomfortable time.
+fn part_strain(voice: Voice, part: [Sung], shift: Int) -> (Int, Int, Int) {
+  passages = high_passages(voice, part, shift).map(notes => eighths_in(notes))
+  (
+    part.count(note => is_outside(note.semitone, shift, voice.outer)),
+    passages.filter(total => total >= 16).sum(),
+    eighths_in(part.filter(note => is_outside(note.semitone, shift, voice.comfortable))),
+  )
+}
+
+fn strain_text(strain: (Int, Int, Int)) -> Text {
+  "unreachable:{strain.0} long-high:{fraction(strain.1)} uncomfortable:{fraction(strain.2)}"
+}
+
+data Staff { notes: List<Sung> = [], bar_count: Int = 0 }
+
+// A piece as the model knows it, and the session that it's being sent to.
+data Rehearsal {
+  conversation: Session = Session(),
+  request: Request,
+  keys: List<Scale>,  // as they're written, and in order
+  staves: List<Staff> = [Staff {}, Staff {}],
+}
+
+fn Rehearsal.send(edit self, line: Str) -> Text { @conversation.answer(line).text }
+
+fn Rehearsal.shift(self) -> Int { @request.distance().0 }
+
+fn Rehearsal.fifths(self) -> Int { @request.to - @request.from }
+
+fn Rehearsal.begin(edit self) {
+  (from, to) = (@keys[0], @keys[0].up(@fifths()))
+  way = if @request.way is :nearest { "" } else { @request.way.name }
+  moving = ["moving down", "moving", "moving up"][@shift().sign() + 1]
+  plural = if @shift().abs() == 1 { "" } else { "s" }
+  expect @send("transpose {from.name()} to {to.name()} {way}")
+    == "{moving} {@shift().abs()} semitone{plural}\n{to.line()}"
+  for voice in Voice.all { expect @send("voice {voice.name} {voice.ranges}") == "ok\n" }
+}
+
+fn Rehearsal.change_key(edit self, written: Scale) {
+  @keys.push(written)
+  expect @send("key {written.name()}") == written.up(@fifths()).line()
+}
+
+fn Rehearsal.add_bar(edit self, voice: Voice, events: [(Event, Length)]) {
+  heads = events.map(((event, _)) => event_text(event))
+  tails = List.filled_by(
+    events.size,
+    at => "{events[at].1.written}{if heads[at] == "r" { "" } else { "=õ{at}!" }}",
+  )
+  words = List.filled_by(events.size, at => "{heads[at]}/{tails[at]}")
+  reply = @send("{voice.name}: {words.join(" ")}")
+
+  (shift, letters_up) = @request.distance()
+  signature = @keys[@keys.size - 1].signature()
+  new_signature = signature + @fifths()
+  edit staff = @staves[Int(voice)]
+  staff.bar_count += 1
+  number = staff.bar_count
+
+  (music, marks) = (reply.strip_prefix("bar {number} {voice.name}:") else panic("{reply}")).cut('|')
+  returned = music.words().list()
+  expect returned.map(word => word.cut('/').1 else "").join(" ") == tails.join(" ")
+  after = sight_read(new_signature, returned.map(word => copy word.trim_prefix("!").cut('/').0))
+  for at, before in sight_read(signature, heads) {
+    expect after[at] == before.map(heard => Heard {
+      height: heard.height + letters_up,
+      semitone: heard.semitone + shift,
+    })
+
+    expect returned[at].starts_with("!") == is_outside(before?.semitone, shift, voice.outer)
+    staff.notes.push(Sung {
+      semitone: before?.semitone,
+      eighths: events[at].1.eighths,
+      bar: number,
+    })
   }
 
-  (unreachable, long_high, uncomfortable)
+  expect marks == "{marks_for(voice, staff.notes, number, shift)}\n"
 }
 
-// Checks a line such as "kinder C to Bb down | unreachable:0 …".
-fn check_trial(line: Str, from: Signature, shift: Int, parts: [List<Sung>]) {
-  (unreachable, long_high, uncomfortable) = choir_strain(parts, shift)
-  direction = if shift > 0 { " up" } else if shift < 0 { " down" } else { "" }
-  to = line.words().list()[3]
-  expect line.cut(' ').1
-    == "{key_name(from)} to {to}{direction} | unreachable:{unreachable}"
-      + " long-high:{fraction(long_high)} uncomfortable:{fraction(uncomfortable)}"
-  signature = (major_keys.words().list().find(to) else panic("not a usual key")) - 7
-  expect (7 * (signature - from) - shift) % 12 == 0
+fn Rehearsal.choir_strain(self, shift: Int) -> (Int, Int, Int) {
+  parts = Voice.all.map(voice => part_strain(voice, @staves[Int(voice)].notes, shift))
+  (parts.sum(part => part.0), parts.sum(part => part.1), parts.sum(part => part.2))
 }
 
-test "a whole piece agrees with the model" (from: Signature, to: Signature, lines: List<Line>) {
-  // Each sharp more is a fifth up, which is four letters and seven semitones.
-  fifths = to - from
-  shift = (7 * fifths + 6).floor_mod(12) - 6
-  letters_up = 4 * fifths + 7 * ((shift - 7 * fifths) / 12)
+// Returns how far, in fifths, the key that's suggested for `shift` is from the written one.
+fn Rehearsal.easiest_fifths(self, shift: Int) -> Int {
+  if shift % 12 == 0 { return 0 }
+  spellings = List
+    .filled_by(15, at => at - 7 - @keys[0].signature())
+    .filter(fifths => (7 * fifths - shift) % 12 == 0)
+  spellings.min_by(fifths => (@most_signs(fifths), fifths)) else panic("no spelling")
+}
 
-  var conversation = Session(), signature = from
-  var parts: List<List<Sung>> = [[], []], bar_counts = [0, 0]
-  _ = conversation.answer("transpose {key_name(from)} to {key_name(to)}")
-  for voice in Voice.all { _ = conversation.answer("voice {voice.name} {voice.ranges}") }
+fn Rehearsal.most_signs(self, fifths: Int) -> Int {
+  @keys.map(scale => scale.up(fifths).signature().abs()).max() else panic("no key")
+}
+
+// Returns words such as "C to Bb down | unreachable:0 …".
+fn Rehearsal.verdict(self, fifths: Int, shift: Int) -> Text {
+  way = [" down", "", " up"][shift.sign() + 1]
+  "{@keys[0].name()} to {@keys[0].up(fifths).name()}{way} | {strain_text(@choir_strain(shift))}"
+}
+
+fn Rehearsal.end(edit self) {
+  asked = @shift()
+  var summary = "asked {@verdict(@fifths(), asked)}\n"
+  kinder = List
+    .filled_by(25, at => (@choir_strain(at - 12), (at - 12 - asked).abs(), at - 12))
+    .filter(((strain, _, _)) => strain < @choir_strain(asked))
+    .sorted()
+  for (_, _, shift) in kinder.first_items(3) {
+    summary.add("kinder {@verdict(@easiest_fifths(shift), shift)}\n")
+  }
+
+  expect @send("end").lines()[2..].join("\n") == "{summary}done"
+}
+
+fn check_piece(request: Request, lines: [Line]) {
+  var piece = Rehearsal {
+    request,
+    keys: [Scale { tonic: request.from, is_minor: request.is_minor }],
+  }
+
+  piece.begin()
   for line in lines {
     match line {
-      :change_key(next) => {
-        signature = next
-        _ = conversation.answer("key {key_name(next)}")
-      }
-      :bar(voice, events) => {
-        bar_counts[Int(voice)] += 1
-        number = bar_counts[Int(voice)]
-        heads = events.map(((event, _)) => event_text(event))
-        tails = List.filled_by(
-          events.size,
-          at => "{events[at].1.written}{if heads[at] == "r" { "" } else { "=õ{at}!" }}",
-        )
-        words = List.filled_by(events.size, at => "{heads[at]}/{tails[at]}")
-        reply = conversation.answer("{voice.name}: {words.join(" ")}").text
-        (music, marks) =
-          (reply.strip_prefix("bar {number} {voice.name}:") else panic("{reply}")).cut('|')
-
-        returned = music.words().list()
-        expect returned.map(word => word.cut('/').1 else "").join(" ") == tails.join(" ")
-        after = sight_read(
-          signature + fifths,
-          returned.map(word => copy word.trim_prefix("!").cut('/').0),
-        )
-        for at, before in sight_read(signature, heads) {
-          expect after[at] == before.map(heard => Heard {
-            height: heard.height + letters_up,
-            semitone: heard.semitone + shift,
-          })
-
-          expect returned[at].starts_with("!") == is_outside(before?.semitone, shift, voice.outer)
-          parts[Int(voice)].push(Sung {
-            semitone: before?.semitone,
-            eighths: events[at].1.eighths,
-            bar: number,
-          })
-        }
-
-        expect marks == "{marks_for(voice, parts[Int(voice)], number, shift)}\n"
-      }
+      :change_key(tonic, is_minor) => piece.change_key(Scale { tonic, is_minor })
+      :bar(voice, events) => piece.add_bar(voice, events)
     }
   }
 
-  summary = conversation.answer("end").text
-  check_trial(summary.lines()[2], from, shift, parts)
-  kinder = List
-    .filled_by(25, at => at - 12)
-    .filter(other => choir_strain(parts, other) < choir_strain(parts, shift))
-    .sorted_by(other => (choir_strain(parts, other), (other - shift).abs(), other))
-  suggested = summary.lines().filter(line => line.starts_with("kinder "))
-  expect suggested.size == min(kinder.size, 3)
-  for at, line in suggested { check_trial(line, from, kinder[at], parts) }
+  piece.end()
+}
+
+test "a whole piece agrees with the model" (request: Request, lines: List<Line>) {
+  check_piece(request, lines)
+}
+
+test "every request that can be written agrees with the model" {
+  (is_minor, way) = (each(false, true), each(Way.all))
+  for from in -8..=12 {
+    for to in -8..=12 {
+      bar: Line = :bar(:alto, [(:note(30, none), :whole), (:note(37, 1), :whole)])
+      check_piece(Request { from, to, is_minor, way }, [bar])
+    }
+  }
 }

@@ -235,6 +235,14 @@ test "kinder keys are suggested for the choir as a whole" {
   ]
 }
 
+test "a suggested key is spelled to suit all of the piece's keys" {
+  // Db has fewer signs than C#, but it would take Ab to Bbb.
+  bar = "alto: B3/2 B4/2"
+  strain = "unreachable:0 long-high:0 uncomfortable:0"
+  expect sing("{bar}\nend").has("kinder C to Db up | {strain}")
+  expect sing("{bar}\nkey Ab\nkey C\nend").has("kinder C to C# up | {strain}")
+}
+
 test "nothing is suggested when no key is kinder" {
   expect sing("alto: G4/1\nend").last_items(2)
     == ["asked C to D up | unreachable:0 long-high:0 uncomfortable:0", "done"]
