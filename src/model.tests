@@ -7,11 +7,33 @@ type Height = Int where 26 <= it <= 38  // letters above C0, so A3 to F5
 type Sign = Int where -2 <= it <= 2
 type Event = note(Height, Sign?) | rest
 
-table Length | written: Str | eighths: Int {
-  eighth     | "8"          | 1
-  quarter    | "4"          | 2
-  dotted     | "2."         | 6
-  whole      | "1"          | 8
+// The model counts time in units, of which a whole note has this many.
+const whole = 1680
+
+table Length  | written: Str | units: Int {
+  sixteenth   | "16"         | 105
+  eighth      | "8"          | 210
+  quarter     | "4"          | 420
+  two_dots    | "4.."        | 735
+  half        | "2"          | 840
+  dotted      | "2."         | 1260
+  whole_note  | "1"          | 1680
+  breve       | "0"          | 3360
+  triplet     | "12"         | 140
+  big_triplet | "3"          | 560
+  quintuplet  | "20"         | 84
+  septuplet   | "7."         | 360
+}
+
+table Meter   | written: Str | units: Int {
+  one_eighth  | "1/8"        | 210
+  one_quarter | "1/4"        | 420
+  one_third   | "2/6"        | 560
+  waltz       | "3/4"        | 1260
+  jig         | "6/8"        | 1260
+  five_eight  | "5/8"        | 1050
+  cut_time    | "2/2"        | 1680
+  alla_breve  | "4/2"        | 3360
 }
 
 table Voice | ranges: Str                       | comfortable: (Int, Int) | outer: (Int, Int) {
@@ -20,12 +42,16 @@ table Voice | ranges: Str                       | comfortable: (Int, Int) | oute
 }
 
 type Way = nearest | up | down
-type Line = bar(Voice, List<(Event, Length)>) | change_key(Tonic, is_minor: Bool)
+
+type Line =
+  | bar(Voice, List<(Event, Length)>)
+  | change_key(Tonic, is_minor: Bool)
+  | change_time(Meter)
 
 data Request { from: Tonic, to: Tonic, is_minor: Bool, way: Way }
 
 data Heard { height: Int, semitone: Int }
-data Sung { semitone: Int?, eighths: Int, bar: Int }
+data Sung { semitone: Int?, units: Int, bar: Int }
 
 // A key, whose tonic is counted in fifths above C. A moved key can be any distance away.
 data Scale { tonic: Int, is_minor: Bool }
@@ -115,7 +141,8 @@ fn high_passages(voice: Voice, part: [Sung], shift: Int) -> List<List<Sung>> {
   var passages = List<List<Sung>>(), last_high: Int? = none
   for at, note in part {
     if not is_outside(note.semitone, shift, (0, voice.comfortable.1)) { continue }
-    goes_on = last_high is some(last) and part[last + 1..at].sum(between => between.eighths) < 2
+    goes_on =
+      last_high is some(last) and part[last + 1..at].sum(between => between.units) < whole / 4
     if not goes_on { passages.push([]) }
     passages[passages.size - 1].push(note)
     last_high = at
@@ -124,20 +151,20 @@ fn high_passages(voice: Voice, part: [Sung], shift: Int) -> List<List<Sung>> {
   passages
 }
 
-fn eighths_in(notes: [Sung]) -> Int { notes.sum(note => note.eighths) }
+fn units_in(notes: [Sung]) -> Int { notes.sum(note => note.units) }
 
-fn fraction(eighths: Int) -> Text {
-  if eighths % 8 == 0 { return "{eighths / 8}" }
-  if eighths % 4 == 0 { return "{eighths / 4}/2" }
-  if eighths % 2 == 0 { "{eighths / 2}/4" } else { "{eighths}/8" }
+fn fraction(units: Int) -> Text {
+  var below = 1
+  while units * below % whole != 0 { below += 1 }
+  if below == 1 { "{units / whole}" } else { "{units * below / whole}/{below}" }
 }
 
 // Returns the marks for bar `number`, which is the last so far.
-fn marks_for(voice: Voice, part: [Sung], number: Int, shift: Int) -> Text {
+fn marks_for(voice: Voice, part: [Sung], number: Int, proper: Int, shift: Int) -> Text {
   bar = part.filter(note => note.bar == number)
   var marks = ""
-  if eighths_in(bar) < 8 { marks.add(" short:{fraction(8 - eighths_in(bar))}") }
-  if eighths_in(bar) > 8 { marks.add(" long:{fraction(eighths_in(bar) - 8)}") }
+  if units_in(bar) < proper { marks.add(" short:{fraction(proper - units_in(bar))}") }
+  if units_in(bar) > proper { marks.add(" long:{fraction(units_in(bar) - proper)}") }
   if bar.any(note => is_outside(note.semitone, shift, (0, voice.outer.1))) {
     marks.add(" too-high")
   }
@@ -149,7 +176,7 @@ fn marks_for(voice: Voice, part: [Sung], number: Int, shift: Int) -> Text {
   for passage in high_passages(voice, part, shift) {
     mark = " high-passage:{passage[0].bar}-{number}"
     is_here = passage.any(note => note.bar == number)
-    if is_here and eighths_in(passage) >= 16 and not marks.contains(mark) { marks.add(mark) }
+    if is_here and units_in(passage) >= 2 * whole and not marks.contains(mark) { marks.add(mark) }
   }
 
   marks
@@ -157,11 +184,11 @@ fn marks_for(voice: Voice, part: [Sung], number: Int, shift: Int) -> Text {
 
 // Returns the unreachable notes, the time in long high passages, and the uncomfortable time.
 fn part_strain(voice: Voice, part: [Sung], shift: Int) -> (Int, Int, Int) {
-  passages = high_passages(voice, part, shift).map(notes => eighths_in(notes))
+  passages = high_passages(voice, part, shift).map(notes => units_in(notes))
   (
     part.count(note => is_outside(note.semitone, shift, voice.outer)),
-    passages.filter(total => total >= 16).sum(),
-    eighths_in(part.filter(note => is_outside(note.semitone, shift, voice.comfortable))),
+    passages.filter(total => total >= 2 * whole).sum(),
+    units_in(part.filter(note => is_outside(note.semitone, shift, voice.comfortable))),
   )
 }
 
@@ -176,6 +203,8 @@ data Rehearsal {
   conversation: Session = Session(),
   request: Request,
   keys: List<Scale>,  // as they're written, and in order
+  pickup: Meter?,
+  meter: Meter = :cut_time,
   staves: List<Staff> = [Staff {}, Staff {}],
 }
 
@@ -193,11 +222,17 @@ fn Rehearsal.begin(edit self) {
   expect @send("transpose {from.name()} to {to.name()} {way}")
     == "{moving} {@shift().abs()} semitone{plural}\n{to.line()}"
   for voice in Voice.all { expect @send("voice {voice.name} {voice.ranges}") == "ok\n" }
+  if @pickup is some(pickup) { expect @send("pickup {pickup.written}") == "ok\n" }
 }
 
 fn Rehearsal.change_key(edit self, written: Scale) {
   @keys.push(written)
   expect @send("key {written.name()}") == written.up(@fifths()).line()
+}
+
+fn Rehearsal.change_time(edit self, meter: Meter) {
+  @meter = meter
+  expect @send("time {meter.written}") == "ok\n"
 }
 
 fn Rehearsal.add_bar(edit self, voice: Voice, events: [(Event, Length)]) {
@@ -213,8 +248,9 @@ fn Rehearsal.add_bar(edit self, voice: Voice, events: [(Event, Length)]) {
   signature = @keys[@keys.size - 1].signature()
   new_signature = signature + @fifths()
   edit staff = @staves[Int(voice)]
+  proper = if staff.bar_count == 0 { @pickup else @meter } else { @meter }
+  number = staff.bar_count + Int(@pickup is none)
   staff.bar_count += 1
-  number = staff.bar_count
 
   (music, marks) = (reply.strip_prefix("bar {number} {voice.name}:") else panic("{reply}")).cut('|')
   returned = music.words().list()
@@ -227,14 +263,10 @@ fn Rehearsal.add_bar(edit self, voice: Voice, events: [(Event, Length)]) {
     })
 
     expect returned[at].starts_with("!") == is_outside(before?.semitone, shift, voice.outer)
-    staff.notes.push(Sung {
-      semitone: before?.semitone,
-      eighths: events[at].1.eighths,
-      bar: number,
-    })
+    staff.notes.push(Sung { semitone: before?.semitone, units: events[at].1.units, bar: number })
   }
 
-  expect marks == "{marks_for(voice, staff.notes, number, shift)}\n"
+  expect marks == "{marks_for(voice, staff.notes, number, proper.units, shift)}\n"
 }
 
 fn Rehearsal.choir_strain(self, shift: Int) -> (Int, Int, Int) {
@@ -275,9 +307,10 @@ fn Rehearsal.end(edit self) {
   expect @send("end").lines()[2..].join("\n") == "{summary}done"
 }
 
-fn check_piece(request: Request, lines: [Line]) {
+fn check_piece(request: Request, pickup: Meter?, lines: [Line]) {
   var piece = Rehearsal {
     request,
+    pickup,
     keys: [Scale { tonic: request.from, is_minor: request.is_minor }],
   }
 
@@ -285,6 +318,7 @@ fn check_piece(request: Request, lines: [Line]) {
   for line in lines {
     match line {
       :change_key(tonic, is_minor) => piece.change_key(Scale { tonic, is_minor })
+      :change_time(meter) => piece.change_time(meter)
       :bar(voice, events) => piece.add_bar(voice, events)
     }
   }
@@ -292,16 +326,16 @@ fn check_piece(request: Request, lines: [Line]) {
   piece.end()
 }
 
-test "a whole piece agrees with the model" (request: Request, lines: List<Line>) {
-  check_piece(request, lines)
+test "a whole piece agrees with the model" (request: Request, pickup: Meter?, lines: List<Line>) {
+  check_piece(request, pickup, lines)
 }
 
 test "every request that can be written agrees with the model" {
   (is_minor, way) = (each(false, true), each(Way.all))
   for from in -8..=12 {
     for to in -8..=12 {
-      bar: Line = :bar(:alto, [(:note(30, none), :whole), (:note(37, 1), :whole)])
-      check_piece(Request { from, to, is_minor, way }, [bar])
+      bar: Line = :bar(:alto, [(:note(30, none), :whole_note), (:note(37, 1), :whole_note)])
+      check_piece(Request { from, to, is_minor, way }, none, [bar])
     }
   }
 }
