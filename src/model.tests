@@ -41,10 +41,22 @@ table Voice | ranges: Str                       | comfortable: (Int, Int) | oute
   alto      | "comfortable Bb3-F#4 outer A3-D5" | (46, 54)                | (45, 62)
 }
 
+table Lyric | written: Str {
+  wordless  | ""
+  empty     | "="
+  hyphen    | "=Õn-"
+  comma     | "=ne,"
+  notation  | "=!C4/4~=r"
+}
+
+data Entry { event: Event, length: Length, is_tied: Bool, lyric: Lyric }
+
+type Flaw = stray_ties | bad_word
 type Way = nearest | up | down
 
 type Line =
-  | bar(Voice, List<(Event, Length)>)
+  | bars(Voice, List<List<Entry>>)
+  | flawed_bar(Voice, List<Entry>, Flaw)
   | change_key(Tonic, is_minor: Bool)
   | change_time(Meter)
 
@@ -103,6 +115,20 @@ fn event_text(event: Event) -> Text {
   "{letter(height)}{signs}{height / 7}"
 }
 
+fn plain(event: Event, length: Length) -> Entry {
+  Entry { event, length, is_tied: false, lyric: :wordless }
+}
+
+fn Entry.tail(self) -> Text {
+  "{@length.written}{if @is_tied { "~" } else { "" }}{@lyric.written}"
+}
+
+fn white_semitone(height: Int) -> Int { 12 * (height / 7) + [0, 2, 4, 5, 7, 9, 11][height % 7] }
+
+fn Heard.name(self) -> Text {
+  "{letter(@height)}{sharps_or_flats(@semitone - white_semitone(@height))}{@height / 7}"
+}
+
 // Returns what a signature, which may have more than seven signs, does to a letter.
 fn by_signature(signature: Int, name: Str) -> Int {
   order = if signature > 0 { "FCGDAEB" } else { "BEADGCF" }
@@ -124,11 +150,8 @@ fn sight_read(signature: Int, heads: [Text]) -> List<Heard?> {
       by_signature(signature, head[..1])
     }
 
-    number = octave.to_int() else panic("no octave")
-    Heard {
-      height: 7 * number + index,
-      semitone: 12 * number + [0, 2, 4, 5, 7, 9, 11][index] + alteration,
-    }
+    height = 7 * (octave.to_int() else panic("no octave")) + index
+    Heard { height, semitone: white_semitone(height) + alteration }
   })
 }
 
@@ -196,7 +219,32 @@ fn strain_text(strain: (Int, Int, Int)) -> Text {
   "unreachable:{strain.0} long-high:{fraction(strain.1)} uncomfortable:{fraction(strain.2)}"
 }
 
-data Staff { notes: List<Sung> = [], bar_count: Int = 0 }
+// A note that's tied to one that hasn't come yet, as it was written and as it sounds.
+data Tie { event: Event, heard: Heard }
+
+data Staff {
+  notes: List<Sung> = [],
+  bar_count: Int = 0,
+  skipped_count: Int = 0,
+  wrong_length_count: Int = 0,
+  tie: Tie? = none,
+}
+
+// Returns what's wrong with the first tie that reaches another sound.
+fn Staff.follow_ties(edit self, bar: [Entry], heard: [Heard?]) -> Text? {
+  for at, entry in bar {
+    if @tie?.heard is some(from) {
+      to = heard[at] else return "{from.name()} is tied to a rest"
+      hint = if to.height == from.height { " (repeat the accidental)" } else { "" }
+      if to.semitone != from.semitone { return "{from.name()} is tied to {to.name()}{hint}" }
+    }
+
+    @tie = none
+    if entry.is_tied and heard[at] is some(note) { @tie = Tie { event: entry.event, heard: note } }
+  }
+
+  none
+}
 
 // A piece as the model knows it, and the session that it's being sent to.
 data Rehearsal {
@@ -209,6 +257,8 @@ data Rehearsal {
 }
 
 fn Rehearsal.send(edit self, line: Str) -> Text { @conversation.answer(line).text }
+
+fn Rehearsal.key(self) -> Scale { @keys[@keys.size - 1] }
 
 fn Rehearsal.shift(self) -> Int { @request.distance().0 }
 
@@ -235,38 +285,60 @@ fn Rehearsal.change_time(edit self, meter: Meter) {
   expect @send("time {meter.written}") == "ok\n"
 }
 
-fn Rehearsal.add_bar(edit self, voice: Voice, events: [(Event, Length)]) {
-  heads = events.map(((event, _)) => event_text(event))
-  tails = List.filled_by(
-    events.size,
-    at => "{events[at].1.written}{if heads[at] == "r" { "" } else { "=õ{at}!" }}",
-  )
-  words = List.filled_by(events.size, at => "{heads[at]}/{tails[at]}")
+// Without a flaw, the note after a tie is written as the tied one was. A barline can still make
+// that another pitch, which the server has to notice.
+fn Rehearsal.add_bar(edit self, voice: Voice, entries: [Entry], flaw: Flaw?) {
+  var bar = List<Entry>(), held = @staves[Int(voice)].tie?.event
+  for entry in entries {
+    event = if flaw == :stray_ties { entry.event } else { held else entry.event }
+    bar.push(if event is :rest { plain(:rest, entry.length) } else { Entry { ..entry, event } })
+    held = if bar[bar.size - 1].is_tied { event } else { none }
+  }
+
+  var words = bar.map(entry => "{event_text(entry.event)}/{entry.tail()}")
+  if flaw == :bad_word { words.insert(words.size / 2, "C4/11") }
   reply = @send("{voice.name}: {words.join(" ")}")
 
-  (shift, letters_up) = @request.distance()
-  signature = @keys[@keys.size - 1].signature()
-  new_signature = signature + @fifths()
+  heard = sight_read(@key().signature(), bar.map(entry => event_text(entry.event)))
   edit staff = @staves[Int(voice)]
-  proper = if staff.bar_count == 0 { @pickup else @meter } else { @meter }
   number = staff.bar_count + Int(@pickup is none)
   staff.bar_count += 1
+  broken_tie = staff.follow_ties(bar, heard)
+  reason: Text? = if flaw == :bad_word { "'C4/11' isn't a note or a rest" } else { broken_tie }
+  if reason is some(words_for_it) {
+    expect reply == "skipped {number} {voice.name}: {words_for_it}\n"
+    staff.skipped_count += 1
+    staff.tie = none
+    return
+  }
+
+  proper = if staff.bar_count == 1 { @pickup else @meter } else { @meter }
+  if bar.sum(entry => entry.length.units) != proper.units { staff.wrong_length_count += 1 }
+  for at, entry in bar {
+    staff.notes.push(Sung { semitone: heard[at]?.semitone, units: entry.length.units, bar: number })
+  }
 
   (music, marks) = (reply.strip_prefix("bar {number} {voice.name}:") else panic("{reply}")).cut('|')
+  @check_music(voice, bar, heard, music)
+  expect marks == "{marks_for(voice, @staves[Int(voice)].notes, number, proper.units, @shift())}\n"
+}
+
+fn Rehearsal.check_music(self, voice: Voice, bar: [Entry], heard: [Heard?], music: Str) {
+  (shift, letters_up) = @request.distance()
   returned = music.words().list()
-  expect returned.map(word => word.cut('/').1 else "").join(" ") == tails.join(" ")
-  after = sight_read(new_signature, returned.map(word => copy word.trim_prefix("!").cut('/').0))
-  for at, before in sight_read(signature, heads) {
-    expect after[at] == before.map(heard => Heard {
-      height: heard.height + letters_up,
-      semitone: heard.semitone + shift,
+  expect returned.map(word => copy word.cut('/').1 else "") == bar.map(entry => entry.tail())
+  after = sight_read(
+    @key().up(@fifths()).signature(),
+    returned.map(word => copy word.trim_prefix("!").cut('/').0),
+  )
+  for at, before in heard {
+    expect after[at] == before.map(note => Heard {
+      height: note.height + letters_up,
+      semitone: note.semitone + shift,
     })
 
     expect returned[at].starts_with("!") == is_outside(before?.semitone, shift, voice.outer)
-    staff.notes.push(Sung { semitone: before?.semitone, units: events[at].1.units, bar: number })
   }
-
-  expect marks == "{marks_for(voice, staff.notes, number, proper.units, shift)}\n"
 }
 
 fn Rehearsal.choir_strain(self, shift: Int) -> (Int, Int, Int) {
@@ -295,7 +367,15 @@ fn Rehearsal.verdict(self, fifths: Int, shift: Int) -> Text {
 
 fn Rehearsal.end(edit self) {
   asked = @shift()
-  var summary = "asked {@verdict(@fifths(), asked)}\n"
+  var summary = ""
+  for voice in Voice.all {
+    staff = @staves[Int(voice)]
+    summary.add("part {voice.name}: bars:{staff.bar_count} skipped:{staff.skipped_count}")
+    summary.add(" wrong-length:{staff.wrong_length_count}")
+    summary.add(" | {strain_text(part_strain(voice, staff.notes, asked))}\n")
+  }
+
+  summary.add("asked {@verdict(@fifths(), asked)}\n")
   kinder = List
     .filled_by(25, at => (@choir_strain(at - 12), (at - 12 - asked).abs(), at - 12))
     .filter(((strain, _, _)) => strain < @choir_strain(asked))
@@ -304,7 +384,7 @@ fn Rehearsal.end(edit self) {
     summary.add("kinder {@verdict(@easiest_fifths(shift), shift)}\n")
   }
 
-  expect @send("end").lines()[2..].join("\n") == "{summary}done"
+  expect @send("end") == "{summary}done\n"
 }
 
 fn check_piece(request: Request, pickup: Meter?, lines: [Line]) {
@@ -319,7 +399,8 @@ fn check_piece(request: Request, pickup: Meter?, lines: [Line]) {
     match line {
       :change_key(tonic, is_minor) => piece.change_key(Scale { tonic, is_minor })
       :change_time(meter) => piece.change_time(meter)
-      :bar(voice, events) => piece.add_bar(voice, events)
+      :bars(voice, bars) => for entries in bars { piece.add_bar(voice, entries, none) }
+      :flawed_bar(voice, entries, flaw) => piece.add_bar(voice, entries, flaw)
     }
   }
 
@@ -334,8 +415,8 @@ test "every request that can be written agrees with the model" {
   (is_minor, way) = (each(false, true), each(Way.all))
   for from in -8..=12 {
     for to in -8..=12 {
-      bar: Line = :bar(:alto, [(:note(30, none), :whole_note), (:note(37, 1), :whole_note)])
-      check_piece(Request { from, to, is_minor, way }, none, [bar])
+      bar: List<Entry> = [plain(:note(30, none), :whole_note), plain(:note(37, 1), :whole_note)]
+      check_piece(Request { from, to, is_minor, way }, none, [:bars(:alto, [bar])])
     }
   }
 }

@@ -194,6 +194,13 @@ test marks {
   "C6/1 | C6/1"                            => ["too-high", "too-high high-passage:1-2"]
 }
 
+test "tied notes count in full toward the strain" {
+  expect sing("alto: E5/1~\nalto: E5/2~ E5/2\nend")[1..3] == [
+    "bar 2 alto: !F5/2~ !F5/2 | too-high high-passage:1-2",
+    "part alto: bars:2 skipped:0 wrong-length:0 | unreachable:3 long-high:2 uncomfortable:2",
+  ]
+}
+
 test "a passage is followed through other voices' bars" {
   soprano = "voice soprano comfortable C4-F5 outer A3-A5"
   expect sing("{soprano}\nalto: C5/1\nsoprano: C5/1\nsoprano: C5/1\nalto: C5/1").last_items(2)
