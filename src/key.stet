@@ -1,5 +1,5 @@
 // Keys, their signatures, and the interval from one to another.
-import ./pitch { Alteration, Interval, Pitch, Step, natural_semitone, spelled_at }
+import ./pitch { Alteration, Interval, Pitch, Step, natural_semitone, spelled_at, white_key }
 
 // A mode's scale is spaced like the white keys from `white_tonic` up, which is C or A.
 pub table Mode | white_tonic: Step | suffix: Str {
@@ -66,6 +66,10 @@ pub fn Key.signature(self) -> List<Pitch> {
 }
 
 pub fn Key.moved(self, interval: Interval) -> Key {
+  claim result.mode == @mode and result.tonic.step == @tonic.step + interval.steps
+  claim white_key(result.tonic.step) + result.tonic.alteration
+    == white_key(@tonic.step) + @tonic.alteration + interval.semitones
+
   Key { tonic: @tonic.moved(interval), mode: @mode }
 }
 

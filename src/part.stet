@@ -6,18 +6,20 @@ import ./pitch { Interval, Pitch }
 import ./range { Ranges }
 import ./refusal { Refusal }
 import ./rhythm { Ticks }
-import ./spelling
+import ./rules { has_range_marks, is_sent_back, tells_length }
+import ./spelling { sung }
 import ./strain { Gauge, Sound, Strain }
 
 pub type Part {
-  ranges: Ranges,
-  interval: Interval,
+  pub readonly ranges: Ranges,
+  pub readonly interval: Interval,
   gauges: Map<Shift, Gauge>,  // With one for every shift, no bar has to be kept.
   pub readonly bar_count: Int = 0,
   pub readonly skipped_count: Int = 0,
   pub readonly wrong_length_count: Int = 0,
   open_tie: Pitch? = none,  // the last bar's final note, if it's tied over the barline
 }
+  claim every method { @ranges == old @ranges and @interval == old @interval }
 
 // Where a bar falls in the score: its number, the key that it's written in, and its proper length.
 pub data Place { number: Int, key: Key, length: Ticks }
@@ -30,12 +32,26 @@ pub type Mark = short(Ticks) | long(Ticks) | too_high | too_low | high_passage(f
 pub data Bar { words: List<Text>, marks: List<Mark> }
 
 pub fn Part.new(ranges: Ranges, interval: Interval) -> Part {
+  claim result.ranges == ranges and result.interval == interval
+
   gauges = Map.of(kinder.all_shifts, shift => (shift, Gauge(ranges, shift)))
   Part { ranges, interval, gauges }
 }
 
 // Transposes and marks the next bar. If it's refused, nothing changes.
 pub fn Part.add_bar(edit self, place: Place, notes: [Note]) -> Bar {
+  spec outer = (old @ranges).outer
+  claim if succeeds {
+    is_sent_back(result.words, place.key, notes, @interval, place.key.moved(@interval), outer)
+  }
+
+  claim if succeeds { tells_length(result.marks, notes, place.length) }
+  claim if succeeds {
+    has_range_marks(result.marks, place.key, notes, @interval, outer)
+  }
+
+  claim if fails { identical(self, old self) }
+
   pitches = spelling.read_pitches(place.key, notes)
   @open_tie = follow_ties(@open_tie, notes, pitches)
   @bar_count += 1
@@ -47,6 +63,12 @@ pub fn Part.add_bar(edit self, place: Place, notes: [Note]) -> Bar {
   }
 
   semitones = pitches.filter_map(pitch => pitch?.moved(@interval).semitone())
+  prove every found in semitones {
+    any at in 0..notes.size {
+      sung(:by_the_book, place.key, notes, at) == found - @interval.semitones
+    }
+  }
+
   if semitones.any(semitone => semitone > @ranges.outer.highest) { marks.push(:too_high) }
   if semitones.any(semitone => semitone < @ranges.outer.lowest) { marks.push(:too_low) }
   for first_bar in @measure_strain(place.number, notes, pitches) {

@@ -38,7 +38,11 @@ table above_c(letter: Int) -> Int {
 }
 
 // Returns how the pitch sounds, in semitones above C0.
-pub fn Pitch.semitone(self) -> Int { natural_semitone(@step) + @alteration }
+pub fn Pitch.semitone(self) -> Int {
+  claim result == white_key(@step) + @alteration
+
+  natural_semitone(@step) + @alteration
+}
 
 // Returns the pitch that's written at `step` and sounds as `semitone`.
 pub fn spelled_at(step: Step, semitone: Int) -> Pitch {

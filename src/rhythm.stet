@@ -54,6 +54,15 @@ pub fn Rhythm.written(self) -> Text {
 pub fn Rhythm.ticks(self) -> Ticks {
   claim result > 0
 
+  // The dots make a note 3/2, 7/4 or 15/8 as long, and nothing is rounded.
+  claim if @division == 0 {
+    result << @dots == 2 * whole_note * ((2 << @dots) - 1)
+  } else {
+    (result * @division) << @dots == whole_note * ((2 << @dots) - 1)
+  } by {
+    cases @dots
+  }
+
   undotted = if @division == 0 { 2 * whole_note } else { whole_note / @division }
   2 * undotted - (undotted >> @dots)
 }

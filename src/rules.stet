@@ -1,0 +1,82 @@
+// What NOTES.md's rules say about a bar that's sent back, as terms for claims. None of this runs.
+import ./key { Key }
+import ./notation { Note, note_text }
+import ./part { Mark }
+import ./pitch { Interval }
+import ./range { Range }
+import ./rhythm { Ticks }
+import ./spelling { sung }
+
+// Rules 1 to 4. `words` are the text of `notes`, moved by `interval` and written for `new_key`.
+// Those that are then outside `outer` have a "!", and no others do.
+pub spec fn is_sent_back(
+  words: [Text],
+  key: Key,
+  notes: [Note],
+  interval: Interval,
+  new_key: Key,
+  outer: Range,
+) -> Bool {
+  words.size == notes.size and any moved: List<Note> {
+    moved.size == notes.size and every at in 0..notes.size {
+      is_moved(key, notes, interval, new_key, moved, at)
+        and is_word_for(words[at], moved[at], sound_after(key, notes, interval, at), outer)
+    }
+  }
+}
+
+// The semitone that the note at `at` should have after the move, or none if it's a rest.
+spec fn sound_after(key: Key, notes: [Note], interval: Interval, at: Int) -> Int? {
+  (try sung(:by_the_book, key, notes, at)) + interval.semitones
+}
+
+// Only the note's head has changed. It's moved on the staff, and as any singer would read it.
+spec fn is_moved(
+  key: Key,
+  notes: [Note],
+  interval: Interval,
+  new_key: Key,
+  moved: [Note],
+  at: Int,
+) -> Bool {
+  note = notes.get(at) else return false
+  new_note = moved.get(at) else return false
+  if new_note != (Note { ..note, head: new_note.head }) { return false }
+  head = note.head else return new_note.head is none
+  new_note.head?.step == head.step + interval.steps
+    and sung(:by_the_book, new_key, moved, at) == sound_after(key, notes, interval, at)
+    and sung(:across_octaves, new_key, moved, at) == sound_after(key, notes, interval, at)
+}
+
+spec fn is_word_for(word: [u8], note: Note, sound: Int?, outer: Range) -> Bool {
+  is_outside = sound is some(semitone) and not (outer.lowest <= semitone <= outer.highest)
+  if is_outside { word == "!" + note_text(note) } else { word == note_text(note) }
+}
+
+// Rule 4, for the bar as a whole.
+pub spec fn has_range_marks(
+  marks: [Mark],
+  key: Key,
+  notes: [Note],
+  interval: Interval,
+  outer: Range,
+) -> Bool {
+  is_too_high = any at in 0..notes.size {
+    sound_after(key, notes, interval, at) is some(semitone) and semitone > outer.highest
+  }
+
+  is_too_low = any at in 0..notes.size {
+    sound_after(key, notes, interval, at) is some(semitone) and semitone < outer.lowest
+  }
+
+  marks.has(:too_high) == is_too_high and marks.has(:too_low) == is_too_low
+}
+
+// Rule 5. `marks` say that the bar is short or long exactly when it is, and by how much.
+pub spec fn tells_length(marks: [Mark], notes: [Note], proper: Ticks) -> Bool {
+  total = notes.sum(note => note.rhythm.ticks())
+  every amount: Ticks {
+    marks.has(:short(amount)) == (amount > 0 and total + amount == proper)
+      and marks.has(:long(amount)) == (amount > 0 and total - amount == proper)
+  }
+}
