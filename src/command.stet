@@ -15,8 +15,29 @@ pub type Command =
 
 const byte_order_mark = "\u{feff}"  // Some editors begin a file with this.
 
+spec fn words_of(line: [u8]) -> List<List<u8>> {
+  if line.starts_with(byte_order_mark) {
+    line[byte_order_mark.size..].word_list()
+  } else {
+    line.word_list()
+  }
+}
+
 // Returns none for a blank line or a comment.
 pub fn parse_command(line: [u8]) -> Command? {
+  // A bar has all of the words after its voice's name, and is never taken for anything else.
+  spec sent = words_of(line)
+  claim if succeeds {
+    (result is none) == (sent.is_empty() or sent[0].starts_with("#"))
+  }
+
+  claim if succeeds and result is some(parsed) {
+    match parsed {
+      :bar(voice, words) => sent.size > 0 and sent[0] == voice + ":" and sent[1..] == words
+      else => sent.size > 0 and not sent[0].ends_with(":")
+    }
+  }
+
   text = line.utf8() else fail Refusal { reason: "the line isn't UTF-8" }
   words = text.trim_prefix(byte_order_mark).words().list()
   first = try words.first()

@@ -2,11 +2,11 @@
 import ./key { Key }
 import ./kinder { Shift }
 import ./notation { Note }
-import ./pitch { Interval, Pitch }
+import ./pitch { Interval, Pitch, white_key }
 import ./range { Ranges }
 import ./refusal { Refusal }
 import ./rhythm { Ticks }
-import ./rules { has_range_marks, is_sent_back, tells_length }
+import ./rules { has_range_marks, is_sent_back, tells_length, tied_into, ties_hold }
 import ./spelling { sung }
 import ./strain { Gauge, Sound, Strain }
 
@@ -31,8 +31,15 @@ pub type Mark = short(Ticks) | long(Ticks) | too_high | too_low | high_passage(f
 // A transposed bar. Each word is a note or a rest.
 pub data Bar { words: List<Text>, marks: List<Mark> }
 
+spec fn sound_of(pitch: Pitch?) -> Int? {
+  Pitch { step, alteration } = try pitch
+  white_key(step) + alteration
+}
+
+pub spec fn Part.tied_sound(self) -> Int? { sound_of(@open_tie) }
+
 pub fn Part.new(ranges: Ranges, interval: Interval) -> Part {
-  claim result.ranges == ranges and result.interval == interval
+  claim result.ranges == ranges and result.interval == interval and result.tied_sound() is none
 
   gauges = Map.of(kinder.all_shifts, shift => (shift, Gauge(ranges, shift)))
   Part { ranges, interval, gauges }
@@ -48,6 +55,13 @@ pub fn Part.add_bar(edit self, place: Place, notes: [Note]) -> Bar {
   claim if succeeds { tells_length(result.marks, notes, place.length) }
   claim if succeeds {
     has_range_marks(result.marks, place.key, notes, @interval, outer)
+  }
+
+  // Only a tie between different sounds is refused.
+  spec incoming = (old self).tied_sound()
+  claim succeeds == ties_hold(incoming, place.key, notes)
+  claim if succeeds {
+    @tied_sound() == tied_into(incoming, place.key, notes, notes.size)
   }
 
   claim if fails { identical(self, old self) }
@@ -107,8 +121,15 @@ pub fn Part.strain_at(self, shift: Shift) -> Strain { @gauges[shift].strain }
 // Returns the tie that the bar leaves open. In print a tie carries its accidental over the barline,
 // so without this check a part that was copied faithfully could be misread by a semitone.
 fn follow_ties(incoming: Pitch?, notes: [Note], pitches: [Pitch?]) -> Pitch? {
+  proved require pitches.size == notes.size
+  claim succeeds == every at in 0..notes.size { is_reached(incoming, notes, pitches, at) }
+  claim if succeeds { result == tie_before(incoming, notes, pitches, notes.size) }
+
   var open_tie = incoming
   for at, note in notes {
+    invariant open_tie == tie_before(incoming, notes, pitches, at)
+    invariant every done in 0..at { is_reached(incoming, notes, pitches, done) }
+
     if open_tie is some(from) and pitches[at]?.semitone() != from.semitone() {
       to = pitches[at]?.name_and_octave() else "a rest"
       hint = if pitches[at]?.step == from.step { " (repeat the accidental)" } else { "" }
@@ -119,6 +140,16 @@ fn follow_ties(incoming: Pitch?, notes: [Note], pitches: [Pitch?]) -> Pitch? {
   }
 
   open_tie
+}
+
+spec fn tie_before(incoming: Pitch?, notes: [Note], pitches: [Pitch?], at: Int) -> Pitch? {
+  previous = notes.get(at - 1) else return incoming
+  if previous.is_tied { try pitches.get(at - 1) } else { none }
+}
+
+spec fn is_reached(incoming: Pitch?, notes: [Note], pitches: [Pitch?], at: Int) -> Bool {
+  from = tie_before(incoming, notes, pitches, at) else return true
+  pitches.get(at) is some(to) and sound_of(to) == sound_of(from)
 }
 
 fn length_mark(notes: [Note], proper: Ticks) -> Mark? {

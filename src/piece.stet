@@ -1,29 +1,72 @@
 // A piece that's being transposed: its key, its interval, its time and its voices.
 import ./key { Key }
 import ./kinder { KeysUsed, Shift, Trial }
-import ./notation { Note }
+import ./notation { Note, can_be_sent, note_text }
 import ./part { Bar, Part, Place }
 import ./pitch { Interval }
 import ./range { Ranges }
 import ./refusal { Refusal }
 import ./rhythm { Ticks, whole_note }
+import ./rules { has_range_marks, is_sent_back, tells_length, ties_hold }
 import ./strain { Strain }
 
 const max_voices = 64
 
 // `key` and `bar_length` apply to the bars that arrive next, whichever voice they're for.
 pub type Piece {
-  key: Key,
+  pub readonly key: Key,
   pub readonly keys_used: KeysUsed,
   pub readonly interval: Interval,
-  pub bar_length: Ticks = whole_note,
-  pickup: Ticks? = none,  // the length of each voice's first bar, which is then bar 0
+  pub readonly bar_length: Ticks = whole_note,
+  pub readonly pickup: Ticks? = none,  // the length of each voice's first bar, which is then bar 0
   pub readonly parts: Map<Text, Part> = Map(),
 }
+  // Every voice moves by the one interval that was asked for.
+  claim every _, part in @parts { part.interval == @interval }
+  claim every method { @interval == old @interval }
+
+  // A voice keeps the ranges that it was given.
+  claim every method {
+    every name, part in old @parts { @parts.get(name) is some(now) and now.ranges == part.ranges }
+  }
+
+  claim every method except [change_key] { @key == old @key }
+  claim every method except [set_pickup] { @pickup == old @pickup }
+  claim every method except [change_time] { @bar_length == old @bar_length }
 
 pub type BarOutcome = transposed(number: Int, bar: Bar) | skipped(number: Int, reason: Text)
 
+// The length that the part's next bar should have.
+spec fn Piece.proper_length(self, part: Part) -> Ticks {
+  if part.bar_count == 0 { @pickup else @bar_length } else { @bar_length }
+}
+
+// Whether `outcome` is the right answer to the voice's next bar. `new_key` is what `key` moves to.
+pub spec fn Piece.is_answer(
+  self,
+  outcome: BarOutcome,
+  voice: Str,
+  notes: [Note],
+  new_key: Key,
+) -> Bool {
+  part = @parts.get(voice) else return false
+  if not ties_hold(part.tied_sound(), @key, notes) { return outcome is :skipped(_, _) }
+  outcome is :transposed(_, bar)
+    and is_sent_back(bar.words, @key, notes, @interval, new_key, part.ranges.outer)
+    and has_range_marks(bar.marks, @key, notes, @interval, part.ranges.outer)
+    and tells_length(bar.marks, notes, @proper_length(part))
+}
+
+// Whether `words` are the text of `notes`, all of which a member may send.
+pub spec fn spell(words: [Text], notes: [Note]) -> Bool {
+  words.size == notes.size
+    and every at, note in notes { words[at] == note_text(note) and can_be_sent(note) }
+}
+
 pub fn Piece.new(key: Key, interval: Interval) -> Piece {
+  claim result.key == key and result.interval == interval
+  claim result.bar_length == whole_note and result.pickup is none and result.parts.is_empty()
+
   Piece { key, keys_used: KeysUsed(key), interval }
 }
 
@@ -31,11 +74,23 @@ pub fn Piece.new_key(self) -> Key { @key.moved(@interval) }
 
 // The music changes key, and still moves by the same interval.
 pub fn Piece.change_key(edit self, written: Key) {
+  claim @key == written
+
   @key = written
   @keys_used.add(written)
 }
 
+pub fn Piece.change_time(edit self, bar_length: Ticks) {
+  claim @bar_length == bar_length
+
+  @bar_length = bar_length
+}
+
 pub fn Piece.add_voice(edit self, name: Str, ranges: Ranges) {
+  claim if succeeds {
+    @parts.get(name) is some(part) and part.ranges == ranges and part.bar_count == 0
+  }
+
   if @parts.has(name) {
     fail Refusal { reason: "there's already a voice called '{name}'" }
   }
@@ -48,6 +103,8 @@ pub fn Piece.add_voice(edit self, name: Str, ranges: Ranges) {
 }
 
 pub fn Piece.set_pickup(edit self, length: Ticks) {
+  claim if succeeds { @pickup == length }
+
   if @parts.any((_, part) => part.bar_count > 0) {
     fail Refusal { reason: "the pickup has to be given before the first bar" }
   }
@@ -57,6 +114,27 @@ pub fn Piece.set_pickup(edit self, length: Ticks) {
 
 // A mistake in the notes costs only that bar, since it can't change how the others are read.
 pub fn Piece.add_bar(edit self, voice: Str, words: [Text]) -> BarOutcome {
+  claim succeeds == (old @parts).has(voice)
+  claim every notes: List<Note> {
+    if succeeds and spell(words, notes) {
+      (old self).is_answer(result, voice, notes, @key.moved(@interval))
+    }
+  }
+
+  // Words that aren't all notes are never sent back as a bar.
+  claim if succeeds and result is :transposed(_, _) {
+    any notes: List<Note> { spell(words, notes) }
+  }
+
+  // Even a skipped bar is counted, and for this voice alone.
+  claim if (old @parts).get(voice) is some(part) {
+    @parts.get(voice)?.bar_count == part.bar_count + 1
+  }
+
+  claim every other: Text {
+    other == voice or identical(@parts.get(other), (old @parts).get(other))
+  }
+
   edit part = @parts.get(voice) else fail Refusal { reason: "there's no voice called '{voice}'" }
   number = if @pickup is none { part.bar_count + 1 } else { part.bar_count }
   length = if number == 0 and @pickup is some(pickup) { pickup } else { @bar_length }
@@ -70,6 +148,11 @@ pub fn Piece.add_bar(edit self, voice: Str, words: [Text]) -> BarOutcome {
 }
 
 fn read_notes(words: [Text]) -> List<Note> {
+  claim if succeeds { spell(words, result) }
+  claim every notes: List<Note> {
+    if spell(words, notes) { succeeds and result == notes }
+  }
+
   words.map(word => notation.parse_note(word) else fail refusal.not_a("a note or a rest", word))
 }
 

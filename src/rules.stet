@@ -80,3 +80,18 @@ pub spec fn tells_length(marks: [Mark], notes: [Note], proper: Ticks) -> Bool {
       and marks.has(:long(amount)) == (amount > 0 and total - amount == proper)
   }
 }
+
+// Every tie that ends in this bar reaches a note of the same sound.
+pub spec fn ties_hold(incoming: Int?, key: Key, notes: [Note]) -> Bool {
+  every at in 0..notes.size {
+    if tied_into(incoming, key, notes, at) is some(semitone) {
+      sung(:by_the_book, key, notes, at) == semitone
+    }
+  }
+}
+
+// The sound that's tied to the note at `at`, if one is. `incoming` comes from the bar before.
+pub spec fn tied_into(incoming: Int?, key: Key, notes: [Note], at: Int) -> Int? {
+  previous = notes.get(at - 1) else return incoming
+  if previous.is_tied { sung(:by_the_book, key, notes, at - 1) } else { none }
+}

@@ -2,19 +2,71 @@
 // waits.
 import ./command { Command }
 import ./key { Direction, Key }
-import ./piece { Piece }
+import ./notation { Note }
+import ./piece { BarOutcome, Piece, spell }
 import ./refusal { Refusal }
-import ./wording { bar_line, error_line, key_line, moving_line, ok_line }
+import ./rhythm { whole_note }
+import ./wording { bar_line, error_line, key_line, moving_line, ok_line, shows }
 
 pub type Session { line_number: Int = 0, piece: Piece? = none }
 
 // `text` is whole lines, each with its line ending.
 pub data Reply { text: Text, is_last: Bool = false }
 
+// Whether `line` is the right reply to a bar, whose `words` may not all be notes.
+spec fn is_reply(line: [u8], piece: Piece, voice: Str, words: [Text], new_key: Key) -> Bool {
+  any outcome: BarOutcome {
+    shows(line, voice, outcome)
+      and (outcome is :skipped(_, _) or any notes: List<Note> { spell(words, notes) })
+      and every notes: List<Note> {
+        if spell(words, notes) { piece.is_answer(outcome, voice, notes, new_key) }
+      }
+  }
+}
+
+// Whether the settings went from `before` to `after` as the command says, with no other change.
+spec fn obeys(before: Piece?, parsed: Command, after: Piece?) -> Bool {
+  now = after else return parsed is :end
+  was = before
+    else return parsed is :transpose(from, _, _)
+      and now.key == from
+      and now.bar_length == whole_note
+      and now.pickup is none
+      and now.parts.is_empty()
+
+  if parsed is :end | :transpose(_, _, _) { return false }
+  if parsed is :voice(name, ranges) and now.parts.get(name)?.ranges != ranges { return false }
+  now.interval == was.interval
+    and now.key == (if parsed is :key(written) { written } else { was.key })
+    and now.bar_length == (if parsed is :time(length) { length } else { was.bar_length })
+    and now.pickup == (if parsed is :pickup(length) { some(length) } else { was.pickup })
+    and every name, part in was.parts { now.parts.get(name)?.ranges == part.ranges }
+}
+
 pub fn Session.new() -> Session { Session {} }
 
-// A line that's refused ends the conversation, since the music after it could be misread.
-pub fn Session.answer(edit self, line: [u8]) -> Reply {
+// A line that's refused ends the conversation, since the music after it could be misread. This uses
+// no port, so nothing that another member sends can reach it.
+pub fn Session.answer(edit self, line: [u8]) -> Reply uses nothing {
+  // From the line that holds a bar to the line that's sent back, the bar keeps the rules.
+  claim if command.parse_command(line) returns some(:bar(voice, words))
+      and old @piece is some(piece)
+      and piece.parts.has(voice) {
+    not result.is_last
+      and is_reply(result.text, piece, voice, words, piece.key.moved(piece.interval))
+  }
+
+  // Each setting is what the member last gave for it.
+  claim if command.parse_command(line) returns none { identical(@piece, old @piece) }
+  claim if command.parse_command(line) returns some(parsed) and not result.is_last {
+    obeys(old @piece, parsed, @piece)
+  }
+
+  claim if command.parse_command(line) returns some(:transpose(from, to, direction))
+      and not result.is_last {
+    @piece?.interval == key.interval_between(from, to, direction)
+  }
+
   @line_number += 1
   {
     parsed = command.parse_command(line) else return Reply { text: "" }
@@ -45,7 +97,7 @@ fn Session.run(edit self, parsed: Command) -> Text {
       key_line(piece.new_key())
     }
     :time(bar_length) => {
-      @open_piece().bar_length = bar_length
+      @open_piece().change_time(bar_length)
       ok_line
     }
     :pickup(length) => {

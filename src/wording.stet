@@ -25,7 +25,28 @@ pub fn key_line(key: Key) -> Text {
   "key {key.name()} ({if signature.is_empty() { "no signs" } else { signature.join(" ") }})\n"
 }
 
+// Whether `line` has all of a transposed bar's words, in order, and then its marks.
+pub spec fn shows(line: [u8], voice: Str, outcome: BarOutcome) -> Bool {
+  match outcome {
+    :skipped(number, reason) =>
+      line == "skipped " + signed_decimal(number) + " " + voice + ": " + reason + "\n"
+    :transposed(number, bar) => any marks: List<Text> {
+      marks.size == bar.marks.size
+        and line
+          == "bar "
+            + signed_decimal(number)
+            + " "
+            + voice
+            + ": "
+            + (bar.words + ["|"] + marks).join(" ")
+            + "\n"
+    }
+  }
+}
+
 pub fn bar_line(voice: Str, outcome: BarOutcome) -> Text {
+  claim shows(result, voice, outcome)
+
   match outcome {
     :skipped(number, reason) => "skipped {number} {voice}: {reason}\n"
     :transposed(number, bar) => {
