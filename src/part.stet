@@ -6,9 +6,11 @@ import ./pitch { Interval, Pitch, white_key }
 import ./range { Ranges }
 import ./refusal { Refusal }
 import ./rhythm { Ticks }
-import ./rules { has_range_marks, is_sent_back, tells_length, tied_into, ties_hold }
+import ./rules {
+  are_added, has_range_marks, is_sent_back, sound_after, tells_length, tied_into, ties_hold,
+}
 import ./spelling { sung }
-import ./strain { Gauge, Sound, Strain }
+import ./strain { Gauge, Sound, Strain, strain_of }
 
 pub type Part {
   pub readonly ranges: Ranges,
@@ -18,7 +20,13 @@ pub type Part {
   pub readonly skipped_count: Int = 0,
   pub readonly wrong_length_count: Int = 0,
   open_tie: Pitch? = none,  // the last bar's final note, if it's tied over the barline
+  pub readonly sounds: ProofOnly<List<Sound>> = proof_only([]),  // all that's been sent back
 }
+  // Every gauge has heard every note and rest.
+  claim every shift, gauge in @gauges {
+    gauge.shift == shift and gauge.ranges == @ranges and gauge.sounds == @sounds
+  }
+
   claim every method { @ranges == old @ranges and @interval == old @interval }
 
 // Where a bar falls in the score: its number, the key that it's written in, and its proper length.
@@ -40,6 +48,7 @@ pub spec fn Part.tied_sound(self) -> Int? { sound_of(@open_tie) }
 
 pub fn Part.new(ranges: Ranges, interval: Interval) -> Part {
   claim result.ranges == ranges and result.interval == interval and result.tied_sound() is none
+  claim result.sounds.is_empty()
 
   gauges = Map.of(kinder.all_shifts, shift => (shift, Gauge(ranges, shift)))
   Part { ranges, interval, gauges }
@@ -56,6 +65,8 @@ pub fn Part.add_bar(edit self, place: Place, notes: [Note]) -> Bar {
   claim if succeeds {
     has_range_marks(result.marks, place.key, notes, @interval, outer)
   }
+
+  claim if succeeds { are_added(old @sounds, place.key, notes, @sounds) }
 
   // Only a tie between different sounds is refused.
   spec incoming = (old self).tied_sound()
@@ -76,15 +87,19 @@ pub fn Part.add_bar(edit self, place: Place, notes: [Note]) -> Bar {
     @wrong_length_count += 1
   }
 
-  semitones = pitches.filter_map(pitch => pitch?.moved(@interval).semitone())
-  prove every found in semitones {
-    any at in 0..notes.size {
-      sung(:by_the_book, place.key, notes, at) == found - @interval.semitones
-    }
+  semitones = pitches.map(pitch => pitch?.moved(@interval).semitone())
+  prove every at in 0..notes.size {
+    semitones[at] == sound_after(place.key, notes, @interval, at)
   }
 
-  if semitones.any(semitone => semitone > @ranges.outer.highest) { marks.push(:too_high) }
-  if semitones.any(semitone => semitone < @ranges.outer.lowest) { marks.push(:too_low) }
+  if semitones.any(each => each is some(semitone) and semitone > @ranges.outer.highest) {
+    marks.push(:too_high)
+  }
+
+  if semitones.any(each => each is some(semitone) and semitone < @ranges.outer.lowest) {
+    marks.push(:too_low)
+  }
+
   for first_bar in @measure_strain(place.number, notes, pitches) {
     marks.push(:high_passage(first_bar))
   }
@@ -95,6 +110,14 @@ pub fn Part.add_bar(edit self, place: Place, notes: [Note]) -> Bar {
 
 // Returns the first bar of each long high passage that this bar is part of, in the requested key.
 fn Part.measure_strain(edit self, bar_number: Int, notes: [Note], pitches: [Pitch?]) -> List<Int> {
+  proved require pitches.size == notes.size
+  spec start = (old @sounds).size
+  claim @sounds.size == start + notes.size and (old @sounds).is_prefix_of(@sounds)
+  claim every at in 0..notes.size {
+    @sounds[start + at].semitone == sound_of(pitches[at])
+      and @sounds[start + at].length == notes[at].rhythm.ticks()
+  }
+
   var first_bars = List<Int>()
   for at, note in notes {
     sound = Sound { semitone: pitches[at]?.semitone(), length: note.rhythm.ticks(), bar_number }
@@ -104,6 +127,8 @@ fn Part.measure_strain(edit self, bar_number: Int, notes: [Note], pitches: [Pitc
         first_bars.push_unique(first_bar)
       }
     }
+
+    @sounds = proof_only(@sounds + [sound])
   }
 
   first_bars
@@ -116,7 +141,11 @@ pub fn Part.skip_bar(edit self) {
   @open_tie = none
 }
 
-pub fn Part.strain_at(self, shift: Shift) -> Strain { @gauges[shift].strain }
+pub fn Part.strain_at(self, shift: Shift) -> Strain {
+  claim result.amounts() == strain_of(@sounds, @ranges, shift)
+
+  @gauges[shift].strain
+}
 
 // Returns the tie that the bar leaves open. In print a tie carries its accidental over the barline,
 // so without this check a part that was copied faithfully could be misread by a semitone.

@@ -7,8 +7,8 @@ import ./pitch { Interval }
 import ./range { Ranges }
 import ./refusal { Refusal }
 import ./rhythm { Ticks, whole_note }
-import ./rules { has_range_marks, is_sent_back, tells_length, ties_hold }
-import ./strain { Strain }
+import ./rules { are_added, has_range_marks, is_sent_back, tells_length, ties_hold }
+import ./strain { Strain, strain_of }
 
 const max_voices = 64
 
@@ -88,7 +88,10 @@ pub fn Piece.change_time(edit self, bar_length: Ticks) {
 
 pub fn Piece.add_voice(edit self, name: Str, ranges: Ranges) {
   claim if succeeds {
-    @parts.get(name) is some(part) and part.ranges == ranges and part.bar_count == 0
+    @parts.get(name) is some(part)
+      and part.ranges == ranges
+      and part.bar_count == 0
+      and part.sounds.is_empty()
   }
 
   if @parts.has(name) {
@@ -131,6 +134,17 @@ pub fn Piece.add_bar(edit self, voice: Str, words: [Text]) -> BarOutcome {
     @parts.get(voice)?.bar_count == part.bar_count + 1
   }
 
+  // The strain is measured on exactly the bars that are sent back.
+  claim if succeeds and (old @parts).get(voice) is some(was) and @parts.get(voice) is some(now) {
+    if result is :skipped(_, _) {
+      now.sounds == was.sounds
+    } else {
+      every notes: List<Note> {
+        if spell(words, notes) { are_added(was.sounds, @key, notes, now.sounds) }
+      }
+    }
+  }
+
   claim every other: Text {
     other == voice or identical(@parts.get(other), (old @parts).get(other))
   }
@@ -156,13 +170,41 @@ fn read_notes(words: [Text]) -> List<Note> {
   words.map(word => notation.parse_note(word) else fail refusal.not_a("a note or a rest", word))
 }
 
-pub fn Piece.asked(self) -> Trial { @trial(@interval.semitones) }
+// The whole choir's strain if the piece is moved by `shift`. Of two of these, the lower is kinder.
+spec fn Piece.strain_at(self, shift: Int) -> (Int, Int, Int) {
+  (
+    @parts.entry_list().sum(each => strain_of(each.value.sounds, each.value.ranges, shift).0),
+    @parts.entry_list().sum(each => strain_of(each.value.sounds, each.value.ranges, shift).1),
+    @parts.entry_list().sum(each => strain_of(each.value.sounds, each.value.ranges, shift).2),
+  )
+}
+
+pub fn Piece.asked(self) -> Trial {
+  claim result.shift == @interval.semitones and result.strain.amounts() == @strain_at(result.shift)
+
+  @trial(@interval.semitones)
+}
 
 pub fn Piece.suggestions(self) -> List<Trial> {
+  // Rule 6, going by the notes themselves.
+  spec asked = @strain_at(@interval.semitones)
+  claim every trial in result { trial.strain.amounts() == @strain_at(trial.shift) }
+  claim every trial in result { @strain_at(trial.shift) < asked }
+  claim every trial in result { @strain_at(trial.shift).0 <= asked.0 }
+
+  // If any key within an octave is kinder, there's a suggestion, and none is kinder than the first.
+  claim every shift in -12..=12 {
+    if @strain_at(shift) < asked {
+      result.size > 0 and @strain_at(result[0].shift) <= @strain_at(shift)
+    }
+  }
+
   kinder.kindest(kinder.all_shifts.map(shift => @trial(shift)), @asked())
 }
 
 fn Piece.trial(self, shift: Shift) -> Trial {
+  claim result.shift == shift and result.strain.amounts() == @strain_at(shift)
+
   var strain = Strain {}
   for _, part in @parts { strain.add(part.strain_at(shift)) }
   Trial { shift, strain }

@@ -6,6 +6,7 @@ import ./pitch { Interval }
 import ./range { Range }
 import ./rhythm { Ticks }
 import ./spelling { sung }
+import ./strain { Sound }
 
 // Rules 1 to 4. `words` are the text of `notes`, moved by `interval` and written for `new_key`.
 // Those that are then outside `outer` have a "!", and no others do.
@@ -26,7 +27,7 @@ pub spec fn is_sent_back(
 }
 
 // The semitone that the note at `at` should have after the move, or none if it's a rest.
-spec fn sound_after(key: Key, notes: [Note], interval: Interval, at: Int) -> Int? {
+pub spec fn sound_after(key: Key, notes: [Note], interval: Interval, at: Int) -> Int? {
   (try sung(:by_the_book, key, notes, at)) + interval.semitones
 }
 
@@ -94,4 +95,14 @@ pub spec fn ties_hold(incoming: Int?, key: Key, notes: [Note]) -> Bool {
 pub spec fn tied_into(incoming: Int?, key: Key, notes: [Note], at: Int) -> Int? {
   previous = notes.get(at - 1) else return incoming
   if previous.is_tied { sung(:by_the_book, key, notes, at - 1) } else { none }
+}
+
+// For rule 6. `after` is `before`, and then each of the bar's notes and rests at its full length.
+pub spec fn are_added(before: [Sound], key: Key, notes: [Note], after: [Sound]) -> Bool {
+  after.size == before.size + notes.size
+    and before.is_prefix_of(after)
+    and every at, note in notes {
+      after[before.size + at].semitone == sung(:by_the_book, key, notes, at)
+        and after[before.size + at].length == note.rhythm.ticks()
+    }
 }
