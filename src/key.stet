@@ -31,12 +31,16 @@ pub fn Key.name(self) -> Text { "{@tonic.name()}{@mode.suffix}" }
 // A letter's place in F C G D A E B, where each is a fifth above the last.
 spec fn place_by_fifths(step: Step) -> Int { (2 * step + 1).floor_mod(7) }
 
+// How many fifths the key is above C major or A minor.
+pub spec fn fifths_up(key: Key) -> Int {
+  unaltered = if key.mode is :major { 1 } else { 4 }
+  place_by_fifths(key.tonic.step) + 7 * key.tonic.alteration - unaltered
+}
+
 // The rule for signatures. C major and A minor have none, and each fifth up from there sharpens the
 // next of F C G D A E B. Each fifth down undoes that.
 pub spec fn in_signature(key: Key, step: Step) -> Int {
-  unaltered = if key.mode is :major { 1 } else { 4 }
-  fifths_up = place_by_fifths(key.tonic.step) + 7 * key.tonic.alteration - unaltered
-  (fifths_up + 6 - place_by_fifths(step)).floor_div(7)
+  (fifths_up(key) + 6 - place_by_fifths(step)).floor_div(7)
 }
 
 // Returns what the key signature does to a note at `step`, which is to put it in the key's scale.
@@ -50,9 +54,21 @@ pub fn Key.alteration_at(self, step: Step) -> Alteration {
 
 // Returns the number of sharps in the signature, or minus the number of flats.
 pub fn Key.sharps(self) -> Int {
+  claim result == fifths_up(self)
+
   var sharps = 0
-  for step in 0..7 { sharps += @alteration_at(step) }
+  for step in 0..7 {
+    invariant sharps == signs_below(self, step)
+
+    sharps += @alteration_at(step)
+  }
+
+  prove signs_below(self, 7) == fifths_up(self) by { unfold signs_below(self, 7) 8 }
   sharps
+}
+
+spec fn signs_below(key: Key, step: Step) -> Int {
+  if step <= 0 { 0 } else { signs_below(key, step - 1) + in_signature(key, step - 1) }
 }
 
 const order_of_sharps: [Step; 7] = [3, 0, 4, 1, 5, 2, 6]  // F C G D A E B
@@ -84,6 +100,10 @@ pub fn interval_between(from: Key, to: Key, direction: Direction?) -> Interval {
     some(:down) => -12 <= result.semitones <= 0 and (result.semitones < 0 or result.steps < 0)
     none => -6 <= result.semitones <= 5
   }
+
+  // Between keys that sound alike, it doesn't pass the nearer spelling on the way to the other.
+  claim (if result.semitones == 12 { result.steps <= 7 })
+    and (if result.semitones == -12 { result.steps >= -7 })
 
   steps = to.tonic.step - from.tonic.step
   semitones = to.tonic.semitone() - from.tonic.semitone()

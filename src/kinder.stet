@@ -1,6 +1,6 @@
 // Chooses the keys to suggest.
-import ./key { Direction, Key }
-import ./pitch
+import ./key { Direction, Key, fifths_up }
+import ./pitch { white_key }
 import ./strain { Strain }
 
 const max_suggestions = 3
@@ -45,6 +45,10 @@ pub fn kindest(trials: [Trial], asked: Trial) -> List<Trial> {
 // The keys of a piece as it's written: the first, and the extremes of `Key.sharps` among them all.
 pub type KeysUsed { pub readonly first: Key, fewest_sharps: Int, most_sharps: Int }
 
+pub spec fn KeysUsed.includes(self, key: Key) -> Bool {
+  @fewest_sharps <= fifths_up(key) <= @most_sharps
+}
+
 pub fn KeysUsed.new(first: Key) -> KeysUsed {
   KeysUsed { first, fewest_sharps: first.sharps(), most_sharps: first.sharps() }
 }
@@ -58,6 +62,13 @@ pub fn KeysUsed.add(edit self, key: Key) {
 // most seven signs, this is the one that keeps the piece's longest signature shortest, with flats
 // if that's a tie.
 pub fn KeysUsed.easiest_key(self, shift: Shift) -> Key {
+  claim result.mode == @first.mode
+  claim (
+    white_key(result.tonic.step) + result.tonic.alteration - white_key(@first.tonic.step)
+      - @first.tonic.alteration - shift
+  ) % 12 == 0
+  claim if shift % 12 == 0 { result == @first } else { -7 <= fifths_up(result) <= 7 }
+
   // An octave keeps its spelling, since "C# to Db up" would be a request to stay in place.
   if shift % 12 == 0 { return @first }
 

@@ -30,6 +30,14 @@ pub type Piece {
     every name, part in old @parts { @parts.get(name) is some(now) and now.ranges == part.ranges }
   }
 
+  // Every key that the piece has been in counts toward how a suggested key is spelled.
+  claim @keys_used.includes(@key)
+  claim every method {
+    @keys_used.first == old @keys_used.first and every earlier: Key {
+      if (old @keys_used).includes(earlier) { @keys_used.includes(earlier) }
+    }
+  }
+
   claim every method except [change_key] { @key == old @key }
   claim every method except [set_pickup] { @pickup == old @pickup }
   claim every method except [change_time] { @bar_length == old @bar_length }
@@ -64,7 +72,7 @@ pub spec fn spell(words: [Text], notes: [Note]) -> Bool {
 }
 
 pub fn Piece.new(key: Key, interval: Interval) -> Piece {
-  claim result.key == key and result.interval == interval
+  claim result.key == key and result.keys_used.first == key and result.interval == interval
   claim result.bar_length == whole_note and result.pickup is none and result.parts.is_empty()
 
   Piece { key, keys_used: KeysUsed(key), interval }
