@@ -420,3 +420,38 @@ test "every request that can be written agrees with the model" {
     }
   }
 }
+
+test "any pitch can be an end of the outer range, whatever the key" {
+  (signs, amount) =
+    each(("", 0), ("n", 0), ("#", 1), ("##", 2), ("###", 3), ("b", -1), ("bb", -2), ("bbb", -3))
+  for height in 0..70 {
+    limit = "{letter(height)}{signs}{height / 7}"
+    var conversation = Session()
+    _ = conversation.answer("transpose C# to C#")
+    _ = conversation.answer("voice up comfortable {limit}-{limit} outer {limit}-B###9")
+    _ = conversation.answer("voice down comfortable {limit}-{limit} outer Cbbb0-{limit}")
+    for sign, name in ["bbb", "bb", "b", "n", "#", "##", "###"] {
+      note = "{letter(height)}{name}{height / 7}/1"
+      expect conversation.answer("up: {note}").text.contains("!") == (sign - 3 < amount)
+      expect conversation.answer("down: {note}").text.contains("!") == (sign - 3 > amount)
+    }
+  }
+}
+
+test "a time of so many beats is filled by that many notes, and by no other number" {
+  beats = each(1, 2, 3, 7, 12, 500)
+  for unit in 1..=128 {
+    var conversation = Session()
+    _ = conversation.answer("transpose C to C")
+    _ = conversation.answer("voice alto {Voice.alto.ranges}")
+    is_accepted = not conversation.answer("time {beats}/{unit}").is_last
+    expect is_accepted == (40_320 % unit == 0)
+    if not is_accepted { continue }
+
+    one_beat = if unit == 1 { "1" } else { "1/{unit}" }
+    for extra, marks in [" short:{one_beat}", "", " long:{one_beat}"] {
+      rests = " r/{unit}".repeat(beats + extra - 1)
+      expect conversation.answer("alto:{rests}").text == "bar {extra + 1} alto:{rests} |{marks}\n"
+    }
+  }
+}

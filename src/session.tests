@@ -30,6 +30,11 @@ test "H gets a hint" {
   expect last_reply("transpose Hm to Am").ends_with("(write B for H, and Bb for B)")
 }
 
+test "only a comment may hold what a terminal would act on" {
+  char = each("\u{0}", "\u{1b}", "\u{7f}", "\u{9b}", "\u{202e}", "\u{2066}")
+  expect sing("# {char}\nalto: C4/1=l{char}a") == ["error line 4: the line has a control character"]
+}
+
 test "a line has to be UTF-8" {
   var conversation = Session()
   expect conversation.answer([0xf5])
