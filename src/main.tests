@@ -1,7 +1,8 @@
 // These tests run the real main on a simulated network and clock. They're about connections, and
 // session.tests is about what's said on one.
 import tasks
-import server/scenarios { checkpoint, send_sigterm, wait, write_bytes }
+import server/scenarios { checkpoint, close, send_sigterm, wait, write_bytes }
+import ./session { Session }
 
 fn with_server(scenario: fn()) {
   scenarios.run(main, settings: ["--listen", "127.0.0.1:8090"], scenario)
@@ -73,5 +74,72 @@ test "members who send at the same time each get their own piece back" with scen
 
     expect bars
       == ["bar 1 alto: D4/1=D |\n", "bar 1 alto: E4/1=E |\n", "bar 1 alto: !F4/1=F | too-high\n"]
+  })
+}
+
+// The members use the same voice's name, and differ in all that a piece remembers.
+fn piece_for(member: Int) -> Text {
+  """
+    transpose G to {["Bb", "E", "G up"][member]}
+    voice alto comfortable C4-{["A4", "C5", "E5"][member]} outer A3-{["C5", "E5", "G5"][member]}
+    time {member + 3}/4
+    pickup {member + 1}/8
+    alto: D{["#", "b", "n"][member]}5/4~=õn-
+    alto: D#5/0=„ne“
+    key {["Em", "F", "Cb"][member]}
+    alto: F4/2.=rõõm,
+    end
+
+    """
+}
+
+// Returns what a member would be told with no network and nobody else there.
+fn replies_alone(piece: Str) -> Text {
+  var conversation = Session(), replies = ""
+  for line in piece.lines() { replies.add(conversation.answer(line).text) }
+  replies
+}
+
+type Burst = Int where 1 <= it <= 60
+
+// Sends the piece so many bytes at a time, even if that cuts a letter in two.
+fn send_in_bursts(connection: Str, piece: [u8], size: Burst) -> Text {
+  var replies = List<u8>()
+  for burst in piece.chunks(size) { replies.extend(write_bytes(connection, burst, 10ms).bytes()) }
+  replies.utf8_lossy() + receive(connection)
+}
+
+test "pieces that arrive together and in bits are each answered as if alone" (sizes: [Burst; 3])
+    with scenarios {
+  with_server(() => {
+    replies = simulate(only: [], () => tasks.map_index(3, member => {
+      send_in_bursts("member {member}", piece_for(member), sizes[member])
+    }))
+
+    for member, reply in replies {
+      expect reply.ends_with("done\n")
+      expect reply == replies_alone(piece_for(member))
+    }
+  })
+}
+
+type Mishap = mistake | long_line | hangs_up | never_reads
+
+test "another member's mishap changes nothing in my piece" with scenarios {
+  mishap = each(Mishap.all)
+  with_server(() => {
+    mine = piece_for(0)
+    middle = mine.bytes.find_bytes("ne“") else panic("no such lyric")
+    before = send("mine", mine[..middle])
+    _ = send("other", piece_for(1).trim_suffix("end\n"))
+    match mishap {
+      :mistake => _ = send("other", "tenor: C4/1\n")
+      :long_line => _ = send("other", "alto: C4/1=".pad_end(5000, 'a'))
+      :hangs_up => close("other")
+      :never_reads => _ = write_bytes("other", "alto: C4/1={"a".repeat(4000)}\n".repeat(50), 0s)
+    }
+
+    expect before + send("mine", mine[middle..]) == replies_alone(mine)
+    expect send("next", piece_for(2)) == replies_alone(piece_for(2))
   })
 }
