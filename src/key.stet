@@ -63,7 +63,7 @@ pub fn Key.sharps(self) -> Int {
     sharps += @alteration_at(step)
   }
 
-  prove signs_below(self, 7) == fifths_up(self) by { unfold signs_below(self, 7) 8 }
+  prove signs_below(self, 7) == fifths_up(self)
   sharps
 }
 

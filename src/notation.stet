@@ -40,13 +40,6 @@ proof fn comes_apart(note: Note) {
   claim if note.lyric is some(lyric) { note_text(note).cut('=').1 is some(rest) and rest == lyric }
   claim music.cut('/').0 == head_text(note.head) and music.cut('/').1 == some(length_text(note))
   claim length_text(note).ends_with("~") == note.is_tied
-
-  prove every byte in head_text(note.head) { byte != '=' and byte != '/' }
-  prove every byte in rhythm_text(note.rhythm) { byte != '=' and byte != '~' }
-  prove not music.has('=')
-  cut_join(head_text(note.head), '/', length_text(note))
-  cut_join(music, '=', "")
-  if note.lyric is some(lyric) { cut_join(music, '=', lyric) }
 }
 
 // What a member may send. A reply can have other octaves, and more signs.

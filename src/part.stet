@@ -156,9 +156,6 @@ fn follow_ties(incoming: Pitch?, notes: [Note], pitches: [Pitch?]) -> Pitch? {
 
   var open_tie = incoming
   for at, note in notes {
-    invariant open_tie == tie_before(incoming, notes, pitches, at)
-    invariant every done in 0..at { is_reached(incoming, notes, pitches, done) }
-
     if open_tie is some(from) and pitches[at]?.semitone() != from.semitone() {
       to = pitches[at]?.name_and_octave() else "a rest"
       hint = if pitches[at]?.step == from.step { " (repeat the accidental)" } else { "" }

@@ -64,6 +64,7 @@ pub fn read_pitches(key: Key, bar: [Note]) -> List<Pitch?> {
 
   var pitches = List<Pitch?>(), by_step = Map<Step, Alteration>()
   for at, note in bar {
+    // The notes so far have been read correctly, and `by_step` holds their accidentals.
     invariant every done in 0..at { reads_as(:by_the_book, key, bar, done, pitches[done]) }
     invariant every step: Step {
       in_force(:by_the_book, key, bar[..at], step)
