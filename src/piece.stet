@@ -30,6 +30,11 @@ pub type Piece {
     every name, part in old @parts { @parts.get(name) is some(now) and now.ranges == part.ranges }
   }
 
+  // Only a bar changes what's known of a voice's music.
+  claim every method except [add_bar] {
+    every name, part in old @parts { @parts.get(name) is some(now) and identical(now, part) }
+  }
+
   // Every key that the piece has been in counts toward how a suggested key is spelled.
   claim @keys_used.includes(@key)
   claim every method {
