@@ -107,19 +107,41 @@ a piece may have 64 voices and any number of bars, and a client may be silent fo
 lines. A client that sends over a megabyte has to read the replies as it goes.
 
 ## What's proved, and what's tested
-These are proved for every bar, key and interval, of the functions that do the job:
-- The interval lands on the key that was asked for, in the direction asked, within an octave.
-- Every note moves by exactly that interval, on the staff and in sound. No note or rest is added,
-  lost or reordered, and rhythms, ties and lyrics don't change.
+**Proved, from the line that holds a bar to the line that's sent back:**
+- Every note moves by exactly the interval, on the staff and in sound. No note or rest is added, lost
+  or reordered, and rhythms, ties and lyrics come back byte for byte.
 - Every note reads correctly from the new key and the earlier notes in the bar, even to a singer who
   carries accidentals into other octaves. Key signatures follow the circle of fifths.
-- A note gets a `!` exactly when it's outside the outer range.
-- A bar is marked short or long exactly when its lengths don't add up, and by the right amount.
-- Going by the strain that was measured, each suggestion is kinder than the key that was asked for,
-  and has no more unreachable notes. If any key is kinder, one is suggested, and the first is the kindest.
+- A note gets a `!` exactly when it's outside that voice's outer range.
+- The key, the time, the pickup and the ranges are the ones that were last given. The interval lands
+  on the key that was asked for, in the direction asked, within an octave.
+- A bar is skipped exactly when a word isn't a note or a rest, or a tie reaches another sound.
+- A bar is found short or long exactly when its lengths don't add up, and by the right amount. It's
+  found too high or too low exactly when one of its notes is.
 
-The rest is only tested: reading and writing the text, each note's length, giving those functions the
-right key, time and voice, ties, the bars' other marks, measuring strain, naming the suggested keys,
-and connections. Most of that is also compared with a separate, slow model on generated pieces, and a
-script sends the built server the largest bars, a piece of 200,000 bars and a hundred clients at once.
-Overflow is checked at run time, and would end only that connection.
+That starts from a line that has arrived whole and wasn't refused, and from settings that have been
+read. The words for the marks after the `|` are outside it.
+
+**Proved, of a piece's suggestions before they're put into words:**
+- The strain is that of the bars that were sent back, with each note at its full length, tied or not.
+- Each suggestion is kinder than the key that was asked for, and has no more unreachable notes. If any
+  key within an octave is kinder, one is suggested, and the first is the kindest.
+- The name that's found for a suggestion has the right pitch and mode. It has at most seven signs,
+  unless it's the written key.
+
+**Only tested:**
+- Reading the keys, ranges and times in commands, and which lines are refused.
+- Carrying ties and strain from one line to the next. Each step is proved of the part or the piece.
+- Bar numbers, the `high-passage` mark, and the wording of marks, reasons, keys and the summary.
+- The second and third suggestions being the next best, and which of a key's spellings is the easiest.
+- Connections, and that members don't affect each other. The compiler does check that answering a
+  line can't reach anything shared.
+
+Generated pieces are compared with a separate, slow model. They have major, minor and remote keys,
+both directions, changes of key and time, pickups, tuplets, ties, lyrics and skipped bars. Every
+request that can be written is tried too. On a simulated network, members send in bits and at the
+same time, and some misbehave. A script sends the built server the longest lines, a piece of 200,000
+bars and a hundred clients at once. The reply for a full server has no test.
+
+**Checked at run time:** overflow and indexes. The proofs say nothing of a call that fails such a
+check, which would end only that connection.
