@@ -35,6 +35,11 @@ test "only a comment may hold what a terminal would act on" {
   expect sing("# {char}\nalto: C4/1=l{char}a") == ["error line 4: the line has a control character"]
 }
 
+test "a comment that ends with a lone CR doesn't take the next bar with it" {
+  expect sing("# verse 2\ralto: C6/1\nalto: C4/1")
+    == ["error line 3: a line has to end with LF or CR LF"]
+}
+
 test "a line has to be UTF-8" {
   var conversation = Session()
   expect conversation.answer([0xf5])
