@@ -40,6 +40,23 @@ test "a comment that ends with a lone CR doesn't take the next bar with it" {
     == ["error line 3: a line has to end with LF or CR LF"]
 }
 
+// An editor may start a new line at any of these: Unicode's mandatory breaks, apart from LF.
+const other_line_endings = ["\r", "\u{b}", "\u{c}", "\u{85}", "\u{2028}", "\u{2029}"]
+
+test "what looks like two lines is refused, and is never read as one" {
+  ending = each(other_line_endings)
+  first = each("# Koit", "\u{feff}#", "alto: C4/2", "alto: C4/2=la", "alto:", "key", "time 3/4")
+  second = each("alto: C6/1", "C6/2", "G", "key G", "# Koit", "end")
+  expect sing("{first}{ending}{each("", " ")}{second}")
+    == ["error line 3: a line has to end with LF or CR LF"]
+}
+
+test "a spare CR or form feed at either end of a line does no harm" {
+  (before, after) = (each("", "\r", "\u{c}"), each("", "\r\r", "\u{c}"))
+  expect sing("{before}# Koit{after}\n{before}{after}\n{before}alto: C4/1{after}")
+    == ["bar 1 alto: D4/1 |"]
+}
+
 test "a line has to be UTF-8" {
   var conversation = Session()
   expect conversation.answer([0xf5])
