@@ -39,7 +39,14 @@ pub fn parse_command(line: [u8]) -> Command? {
   }
 
   text = line.utf8() else fail Refusal { reason: "the line isn't UTF-8" }
-  words = text.trim_prefix(byte_order_mark).words().list()
+  content = text.trim_prefix(byte_order_mark)
+
+  // The member sees two lines here, and a comment would silently swallow the second.
+  if content.trim().chars.any(char => is_line_break(char)) {
+    fail Refusal { reason: "a line has to end with LF or CR LF" }
+  }
+
+  words = content.words().list()
   first = try words.first()
   if first.starts_with("#") { return none }
 
@@ -70,6 +77,10 @@ pub fn parse_command(line: [u8]) -> Command? {
     ["end", ..] => fail expected("end")
     else => fail not_a("a command", first)
   }
+}
+
+fn is_line_break(char: Char) -> Bool {
+  char is '\r' | '\u{b}' | '\u{c}' | '\u{85}' | '\u{2028}' | '\u{2029}'
 }
 
 fn expected(form: Str) -> Refusal { Refusal { reason: "expected '{form}'" } }
