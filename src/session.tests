@@ -90,6 +90,11 @@ test "a lyric keeps its letters as they were typed" {
   check_lyric(each("ÕÄÖÜŠŽ", "o\u{303}", "ja\u{a0}ma\u{a0}", "sa\u{203f}o", "ра\u{ad}", "„isa…“"))
 }
 
+test "a note after a lyric and a no-break space isn't sent back unmoved" {
+  [reply] = sing("alto: C4/2=la\u{a0}C6/2=la") else panic("not one reply")
+  expect reply.starts_with("skipped 1 alto: 'C4/2=la\u{a0}C6/2=la' isn't a note or a rest")
+}
+
 test "the notes outside the outer range are marked, by how they sound" {
   expect sing("alto: G3/2 D5/2") == ["bar 1 alto: A3/2 E5/2 |"]
   expect sing("alto: D#5/2 D5/2") == ["bar 1 alto: !E#5/2 !E5/2 | too-high"]
