@@ -95,6 +95,29 @@ test "a note after a lyric and a no-break space isn't sent back unmoved" {
   expect reply.starts_with("skipped 1 alto: 'C4/2=la\u{a0}C6/2=la' isn't a note or a rest")
 }
 
+// The spaces that look like an ordinary one, or a wider or a narrower one.
+fn unusual_spaces() -> List<Char> {
+  List
+    .filled_by(0x3001, code => Char.of(u32(code)) else panic("not a character"))
+    .filter(char => char != ' ' and char.is_space() and not char.is_unsafe_to_print())
+}
+
+test "a bar is skipped unless every note that a member can see in it is moved" {
+  first = "C4/2{each("", "=", "=la", "=ja\u{a0}ma", "=a/b")}"
+  second = "{each("C6/2", "Bbb3/2.~", "F#4/11")}{each("", "=la", "=ja\u{a0}ma")}"
+  as_seen = sing("alto: {first} {second}")[0]
+  for space in unusual_spaces() {
+    reply = sing("alto: {first}{space}{second}")[0]
+    expect reply.starts_with("skipped 1 alto: ") or reply == as_seen
+  }
+}
+
+test "any space may join the words of a lyric" {
+  for space in unusual_spaces() {
+    check_lyric("mu{space}isa{space}/{space}su/Su{space}Ema/A{space}C4")
+  }
+}
+
 test "the notes outside the outer range are marked, by how they sound" {
   expect sing("alto: G3/2 D5/2") == ["bar 1 alto: A3/2 E5/2 |"]
   expect sing("alto: D#5/2 D5/2") == ["bar 1 alto: !E#5/2 !E5/2 | too-high"]
