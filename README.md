@@ -84,7 +84,8 @@ if you go back to the start for another voice, send them again.
   accidental again.
 - **Length** is how many such notes fill a whole note, with up to three dots: `4` is a quarter, `12`
   a triplet eighth and `20` a quintuplet sixteenth. It goes down to `128`, and `0` is a breve.
-- **A lyric** is all that follows the `=`, up to the next space.
+- **A lyric** is all that follows the `=`, up to the next space. A no-break space can join two words
+  of a lyric. If a note follows one, the bar is skipped, since that note wouldn't be moved.
 
 ## Replies
 A bar comes back at once, in the same notation, with `!` before each note that's outside the outer
@@ -131,6 +132,7 @@ read. The words for the marks after the `|` are outside it.
 
 **Only tested:**
 - Reading the keys, ranges and times in commands, and which lines are refused.
+- Spotting a note inside a lyric, after a no-break space. The proofs take such a word as not a note.
 - Carrying ties and strain from one line to the next. Each step is proved of the part or the piece.
 - Bar numbers, the `high-passage` mark, and the wording of marks, reasons, keys and the summary.
 - The second and third suggestions being the next best, and which of a key's spellings is the easiest.

@@ -1,4 +1,5 @@
 // Notes as they're written, such as `F#4/8.~=ma` and the rest `r/4`.
+import unicode
 import ./pitch { Alteration, Step }
 import ./rhythm { Rhythm, rhythm_text }
 
@@ -45,7 +46,7 @@ proof fn comes_apart(note: Note) {
 // What a member may send. A reply can have other octaves, and more signs.
 pub spec fn can_be_sent(note: Note) -> Bool {
   head = note.head else return not note.is_tied and note.lyric is none
-  is_usual(head)
+  is_usual(head) and not (note.lyric is some(lyric) and hides_note(lyric))
 }
 
 spec fn is_usual(head: Head) -> Bool { 0 <= head.step < 70 and -3 <= (head.accidental else 0) <= 3 }
@@ -64,11 +65,20 @@ pub fn parse_note(word: Str) -> Note? {
   length = try after_place
   is_tied = length.ends_with("~")
   rhythm = try rhythm.parse_rhythm(length.trim_suffix("~"))
+  if lyric is some(sung) and hides_note(sung) { return none }
   if place != "r" {
     return Note { head: try parse_head(place), rhythm, is_tied, lyric }
   }
 
   if is_tied or lyric is not none { none } else { Note { head: none, rhythm } }
+}
+
+// Whether a pitch and a "/" follow a space in the lyric, such as a no-break one. The member would
+// take that for a note of its own, which would come back unmoved.
+fn hides_note(lyric: Str) -> Bool {
+  // With its "=", the lyric has a first word even if it begins with a space.
+  unicode.words("={lyric}")[1..]
+    .any(word => word.has('/') and parse_head(word.cut('/').0) is not none)
 }
 
 // Reads a letter, an optional accidental and an octave from 0 to 9, such as "C4" or "Bb3".

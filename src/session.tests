@@ -91,8 +91,10 @@ test "a lyric keeps its letters as they were typed" {
 }
 
 test "a note after a lyric and a no-break space isn't sent back unmoved" {
-  [reply] = sing("alto: C4/2=la\u{a0}C6/2=la") else panic("not one reply")
-  expect reply.starts_with("skipped 1 alto: 'C4/2=la\u{a0}C6/2=la' isn't a note or a rest")
+  notes = "C4/2=la\u{a0}C6/2=la"
+  expect sing("alto: {notes}") == [
+    "skipped 1 alto: '{notes}' isn't a note or a rest (it has a no-break or other unusual space)",
+  ]
 }
 
 // The spaces that look like an ordinary one, or a wider or a narrower one.
