@@ -18,6 +18,9 @@ pub const options: listener.Options = listener.Options {
   limits: tasks.Limits { cpu: :per_slice(10s), memory: 8 << 20 },
 }
 
+// Rule 7. Whatever a member sends, their connection can't use memory that's meant for the others.
+claim options.limits.memory <= options.memory_per_connection
+
 pub fn handle_connection(edit connection: listener.Connection) {
   var conversation = Session()
   loop {
