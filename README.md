@@ -107,6 +107,9 @@ Any other mistake gets `error line 7: REASON`, and closes the connection. A line
 a piece may have 64 voices and any number of bars, and a client may be silent for ten minutes between
 lines. A client that sends over a megabyte has to read the replies as it goes.
 
+The server takes one connection for every 16 MB of its memory, which is the machine's unless you set
+a limit such as `STET_MEMORY=1G`. Anyone else gets `error: the server is full`.
+
 ## What's proved, and what's tested
 **Proved, from the line that holds a bar to the line that's sent back:**
 - Every note moves by exactly the interval, on the staff and in sound. No note or rest is added, lost
@@ -137,13 +140,13 @@ read. The words for the marks after the `|` are outside it.
 - Bar numbers, the `high-passage` mark, and the wording of marks, reasons, keys and the summary.
 - The second and third suggestions being the next best, and which of a key's spellings is the easiest.
 - Connections, and that members don't affect each other. The compiler does check that answering a
-  line can't reach anything shared.
+  line can't reach anything shared, and that a connection's memory limit is within its share.
 
 Generated pieces are compared with a separate, slow model. They have major, minor and remote keys,
 both directions, changes of key and time, pickups, tuplets, ties, lyrics and skipped bars. Every
 request that can be written is tried too. On a simulated network, members send in bits and at the
 same time, and some misbehave. A script sends the built server the longest lines, a piece of 200,000
-bars and a hundred clients at once. The reply for a full server has no test.
+bars and a hundred clients at once. Another fills a server that has little memory.
 
 **Checked at run time:** overflow and indexes. The proofs say nothing of a call that fails such a
 check, which would end only that connection.

@@ -9,13 +9,16 @@ const max_line_size = 4096
 // A client may send this much of a piece before it starts to read the replies.
 const max_unread_input = 1 << 20
 
+// The unread input can take three times its size as it grows, and the largest piece about 1 MB.
+const max_memory = 8 << 20
+
 pub const options: listener.Options = listener.Options {
   idle_timeout: 10m,  // A member may be typing the bars by hand.
   read_timeout: 60s,
   shutdown_timeout: 4s,
   files_per_connection: 0,
-  memory_per_connection: 256 << 10,
-  limits: tasks.Limits { cpu: :per_slice(10s), memory: 8 << 20 },
+  memory_per_connection: max_memory,
+  limits: tasks.Limits { cpu: :per_slice(10s), memory: max_memory },
 }
 
 // Rule 7. Whatever a member sends, their connection can't use memory that's meant for the others.

@@ -12,8 +12,9 @@ fn main() {
   program = Env.get("PROGRAM") else panic("PROGRAM isn't set")
   port = settings.port("PORT") else panic("PORT isn't set")
   command = exec.any_program(program, ["--listen", "127.0.0.1:{port}"])
-  :started(server) = exec.start(command, exec.Start { output: :pipe, error: :inherit })
-    else panic("the server didn't start")
+  room_for_a_hundred = exec.EnvVar { name: "STET_MEMORY", value: "2G" }
+  start = exec.Start { output: :pipe, error: :inherit, settings: [room_for_a_hundred] }
+  :started(server) = exec.start(command, start) else panic("the server didn't start")
   if Exec.stream(server, :output)?.next() is none { panic("the server didn't start") }
 
   check_example(port)
