@@ -52,6 +52,18 @@ test "a member may pause for ten minutes" with scenarios {
   })
 }
 
+test "a member may pause for a minute within a line" with scenarios {
+  with_server(() => {
+    expect send("a", "transpose C") == ""
+    wait(55s)
+    expect send("a", " to D\nend") == now_in_d
+    wait(55s)
+    expect receive("a") == ""
+    wait(10s)
+    expect receive("a") == "error: nothing arrived for too long\n"
+  })
+}
+
 test "a shutdown tells an idle client, and doesn't wait for it" with scenarios {
   with_server(() => {
     expect send("a", c_to_d) == now_in_d

@@ -28,11 +28,14 @@ test last_reply {
 
 test "H gets a hint" {
   expect last_reply("transpose Hm to Am").ends_with("(write B for H, and Bb for B)")
+  expect sing("alto: H4/1")[0].ends_with("(write B for H, and Bb for B)")
+  expect sing("voice a comfortable C4-H4 outer C4-C5")[0].ends_with("(write B for H, and Bb for B)")
 }
 
 test "only a comment may hold what a terminal would act on" {
   char = each("\u{0}", "\u{1b}", "\u{7f}", "\u{9b}", "\u{202e}", "\u{2066}")
   expect sing("# {char}\nalto: C4/1=l{char}a") == ["error line 4: the line has a control character"]
+  expect sing("al{char}to: C4/1") == ["error line 3: the line has a control character"]
 }
 
 test "a comment that ends with a lone CR doesn't take the next bar with it" {
@@ -148,6 +151,7 @@ test refusal_of {
   "voice a C4-C5"                          => "expected 'voice NAME comfortable LOW-HIGH outer LOW-HIGH'"
   "voice a comfortable C5-C4 outer C3-C6"  => "'C5-C4' isn't a range from low to high, such as Bb3-E5"
   "voice a comfortable C4-C#5 outer C4-C5" => "the outer range must include the comfortable one"
+  "voice a comfortable B3-C5 outer C4-C5"  => "the outer range must include the comfortable one"
   "key G major"                            => "expected 'key KEY'"
   "time 3 4"                               => "expected 'time BEATS/UNIT'"
   "pickup"                                 => "expected 'pickup BEATS/UNIT'"
@@ -203,7 +207,9 @@ test "a pickup is each voice's bar 0" {
     "ok",
     "bar 0 bass: D3/8 | short:1/8",
   ]
-  expect refusal_of("alto: r/4\npickup 1/4") == "the pickup has to be given before the first bar"
+  for bars in ["alto: r/4", "{bass}\nalto: r/4", "{bass}\nbass: oops"] {
+    expect refusal_of("{bars}\npickup 1/4") == "the pickup has to be given before the first bar"
+  }
 }
 
 test "a change of key moves by the same interval, and sets how the next bars are read" {
