@@ -2,16 +2,25 @@
 
 ## Open questions
 SPEC.md is a brief, so these were decided here. The committee may want them otherwise.
+- **Does a change of key or time belong to a bar number?** Here it applies to whatever is sent next.
+  A member who sends one whole voice and then the next has to send the first key again, or that voice is
+  misread with no warning. The alternative is to give every voice's bar 9 the key of the first bar 9.
 - **Note names are English.** Estonian scores call B "H", and B flat "B". Here `B` is always the
   note a semitone below C, and `H` is refused with a hint, so that a part in the other system is noticed.
+  One that has no H isn't noticed, and its B is read as a natural unless the key signature flattens it.
 - **What is a long high passage?** Here it's eight quarter notes' worth of singing above the comfortable
   range, with never a whole quarter note of rest or lower notes in between. Tempo isn't considered.
 - **What makes a key kinder?** Here it's fewer unreachable notes, then less time in long high passages,
-  and then less time outside the comfortable ranges, with all voices counting alike.
+  and then less time outside the comfortable ranges, with all voices counting alike. So a kinder key
+  may put a note out of the altos' reach to bring two into the sopranos'.
+- **Should keys be suggested when a bar was skipped?** Here they are, from the other bars, though the
+  skipped one may have the highest note. The alternative is to suggest none until it's been mended.
 - **May a note be respelled to be easier to read?** Here it never is, since the interval has to be exact.
-  A remote key can therefore give a triple sharp, or a later key with eight flats.
+  A remote key can therefore give a triple sharp, or a later key with eight flats. At the extremes, a
+  reply has what a member couldn't send, such as `A####9`, `B-1` or the key `Bbb`.
 - **Does a tie carry an accidental over the barline?** In print it does. Here only the key and the bar
-  count, as SPEC.md says, so the sign has to be repeated. A tie between different pitches is refused.
+  count, as SPEC.md says, so the sign has to be repeated. A tie between different pitches is refused,
+  but not just after a skipped bar, or if the `~` was put after the lyric, where it's part of the word.
 
 ## Rules that must always hold
 1. Every note moves by exactly the interval that I asked for.
@@ -38,5 +47,6 @@ SPEC.md is a brief, so these were decided here. The committee may want them othe
 - A length's number has to divide 40,320, so 11 and 13 are refused. A bar has at most 999 beats.
 - A line with a control character or a change of text direction is refused, unless it's a comment.
 - Any other line break within a line, such as a CR by itself, is refused even in a comment.
-- A byte order mark is ignored, lines may end with CR LF, and the last needs no ending. A client that
-  stops sending before `end` gets an error and no summary.
+- A byte order mark is ignored, and lines may end with CR LF. The last needs no ending if the client
+  then closes its sending side. Otherwise, a line that stays unfinished for a minute gets an error.
+- A client that stops sending before `end` gets an error and no summary.
