@@ -73,12 +73,14 @@ pub fn parse_note(word: Str) -> Note? {
   if is_tied or lyric is not none { none } else { Note { head: none, rhythm } }
 }
 
-// Whether a pitch and a "/" follow a space in the lyric, such as a no-break one. The member would
-// take that for a note of its own, which would come back unmoved.
+// Whether a note or a rest begins after a space in the lyric, such as a no-break one. The member
+// would take it for part of the music, but it wouldn't be moved or counted.
 fn hides_note(lyric: Str) -> Bool {
   // With its "=", the lyric has a first word even if it begins with a space.
-  unicode.words("={lyric}")[1..]
-    .any(word => word.has('/') and parse_head(word.cut('/').0) is not none)
+  unicode.words("={lyric}")[1..].any(word => {
+    (place, length) = word.cut('/')
+    length is not none and (place == "r" or parse_head(place) is not none)
+  })
 }
 
 // Reads a letter, an optional accidental and an octave from 0 to 9, such as "C4" or "Bb3".

@@ -109,7 +109,7 @@ fn unusual_spaces() -> List<Char> {
 
 test "a bar is skipped unless every note that a member can see in it is moved" {
   first = "C4/2{each("", "=", "=la", "=ja\u{a0}ma", "=a/b")}"
-  second = "{each("C6/2", "Bbb3/2.~", "F#4/11")}{each("", "=la", "=ja\u{a0}ma")}"
+  second = "{each("C6/2", "Bbb3/2.~", "F#4/11", "r/2")}{each("", "=la", "=ja\u{a0}ma")}"
   as_seen = sing("alto: {first} {second}")[0]
   for space in unusual_spaces() {
     reply = sing("alto: {first}{space}{second}")[0]
