@@ -46,7 +46,7 @@ SPEC.md is a brief, so these were decided here. The committee may want them othe
 - A requested key with more than seven signs, such as D#, is given as it was asked for.
 - A length's number has to divide 40,320, so 11 and 13 are refused. A bar has at most 999 beats.
 - A line with a control character or a change of text direction is refused, unless it's a comment.
-- Any other line break within a line, such as a CR by itself, is refused even in a comment.
+- A line with a line break inside it, such as a CR by itself, is refused even if it's a comment.
 - A byte order mark is ignored, and lines may end with CR LF. The last needs no ending if the client
   then closes its sending side. Otherwise, a line that stays unfinished for a minute gets an error.
 - A client that stops sending before `end` gets an error and no summary.

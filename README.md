@@ -137,7 +137,7 @@ read. The words for the marks after the `|` are outside it.
 - Reading the keys, ranges and times in commands, and which lines are refused.
 - Spotting a note inside a lyric, after a no-break space. The proofs take such a word as not a note.
 - Carrying ties, strain and the count of bars from one line to the next. Each step is proved of the
-  part or the piece.
+  part or the piece, except that a skipped bar drops a tie.
 - That the reply to `transpose` or `key` names the key and the signature that the bars come back in.
 - Bar numbers, the `high-passage` mark, and the wording of marks, reasons, keys and the summary.
 - The second and third suggestions being the next best, and which of a key's spellings is the easiest.
