@@ -319,3 +319,25 @@ test "nothing is suggested when no key is kinder" {
   expect replies("transpose Em to Em\nend").last_items(2)
     == ["asked Em to Em | unreachable:0 long-high:0 uncomfortable:0", "done"]
 }
+
+const two_voices = """
+  transpose G to A
+  voice s comfortable C4-D5 outer A3-G5
+  voice a comfortable A3-B4 outer G3-D5
+  """
+
+// Returns the replies to `lines`, in a piece for the voices s and a that's moved up a tone from G.
+fn duet(lines: [Str]) -> List<Text> { replies("{two_voices}\n{lines.join("\n")}").split_off(4) }
+
+test "a voice that's sent after another is read in each bar's own key and time" {
+  expect duet(["s: F4/1", "key F", "time 3/4", "s: B4/2.", "a: F4/2 B4/2", "a: B3/2."]) == [
+    "bar 1 s: G4/1 |",
+    "key G (F#)",
+    "ok",
+    "bar 2 s: C5/2. |",
+    "key A (F# C# G#)",
+    "bar 1 a: G4/2 C5/2 |",
+    "key G (F#)",
+    "bar 2 a: C4/2. |",
+  ]
+}
