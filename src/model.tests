@@ -32,6 +32,7 @@ table Meter   | written: Str | units: Int {
   waltz       | "3/4"        | 1260
   jig         | "6/8"        | 1260
   five_eight  | "5/8"        | 1050
+  common_time | "4/4"        | 1680
   cut_time    | "2/2"        | 1680
   alla_breve  | "4/2"        | 3360
 }
@@ -252,13 +253,16 @@ data Rehearsal {
   request: Request,
   keys: List<Scale>,  // as they're written, and in order
   pickup: Meter?,
-  meter: Meter = :cut_time,
+  announced: Scale,          // the key whose line the server sent last
+  given_key: Scale? = none,  // These two are waiting for a bar.
+  given_meter: Meter? = none,
+  waiting_meters: Map<Int, Meter> = Map(),  // by the number of the bar that each belongs to
+  bar_keys: Map<Int, Scale> = Map(),        // by number, for every bar that any voice has sent
+  bar_meters: Map<Int, Meter> = Map(),      // the same, except for a pickup
   staves: List<Staff> = [Staff {}, Staff {}],
 }
 
 fn Rehearsal.send(edit self, line: Str) -> Text { @conversation.answer(line).text }
-
-fn Rehearsal.key(self) -> Scale { @keys[@keys.size - 1] }
 
 fn Rehearsal.shift(self) -> Int { @request.distance().0 }
 
@@ -277,12 +281,53 @@ fn Rehearsal.begin(edit self) {
 
 fn Rehearsal.change_key(edit self, written: Scale) {
   @keys.push(written)
+  @given_key = written
+  @announced = written
   expect @send("key {written.name()}") == written.up(@fifths()).line()
 }
 
 fn Rehearsal.change_time(edit self, meter: Meter) {
-  @meter = meter
+  @given_meter = meter
   expect @send("time {meter.written}") == "ok\n"
+}
+
+// This tries the line on a copy of the session, so that the piece can go on.
+fn Rehearsal.check_refused(self, line: Str, reason: Str) {
+  var doomed = copy @conversation
+  reply = doomed.answer(line)
+  expect reply.is_last and reply.text.starts_with("error line ")
+  expect reply.text.cut_text(": ").1 == "{reason}\n"
+}
+
+// Returns the key of the bar that `line` is about to send. If the member has given another, they
+// put that right first.
+fn Rehearsal.settle_key(edit self, number: Int, line: Str) -> Scale {
+  fixed = @bar_keys.get(number) else @given_key else @bar_keys.get(number - 1) else @keys[0]
+  if @given_key is some(given) and given.signature() != fixed.signature() {
+    @check_refused(line, "the key of bar {number} is already fixed as {fixed.name()}")
+    @change_key(fixed)
+  }
+
+  @bar_keys[number] = fixed
+  @given_key = none
+  fixed
+}
+
+// The same for its proper length. A time that's given before a pickup waits for a bar 1.
+fn Rehearsal.settle_meter(edit self, number: Int, line: Str) -> Meter {
+  if @given_meter is some(given) { @waiting_meters[max(number, 1)] = given }
+  @given_meter = none
+  if number == 0 { return @pickup else panic("no pickup") }
+
+  waiting = @waiting_meters.swap_remove(number)
+  fixed = @bar_meters.get(number) else waiting else @bar_meters.get(number - 1) else :common_time
+  if waiting is some(given) and given.units != fixed.units {
+    @check_refused(line, "the time of bar {number} is already fixed as {fixed.written}")
+    expect @send("time {fixed.written}") == "ok\n"
+  }
+
+  @bar_meters[number] = fixed
+  fixed
 }
 
 // Without a flaw, the note after a tie is written as the tied one was. A barline can still make
@@ -297,11 +342,14 @@ fn Rehearsal.add_bar(edit self, voice: Voice, entries: [Entry], flaw: Flaw?) {
 
   var words = bar.map(entry => "{event_text(entry.event)}/{entry.tail()}")
   if flaw == :bad_word { words.insert(words.size / 2, "C4/11") }
-  reply = @send("{voice.name}: {words.join(" ")}")
+  line = "{voice.name}: {words.join(" ")}"
+  number = @staves[Int(voice)].bar_count + Int(@pickup is none)
+  key = @settle_key(number, line)
+  proper = @settle_meter(number, line)
+  reply = @send(line)
 
-  heard = sight_read(@key().signature(), bar.map(entry => event_text(entry.event)))
+  heard = sight_read(key.signature(), bar.map(entry => event_text(entry.event)))
   edit staff = @staves[Int(voice)]
-  number = staff.bar_count + Int(@pickup is none)
   staff.bar_count += 1
   broken_tie = staff.follow_ties(bar, heard)
   reason: Text? = if flaw == :bad_word { "'C4/11' isn't a note or a rest" } else { broken_tie }
@@ -312,13 +360,19 @@ fn Rehearsal.add_bar(edit self, voice: Voice, entries: [Entry], flaw: Flaw?) {
     return
   }
 
-  proper = if staff.bar_count == 1 { @pickup else @meter } else { @meter }
   if bar.sum(entry => entry.length.units) != proper.units { staff.wrong_length_count += 1 }
   for at, entry in bar {
     staff.notes.push(Sung { semitone: heard[at]?.semitone, units: entry.length.units, bar: number })
   }
 
-  (music, marks) = (reply.strip_prefix("bar {number} {voice.name}:") else panic("{reply}")).cut('|')
+  var start = "bar {number} {voice.name}:"
+  if key.signature() != @announced.signature() {
+    @announced = key
+    start = key.up(@fifths()).line() + start
+  }
+
+  expect reply.starts_with(start)
+  (music, marks) = reply[start.size..].cut('|')
   @check_music(voice, bar, heard, music)
   expect marks == "{marks_for(voice, @staves[Int(voice)].notes, number, proper.units, @shift())}\n"
 }
@@ -328,7 +382,7 @@ fn Rehearsal.check_music(self, voice: Voice, bar: [Entry], heard: [Heard?], musi
   returned = music.words().list()
   expect returned.map(word => copy word.cut('/').1 else "") == bar.map(entry => entry.tail())
   after = sight_read(
-    @key().up(@fifths()).signature(),
+    @announced.up(@fifths()).signature(),
     returned.map(word => copy word.trim_prefix("!").cut('/').0),
   )
   for at, before in heard {
@@ -388,12 +442,8 @@ fn Rehearsal.end(edit self) {
 }
 
 fn check_piece(request: Request, pickup: Meter?, lines: [Line]) {
-  var piece = Rehearsal {
-    request,
-    pickup,
-    keys: [Scale { tonic: request.from, is_minor: request.is_minor }],
-  }
-
+  first = Scale { tonic: request.from, is_minor: request.is_minor }
+  var piece = Rehearsal { request, pickup, keys: [first], announced: first }
   piece.begin()
   for line in lines {
     match line {

@@ -341,3 +341,54 @@ test "a voice that's sent after another is read in each bar's own key and time" 
     "bar 2 a: C4/2. |",
   ]
 }
+
+const key_names = ["G", "Em", "F", "Dm", "A"]
+
+type KeyIndex = Int where 0 <= it < 5
+type Beats = Int where 2 <= it <= 4
+
+// What's printed at the start of a bar.
+data Heading { key: KeyIndex?, beats: Beats? }
+
+fn Heading.lines(self) -> Text {
+  var lines = ""
+  if @key is some(at) { lines.add("key {key_names[at]}\n") }
+  if @beats is some(beats) { lines.add("time {beats}/4\n") }
+  lines
+}
+
+// Returns each of the voice's bars, after the signature of the last key line before it.
+fn bars_as_read(voice: Str, lines: Str) -> List<Text> {
+  var bars = List<Text>(), signature = ""
+  for reply in replies("{two_voices}\n{lines}") {
+    if reply.starts_with("key ") { signature = reply.cut('(').1 else panic("no signature") }
+    if reply.contains(" {voice}: ") { bars.push("({signature} {reply}") }
+  }
+
+  bars
+}
+
+// The voice that gets to a bar first sends its heading, and the other may send them all again.
+test "in any order, each voice comes back as it would alone" (
+  score: List<Heading>,
+  has_pickup: Bool,
+  repeats: Bool,
+  turns: List<Bool>,
+) {
+  voices = ["s", "a"]
+  start: Text = if has_pickup { "pickup 1/4\n" } else { "" }
+  var together = copy start, alone = [start, start], sent = [0, 0]
+  for is_alto in turns {
+    voice = Int(is_alto)
+    heading = score.get(sent[voice])?.lines() else ""
+    bar = "{voices[voice]}: F4/4 B4/4 Cn5/4\n"
+    if repeats or sent[voice] >= sent[1 - voice] { together.add(heading) }
+    together.add(bar)
+    alone[voice].add(heading + bar)
+    sent[voice] += 1
+  }
+
+  for at, voice in voices {
+    expect bars_as_read(voice, together) == bars_as_read(voice, alone[at])
+  }
+}
