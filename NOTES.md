@@ -2,9 +2,8 @@
 
 ## Open questions
 SPEC.md is a brief, so these were decided here. The committee may want them otherwise.
-- **Does a change of key or time belong to a bar number?** Here it applies to whatever is sent next.
-  A member who sends one whole voice and then the next has to send the first key again, or that voice is
-  misread with no warning. The alternative is to give every voice's bar 9 the key of the first bar 9.
+- **Which line is refused when a `time` before a pickup disagrees with bar 1?** Here it's the next bar 1
+  that's sent, and not the pickup, since a later `time` may still replace it. If none is sent, nothing is.
 - **Note names are English.** Estonian scores call B "H", and B flat "B". Here `B` is always the
   note a semitone below C, and `H` is refused with a hint, so that a part in the other system is noticed.
   One that has no H isn't noticed, and its B is read as a natural unless the key signature flattens it.
@@ -25,11 +24,12 @@ SPEC.md is a brief, so these were decided here. The committee may want them othe
 ## Rules that must always hold
 1. Every note moves by exactly the interval that I asked for.
 2. No note or rest is added, lost or reordered, and each keeps its rhythm and its lyric.
-3. Every accidental reads correctly, given the key and the earlier notes in the bar.
+3. Every returned bar reads correctly from the last key line before it and its own earlier notes.
 4. Every note outside a voice's outer range is marked, and no other note is.
 5. I'm told about every bar that is too short or too long.
 6. A suggested key really is kinder, and never has more unreachable notes than the one I asked for.
 7. Nobody else's piece affects mine.
+8. Every voice's bar of a given number is read in the same key and time, in whatever order I send them.
 
 ## Other rules
 - The returned accidentals are worked out afresh. A member's own reminders are dropped, and none is

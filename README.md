@@ -64,14 +64,19 @@ Each is a line of UTF-8. Blank lines, and lines that begin with `#`, get no repl
 |-|-|
 | `transpose G to Bb` | Begin a piece. Keys are like `G`, `Bb` and `F#m`, and both must be major or both minor. It moves the nearer way, or down for a tritone. Add `up` or `down` to choose, so that `G to G up` is an octave. The reply gives the new key's signature. |
 | `voice NAME comfortable C4-D5 outer A3-G5` | Add a voice. The ends are part of a range, and no key signature applies to them. Give a divided part a voice for each line. |
-| `time 3/4` | Set the length of the bars that follow, which is 4/4 at first. Use it for a short last bar too. |
+| `time 3/4` | Set the length of the bars from the next one on, which is 4/4 at first. Use it for a short last bar too. |
 | `pickup 1/4` | Set the length of each voice's first bar, which is then bar 0. Send it before any bar. |
-| `key Em` | Say that the bars that follow are written in another key. They move by the same interval, and the reply gives their new key. |
+| `key Em` | Say that the bars from the next one on are written in another key. They move by the same interval, and the reply gives their new key. |
 | `NAME: NOTE NOTE …` | Send a voice's next bar. |
 | `end` | Get the summary and the suggestions. Another piece may follow. |
 
-Voices can take turns, or go one after another. `time` and `key` apply to whatever is sent next, so
-if you go back to the start for another voice, send them again.
+Voices can take turns, or go one after another. A `key` or `time` belongs to the number of the next
+bar that you send, even a skipped one, and holds from there for every voice until the next change. Of
+several before one bar, the last of each kind counts. A `time` before a pickup belongs to bar 1.
+
+Once any voice has sent a bar, that number's key and time are fixed. You needn't send them again for
+another voice, but you may, even as `Em` for `G` or `6/8` for `3/4`. Another signature or length gets
+an error when the bar arrives. So voices in different keys or bar lengths must go as separate pieces.
 
 ## Notes
 `F#4/8.~=ma` is the F sharp above middle C, a dotted eighth long, tied to the next note, and sung to
@@ -89,7 +94,8 @@ if you go back to the start for another voice, send them again.
 
 ## Replies
 A bar comes back at once, in the same notation, with `!` before each note that's outside the outer
-range. Its marks follow the `|`. Amounts of time are in whole notes.
+range. Read it from the last `key …` line before it. If the bar needs another signature, it comes with
+a new such line. Its marks follow the `|`. Amounts of time are in whole notes.
 
 | Mark | Meaning |
 |-|-|

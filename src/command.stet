@@ -2,13 +2,13 @@
 import ./key { Direction, Key }
 import ./range { Range, Ranges }
 import ./refusal { Refusal, not_a }
-import ./rhythm { Ticks }
+import ./rhythm { Ticks, Time }
 
 pub type Command =
   | transpose(from: Key, to: Key, direction: Direction?)
   | voice(name: Text, ranges: Ranges)
   | key(Key)
-  | time(bar_length: Ticks)
+  | time(Time)
   | pickup(length: Ticks)
   | bar(voice: Text, words: List<Text>)
   | end
@@ -69,9 +69,9 @@ pub fn parse_command(line: [u8]) -> Command? {
     ["voice", ..] => fail expected("voice NAME comfortable LOW-HIGH outer LOW-HIGH")
     ["key", name] => :key(read_key(name))
     ["key", ..] => fail expected("key KEY")
-    ["time", length] => :time(read_bar_length(length))
+    ["time", length] => :time(read_time(length))
     ["time", ..] => fail expected("time BEATS/UNIT")
-    ["pickup", length] => :pickup(read_bar_length(length))
+    ["pickup", length] => :pickup(read_time(length).length())
     ["pickup", ..] => fail expected("pickup BEATS/UNIT")
     ["end"] => :end
     ["end", ..] => fail expected("end")
@@ -102,8 +102,8 @@ fn read_key(word: Str) -> Key {
   key.parse_key(word) else fail not_a("a key, such as G, Bb or F#m", word)
 }
 
-fn read_bar_length(word: Str) -> Ticks {
-  rhythm.parse_bar_length(word) else fail not_a("a length, such as 3/4", word)
+fn read_time(word: Str) -> Time {
+  rhythm.parse_time(word) else fail not_a("a length, such as 3/4", word)
 }
 
 fn read_ranges(comfortable_word: Str, outer_word: Str) -> Ranges {

@@ -71,6 +71,13 @@ spec fn signs_below(key: Key, step: Step) -> Int {
   if step <= 0 { 0 } else { signs_below(key, step - 1) + in_signature(key, step - 1) }
 }
 
+// Whether the keys have the same signature, as G and Em do.
+pub fn Key.agrees_with(self, other: Key) -> Bool {
+  claim result == (fifths_up(self) == fifths_up(other))
+
+  self == other or @sharps() == other.sharps()
+}
+
 const order_of_sharps: [Step; 7] = [3, 0, 4, 1, 5, 2, 6]  // F C G D A E B
 
 // Returns the notes that the signature alters, in the order that they're printed in.

@@ -1,23 +1,24 @@
-// A piece that's being transposed: its key, its interval, its time and its voices.
-import ./key { Key }
+// A piece that's being transposed: its interval, its keys and times, and its voices.
+import ./key { Key, fifths_up }
 import ./kinder { KeysUsed, Shift, Trial }
 import ./notation { Note, can_be_sent, note_text }
 import ./part { Bar, Part, Place }
 import ./pitch { Interval }
 import ./range { Ranges }
 import ./refusal { Refusal }
-import ./rhythm { Ticks, whole_note }
+import ./rhythm { Ticks, Time }
 import ./rules { are_added, has_range_marks, is_sent_back, tells_length, ties_hold }
+import ./score { Given, Score, Setting }
 import ./strain { Strain, strain_of }
 
 const max_voices = 64
 
-// `key` and `bar_length` apply to the bars that arrive next, whichever voice they're for.
 pub type Piece {
-  pub readonly key: Key,
+  pub readonly score: Score,
+  pub readonly given: Given = Given {},
+  pub readonly announced: Key,  // the key of the last key line in the replies, before it was moved
   pub readonly keys_used: KeysUsed,
   pub readonly interval: Interval,
-  pub readonly bar_length: Ticks = whole_note,
   pub readonly pickup: Ticks? = none,  // the length of each voice's first bar, which is then bar 0
   pub readonly parts: Map<Text, Part> = Map(),
 }
@@ -36,38 +37,46 @@ pub type Piece {
   }
 
   // Every key that the piece has been in counts toward how a suggested key is spelled.
-  claim @keys_used.includes(@key)
+  claim if @given.key is some(key) { @keys_used.includes(key) }
   claim every method {
     @keys_used.first == old @keys_used.first and every earlier: Key {
       if (old @keys_used).includes(earlier) { @keys_used.includes(earlier) }
     }
   }
 
-  claim every method except [change_key] { @key == old @key }
+  claim every method except [add_bar] { identical(@score, old @score) }
   claim every method except [set_pickup] { @pickup == old @pickup }
-  claim every method except [change_time] { @bar_length == old @bar_length }
+  claim every method except [add_bar, change_key] { @announced == old @announced }
+  claim every method except [add_bar, change_key, change_time] { @given == old @given }
 
 pub type BarOutcome = transposed(number: Int, bar: Bar) | skipped(number: Int, reason: Text)
 
-// The length that the part's next bar should have.
-spec fn Piece.proper_length(self, part: Part) -> Ticks {
-  if part.bar_count == 0 { @pickup else @bar_length } else { @bar_length }
+// The number of the voice's next bar.
+pub spec fn Piece.next_number(self, voice: Str) -> Int {
+  (@parts.get(voice)?.bar_count else 0) + if @pickup is none { 1 } else { 0 }
 }
 
-// Whether `outcome` is the right answer to the voice's next bar. `new_key` is what `key` moves to.
+// The length that the part's next bar should have.
+spec fn Piece.proper_length(self, part: Part, time: Time) -> Ticks {
+  if part.bar_count == 0 { @pickup else time.length() } else { time.length() }
+}
+
+// Whether `outcome` is the right answer to the voice's next bar, if that's written in `setting` and
+// the answer is read in `new_key`.
 pub spec fn Piece.is_answer(
   self,
   outcome: BarOutcome,
   voice: Str,
   notes: [Note],
+  setting: Setting,
   new_key: Key,
 ) -> Bool {
   part = @parts.get(voice) else return false
-  if not ties_hold(part.tied_sound(), @key, notes) { return outcome is :skipped(_, _) }
+  if not ties_hold(part.tied_sound(), setting.key, notes) { return outcome is :skipped(_, _) }
   outcome is :transposed(_, bar)
-    and is_sent_back(bar.words, @key, notes, @interval, new_key, part.ranges.outer)
-    and has_range_marks(bar.marks, @key, notes, @interval, part.ranges.outer)
-    and tells_length(bar.marks, notes, @proper_length(part))
+    and is_sent_back(bar.words, setting.key, notes, @interval, new_key, part.ranges.outer)
+    and has_range_marks(bar.marks, setting.key, notes, @interval, part.ranges.outer)
+    and tells_length(bar.marks, notes, @proper_length(part, setting.time))
 }
 
 // Whether `words` are the text of `notes`, all of which a member may send.
@@ -77,26 +86,28 @@ pub spec fn spell(words: [Text], notes: [Note]) -> Bool {
 }
 
 pub fn Piece.new(key: Key, interval: Interval) -> Piece {
-  claim result.key == key and result.keys_used.first == key and result.interval == interval
-  claim result.bar_length == whole_note and result.pickup is none and result.parts.is_empty()
+  claim result.announced == key and result.keys_used.first == key and result.interval == interval
+  claim result.score.begins_in(key) and result.given == Given {}
+  claim result.pickup is none and result.parts.is_empty()
 
-  Piece { key, keys_used: KeysUsed(key), interval }
+  Piece { score: Score(key), announced: key, keys_used: KeysUsed(key), interval }
 }
 
-pub fn Piece.new_key(self) -> Key { @key.moved(@interval) }
+pub fn Piece.new_key(self) -> Key { @announced.moved(@interval) }
 
-// The music changes key, and still moves by the same interval.
+// The music changes key at the next bar that's sent, and still moves by the same interval.
 pub fn Piece.change_key(edit self, written: Key) {
-  claim @key == written
+  claim @given == Given { ..old @given, key: written } and @announced == written
 
-  @key = written
+  @given.key = written
+  @announced = written
   @keys_used.add(written)
 }
 
-pub fn Piece.change_time(edit self, bar_length: Ticks) {
-  claim @bar_length == bar_length
+pub fn Piece.change_time(edit self, time: Time) {
+  claim @given == Given { ..old @given, time }
 
-  @bar_length = bar_length
+  @given.time = time
 }
 
 pub fn Piece.add_voice(edit self, name: Str, ranges: Ranges) {
@@ -130,10 +141,19 @@ pub fn Piece.set_pickup(edit self, length: Ticks) {
 
 // A mistake in the notes costs only that bar, since it can't change how the others are read.
 pub fn Piece.add_bar(edit self, voice: Str, words: [Text]) -> BarOutcome {
-  claim succeeds == (old @parts).has(voice)
+  spec next = (old self).next_number(voice)
+  claim succeeds == ((old @parts).has(voice) and (old @score).accepts(next, old @given))
+  claim if succeeds { @score.follows(old @score, next, old @given) }
+  claim if succeeds { @given == (old @given).after(next) }
   claim every notes: List<Note> {
     if succeeds and spell(words, notes) {
-      (old self).is_answer(result, voice, notes, @key.moved(@interval))
+      (old self).is_answer(
+        result,
+        voice,
+        notes,
+        @score.setting_of(next),
+        @score.setting_of(next).key.moved(@interval),
+      )
     }
   }
 
@@ -143,7 +163,7 @@ pub fn Piece.add_bar(edit self, voice: Str, words: [Text]) -> BarOutcome {
   }
 
   // Even a skipped bar is counted, and for this voice alone.
-  claim if (old @parts).get(voice) is some(part) {
+  claim if succeeds and (old @parts).get(voice) is some(part) {
     @parts.get(voice)?.bar_count == part.bar_count + 1
   }
 
@@ -153,7 +173,9 @@ pub fn Piece.add_bar(edit self, voice: Str, words: [Text]) -> BarOutcome {
       now.sounds == was.sounds
     } else {
       every notes: List<Note> {
-        if spell(words, notes) { are_added(was.sounds, @key, notes, now.sounds) }
+        if spell(words, notes) {
+          are_added(was.sounds, @score.setting_of(next).key, notes, now.sounds)
+        }
       }
     }
   }
@@ -164,13 +186,16 @@ pub fn Piece.add_bar(edit self, voice: Str, words: [Text]) -> BarOutcome {
 
   edit part = @parts.get(voice) else fail Refusal { reason: "there's no voice called '{voice}'" }
   number = if @pickup is none { part.bar_count + 1 } else { part.bar_count }
-  length = if number == 0 and @pickup is some(pickup) { pickup } else { @bar_length }
-  place = Place { number, key: @key, length }
+  Setting { key, time } = @score.fix(number, @given)
+  @given = @given.after(number)
+  length = if number == 0 and @pickup is some(pickup) { pickup } else { time.length() }
+  place = Place { number, key, length }
   bar = part.add_bar(place, read_notes(words)) catch Refusal { reason } {
     part.skip_bar()
     return :skipped(number, reason)
   }
 
+  if not key.agrees_with(@announced) { @announced = key }
   :transposed(number, bar)
 }
 

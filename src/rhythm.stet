@@ -69,13 +69,24 @@ pub fn Rhythm.ticks(self) -> Ticks {
 
 const max_beats = 999
 
-// Reads the length of a bar, such as "3/4".
-pub fn parse_bar_length(word: Str) -> Ticks? {
+pub type Beats = Int where 1 <= it <= max_beats
+
+// The length of a bar, as it's written.
+pub data Time { beats: Beats, division: Division }
+
+pub const common_time: Time = Time { beats: 4, division: 4 }
+
+// Reads a time such as "3/4".
+pub fn parse_time(word: Str) -> Time? {
   (above, below) = word.cut('/')
-  beats = try parse_number(above)
+  beats = try Beats.of(try parse_number(above))
   division = try Division.of(try parse_number(try below))
-  if 1 <= beats <= max_beats and division > 0 { beats * Rhythm { division }.ticks() } else { none }
+  if division > 0 { Time { beats, division } } else { none }
 }
+
+pub fn Time.length(self) -> Ticks { @beats * Rhythm { division: @division }.ticks() }
+
+pub fn Time.written(self) -> Text { "{@beats}/{@division}" }
 
 // Writes an amount of time in whole notes, such as "3/8" or "2".
 pub fn as_fraction(ticks: Ticks) -> Text {

@@ -19,7 +19,7 @@ test "other words aren't lengths" {
   expect parse_rhythm(each("", ".", ".4", "4....", "04", "+4", "-4", "-0", "11", "256")) is none
 }
 
-fn reduced(word: Str) -> Text? { as_fraction(try parse_bar_length(word)) }
+fn reduced(word: Str) -> Text? { as_fraction((try parse_time(word)).length()) }
 
 test reduced {
   "3/4"     => "3/4"
@@ -29,5 +29,5 @@ test reduced {
 }
 
 test "other words aren't the length of a bar" {
-  expect parse_bar_length(each("3", "0/4", "-3/4", "3/0", "3/4.", "3/11", "1000/4")) is none
+  expect parse_time(each("3", "0/4", "-3/4", "3/0", "3/4.", "3/11", "1000/4")) is none
 }

@@ -5,7 +5,7 @@ import ./key { Direction, Key }
 import ./notation { Note }
 import ./piece { BarOutcome, Piece, spell }
 import ./refusal { Refusal }
-import ./rhythm { whole_note }
+import ./score { Given, Setting }
 import ./wording { bar_line, error_line, key_line, moving_line, ok_line, shows }
 
 pub type Session { line_number: Int = 0, piece: Piece? = none }
@@ -14,12 +14,19 @@ pub type Session { line_number: Int = 0, piece: Piece? = none }
 pub data Reply { text: Text, is_last: Bool = false }
 
 // Whether `line` is the right reply to a bar, whose `words` may not all be notes.
-spec fn is_reply(line: [u8], piece: Piece, voice: Str, words: [Text], new_key: Key) -> Bool {
+spec fn is_reply(
+  line: [u8],
+  piece: Piece,
+  voice: Str,
+  words: [Text],
+  setting: Setting,
+  new_key: Key,
+) -> Bool {
   any outcome: BarOutcome {
     shows(line, voice, outcome)
       and (outcome is :skipped(_, _) or any notes: List<Note> { spell(words, notes) })
       and every notes: List<Note> {
-        if spell(words, notes) { piece.is_answer(outcome, voice, notes, new_key) }
+        if spell(words, notes) { piece.is_answer(outcome, voice, notes, setting, new_key) }
       }
   }
 }
@@ -29,18 +36,34 @@ spec fn obeys(before: Piece?, parsed: Command, after: Piece?) -> Bool {
   now = after else return parsed is :end
   was = before
     else return parsed is :transpose(from, _, _)
-      and now.key == from
-      and now.bar_length == whole_note
+      and now.score.begins_in(from)
+      and now.given == Given {}
+      and now.announced == from
       and now.pickup is none
       and now.parts.is_empty()
 
   if parsed is :end | :transpose(_, _, _) { return false }
   if parsed is :voice(name, ranges) and now.parts.get(name)?.ranges != ranges { return false }
   now.interval == was.interval
-    and now.key == (if parsed is :key(written) { written } else { was.key })
-    and now.bar_length == (if parsed is :time(length) { length } else { was.bar_length })
+    and obeys_key_and_time(was, parsed, now)
     and now.pickup == (if parsed is :pickup(length) { some(length) } else { was.pickup })
     and every name, part in was.parts { now.parts.get(name)?.ranges == part.ranges }
+}
+
+// A key or a time waits for the next bar, and only a bar changes the score.
+spec fn obeys_key_and_time(was: Piece, parsed: Command, now: Piece) -> Bool {
+  if parsed is :bar(voice, _) {
+    number = was.next_number(voice)
+    return now.score.follows(was.score, number, was.given) and now.given == was.given.after(number)
+  }
+
+  identical(now.score, was.score)
+    and now.announced == (if parsed is :key(written) { written } else { was.announced })
+    and now.given == match parsed {
+      :key(key) => Given { ..was.given, key }
+      :time(time) => Given { ..was.given, time }
+      else => was.given
+    }
 }
 
 pub fn Session.new() -> Session { Session {} }
@@ -52,8 +75,21 @@ pub fn Session.answer(edit self, line: [u8]) -> Reply uses nothing {
   claim if command.parse_command(line) returns some(:bar(voice, words))
       and old @piece is some(piece)
       and piece.parts.has(voice) {
-    not result.is_last
-      and is_reply(result.text, piece, voice, words, piece.key.moved(piece.interval))
+    number = piece.next_number(voice)
+    result.is_last == not piece.score.accepts(number, piece.given)
+      and if not result.is_last and @piece is some(now) {
+        heading: Text = if now.announced == piece.announced { "" } else { key_line(now.new_key()) }
+        setting = now.score.setting_of(number)
+        result.text.starts_with(heading)
+          and is_reply(
+            result.text.bytes[heading.size..],
+            piece,
+            voice,
+            words,
+            setting,
+            setting.key.moved(piece.interval),
+          )
+      }
   }
 
   // Each setting is what the member last gave for it.
@@ -96,15 +132,20 @@ fn Session.run(edit self, parsed: Command) -> Text {
       piece.change_key(written)
       key_line(piece.new_key())
     }
-    :time(bar_length) => {
-      @open_piece().change_time(bar_length)
+    :time(time) => {
+      @open_piece().change_time(time)
       ok_line
     }
     :pickup(length) => {
       @open_piece().set_pickup(length)
       ok_line
     }
-    :bar(voice, words) => bar_line(voice, @open_piece().add_bar(voice, words))
+    :bar(voice, words) => {
+      edit piece = @open_piece()
+      announced = piece.announced
+      line = bar_line(voice, piece.add_bar(voice, words))
+      if piece.announced == announced { line } else { key_line(piece.new_key()) + line }
+    }
     :end => {
       summary = wording.summary_lines(@open_piece())
       @piece = none

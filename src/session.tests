@@ -342,6 +342,64 @@ test "a voice that's sent after another is read in each bar's own key and time" 
   ]
 }
 
+test "a key and a time may be sent again in other words" {
+  soprano = ["pickup 1/4", "s: D4/4", "time 3/4", "s: G4/2.", "key F", "s: B4/2."]
+  expect duet(soprano + ["key Em", "time 6/8", "a: D4/4", "a: F4/2.", "a: B3/2"]) == [
+    "ok",
+    "bar 0 s: E4/4 |",
+    "ok",
+    "bar 1 s: A4/2. |",
+    "key G (F#)",
+    "bar 2 s: C5/2. |",
+    "key F#m (F# C# G#)",
+    "ok",
+    "bar 0 a: E4/4 |",
+    "bar 1 a: G4/2. |",
+    "key G (F#)",
+    "bar 2 a: C4/2 | short:1/4",
+  ]
+}
+
+test "a key or a time that disagrees with a bar that's been sent is refused" {
+  expect duet(["s: G4/1", "a: D4/1", "s: A4/1", "key D", "a: C4/1", "end"]) == [
+    "bar 1 s: A4/1 |",
+    "bar 1 a: E4/1 |",
+    "bar 2 s: B4/1 |",
+    "key E (F# C# G# D#)",
+    "error line 8: the key of bar 2 is already fixed as G",
+  ]
+  expect duet(["time 6/8", "s: r/2.", "time 2/4", "a: X", "end"]).last()
+    == "error line 7: the time of bar 1 is already fixed as 6/8"
+}
+
+test "a skipped bar fixes its key and time too" {
+  expect duet(["s: G4/1", "key F", "time 2/4", "s: X", "a: B3/1", "a: B3/2", "s: B4/2"]) == [
+    "bar 1 s: A4/1 |",
+    "key G (F#)",
+    "ok",
+    "skipped 2 s: 'X' isn't a note or a rest",
+    "key A (F# C# G#)",
+    "bar 1 a: C4/1 |",
+    "key G (F#)",
+    "bar 2 a: C4/2 |",
+    "bar 3 s: C5/2 |",
+  ]
+}
+
+test "a key line comes before a bar that's sent back, and names that bar's key" {
+  soprano = ["s: r/1", "key Em", "s: r/1", "key F", "s: r/1"]
+  expect duet(soprano + ["a: X", "a: r/1"]).last_items(3)
+    == ["skipped 1 a: 'X' isn't a note or a rest", "key F#m (F# C# G#)", "bar 2 a: r/1 |"]
+}
+
+test "a time before a pickup waits for bar 1, whatever is sent between" {
+  soprano = ["pickup 1/4", "time 3/4", "s: r/4", "s: r/2.", "time 2/4", "s: r/2"]
+  expect duet(soprano + ["time 3/4", "a: r/4", "s: r/2", "a: r/2."]).last_items(3)
+    == ["bar 0 a: r/4 |", "bar 3 s: r/2 |", "bar 1 a: r/2. |"]
+  expect duet(soprano + ["time 2/4", "a: r/4", "s: r/2", "a: r/2"]).last_items(2)
+    == ["bar 3 s: r/2 |", "error line 13: the time of bar 1 is already fixed as 3/4"]
+}
+
 const key_names = ["G", "Em", "F", "Dm", "A"]
 
 type KeyIndex = Int where 0 <= it < 5

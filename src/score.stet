@@ -1,0 +1,118 @@
+// The key and the time of each bar, which go by its number and are the same for every voice.
+import ./key { Key, fifths_up }
+import ./refusal { Refusal }
+import ./rhythm { Time, common_time }
+
+pub data Setting { key: Key, time: Time }
+
+// A setting holds from its first bar until the next section.
+data Section { first_bar: Int, setting: Setting }
+
+// What the member has sent that no bar has taken yet.
+pub data Given {
+  key: Key? = none,
+  time: Time? = none,
+  opening_time: Time? = none,  // This came before a pickup, and waits for a bar 1.
+}
+
+pub type Score {
+  opening: Setting,
+  sections: List<Section> = [],
+  pub readonly last_bar: Int = -1,  // Every bar up to this one has been sent, and is fixed.
+}
+  claim every section in @sections { section.first_bar <= @last_bar }
+  claim every later in 0..@sections.size {
+    every earlier in 0..later { @sections[earlier].first_bar < @sections[later].first_bar }
+  }
+
+  // A bar that's been sent keeps its key and its time, whatever is sent later.
+  claim every method {
+    @last_bar >= old @last_bar and every number: Int {
+      if number <= old @last_bar { @setting_of(number) == (old self).setting_of(number) }
+    }
+  }
+
+pub fn Given.time_for(self, number: Int) -> Time? {
+  match number {
+    0 => none
+    1 => @time else @opening_time
+    else => @time
+  }
+}
+
+// Returns what's still waiting once a bar has been sent.
+pub fn Given.after(self, number: Int) -> Given {
+  match number {
+    0 => Given { opening_time: @time else @opening_time }
+    1 => Given {}
+    else => Given { opening_time: @opening_time }
+  }
+}
+
+pub fn Score.new(key: Key) -> Score { Score { opening: Setting { key, time: common_time } } }
+
+pub spec fn Score.setting_of(self, number: Int) -> Setting {
+  @sections.last_where(section => section.first_bar <= number)?.setting else @opening
+}
+
+pub spec fn Score.begins_in(self, key: Key) -> Bool {
+  @last_bar < 0 and every number: Int { @setting_of(number) == Setting { key, time: common_time } }
+}
+
+// Whether `setting` has the signature and the length that were given for the bar, or else those of
+// `otherwise`.
+spec fn obeys(setting: Setting, number: Int, given: Given, otherwise: Setting) -> Bool {
+  fifths_up(setting.key) == fifths_up(given.key else otherwise.key)
+    and setting.time.length() == (given.time_for(number) else otherwise.time).length()
+}
+
+pub spec fn Score.accepts(self, number: Int, given: Given) -> Bool {
+  number > @last_bar or obeys(@setting_of(number), number, given, @setting_of(number))
+}
+
+// Whether this is what `before` becomes when a bar is sent.
+pub spec fn Score.follows(self, before: Score, number: Int, given: Given) -> Bool {
+  if number <= before.last_bar { return identical(self, before) }
+  @last_bar == number
+    and obeys(@setting_of(number), number, given, before.setting_of(before.last_bar))
+    and every earlier: Int {
+      if earlier < number { @setting_of(earlier) == before.setting_of(earlier) }
+    }
+}
+
+fn Score.look_up(self, number: Int) -> Setting {
+  claim result == @setting_of(number)
+
+  begun = @sections.partition_point(section => section.first_bar <= number)
+  if begun == 0 { @opening } else { @sections[begun - 1].setting }
+}
+
+// Returns the setting of a bar that's being sent. The first voice to send it fixes that.
+pub fn Score.fix(edit self, number: Int, given: Given) -> Setting {
+  claim succeeds == (old self).accepts(number, given)
+  claim if succeeds {
+    @follows(old self, number, given) and result == @setting_of(number)
+  }
+
+  held = @look_up(number)
+  wanted = Setting { key: given.key else held.key, time: given.time_for(number) else held.time }
+  if number <= @last_bar {
+    if not wanted.key.agrees_with(held.key) { fail already_fixed("key", number, held.key.name()) }
+    if wanted.time.length() != held.time.length() {
+      fail already_fixed("time", number, held.time.written())
+    }
+
+    return held
+  }
+
+  if wanted != held {
+    @sections.push(Section { first_bar: number, setting: wanted })
+  }
+
+  @last_bar = number
+  wanted
+}
+
+fn already_fixed(kind: Str, number: Int, name: Str) -> Refusal {
+  Refusal { reason: "the {kind} of bar {number} is already fixed as {name}" }
+}
