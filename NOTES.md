@@ -39,7 +39,11 @@ SPEC.md is a brief, so these were decided here. The committee may want them othe
   doesn't end a high passage.
 - Each written note counts toward `unreachable`, even if it's tied to the one before.
 - A voice's name can't begin with `#` or a byte order mark, since its bars wouldn't reach it.
-- Voices aren't compared with each other. The summary gives each one's number of bars.
+- Voices needn't have as many bars as each other. The summary gives each one's number.
+- Toward the 10,000 changes, a bar counts once if its signature or length differs from the bar before's.
+  The first is compared with the key in `transpose`, and bar 1 with 4/4.
+- A new name for the same signature or length, such as Em after G, isn't a change. Key lines and errors
+  use it from that bar on, but after 10,000 such bars they keep to the name before.
 - Of equally kind keys, the nearest to the requested one is suggested first, and then the lower.
 - A suggested key has at most seven signs. If it has two such spellings, it gets the one that's easier
   over all of the piece's keys, or flats if that's a tie. The written key and its octaves keep their spelling.

@@ -110,8 +110,9 @@ three numbers, in that order. To try one, send `transpose` and the words before 
 
 A bar with a mistake in its notes gets `skipped 3 alto: REASON`, and the piece goes on without it.
 Any other mistake gets `error line 7: REASON`, and closes the connection. A line may have 4096 bytes,
-a piece may have 64 voices and any number of bars, and a client may be silent for ten minutes between
-lines. A client that sends over a megabyte has to read the replies as it goes.
+and a piece may have 64 voices and any number of bars, and change key or time at 10,000 of them. A
+client may be silent for ten minutes between lines. One that sends over a megabyte has to read the
+replies as it goes.
 
 The server takes one connection for every 16 MB of its memory, which is the machine's unless you set
 a limit such as `STET_MEMORY=1G`. Anyone else gets `error: the server is full`.

@@ -3,6 +3,8 @@ import ./key { Key, fifths_up }
 import ./refusal { Refusal }
 import ./rhythm { Time, common_time }
 
+const max_changes = 10_000
+
 pub data Setting { key: Key, time: Time }
 
 // A setting holds from its first bar until the next section.
@@ -18,8 +20,11 @@ pub data Given {
 pub type Score {
   opening: Setting,
   sections: List<Section> = [],
-  pub readonly last_bar: Int = -1,  // Every bar up to this one has been sent, and is fixed.
+  pub readonly change_count: Size = 0,  // how many bars change the signature or the length
+  pub readonly last_bar: Int = -1,      // Every bar up to this one has been sent, and is fixed.
 }
+  // A piece of any length takes little memory.
+  claim @change_count <= max_changes and @sections.size <= @change_count + max_changes
   claim every section in @sections { section.first_bar <= @last_bar }
   claim every later in 0..@sections.size {
     every earlier in 0..later { @sections[earlier].first_bar < @sections[later].first_bar }
@@ -56,7 +61,9 @@ pub spec fn Score.setting_of(self, number: Int) -> Setting {
 }
 
 pub spec fn Score.begins_in(self, key: Key) -> Bool {
-  @last_bar < 0 and every number: Int { @setting_of(number) == Setting { key, time: common_time } }
+  @last_bar < 0
+    and @change_count == 0
+    and every number: Int { @setting_of(number) == Setting { key, time: common_time } }
 }
 
 // Whether `setting` has the signature and the length that were given for the bar, or else those of
@@ -66,14 +73,20 @@ spec fn obeys(setting: Setting, number: Int, given: Given, otherwise: Setting) -
     and setting.time.length() == (given.time_for(number) else otherwise.time).length()
 }
 
+// Whether the bar was given another signature or length than it would otherwise have.
+spec fn Score.differs(self, number: Int, given: Given) -> Bool {
+  not obeys(@setting_of(number), number, given, @setting_of(number))
+}
+
 pub spec fn Score.accepts(self, number: Int, given: Given) -> Bool {
-  number > @last_bar or obeys(@setting_of(number), number, given, @setting_of(number))
+  not @differs(number, given) or (number > @last_bar and @change_count < 10_000)
 }
 
 // Whether this is what `before` becomes when a bar is sent.
 pub spec fn Score.follows(self, before: Score, number: Int, given: Given) -> Bool {
   if number <= before.last_bar { return identical(self, before) }
   @last_bar == number
+    and @change_count == before.change_count + (if before.differs(number, given) { 1 } else { 0 })
     and obeys(@setting_of(number), number, given, before.setting_of(before.last_bar))
     and every earlier: Int {
       if earlier < number { @setting_of(earlier) == before.setting_of(earlier) }
@@ -96,21 +109,30 @@ pub fn Score.fix(edit self, number: Int, given: Given) -> Setting {
 
   held = @look_up(number)
   wanted = Setting { key: given.key else held.key, time: given.time_for(number) else held.time }
+  changes_key = not wanted.key.agrees_with(held.key)
+  changes_time = wanted.time.length() != held.time.length()
   if number <= @last_bar {
-    if not wanted.key.agrees_with(held.key) { fail already_fixed("key", number, held.key.name()) }
-    if wanted.time.length() != held.time.length() {
-      fail already_fixed("time", number, held.time.written())
-    }
-
+    if changes_key { fail already_fixed("key", number, held.key.name()) }
+    if changes_time { fail already_fixed("time", number, held.time.written()) }
     return held
   }
 
-  if wanted != held {
+  if changes_key or changes_time {
+    if @change_count >= max_changes {
+      fail Refusal { reason: "a piece can change key or time at {max_changes} bars" }
+    }
+
+    @change_count += 1
+  }
+
+  // A new name, such as Em after G, isn't counted, so it's only kept while there's room.
+  is_kept = wanted != held and @sections.size < @change_count + max_changes
+  if is_kept {
     @sections.push(Section { first_bar: number, setting: wanted })
   }
 
   @last_bar = number
-  wanted
+  if is_kept { wanted } else { held }
 }
 
 fn already_fixed(kind: Str, number: Int, name: Str) -> Refusal {

@@ -400,6 +400,17 @@ test "a time before a pickup waits for bar 1, whatever is sent between" {
     == ["bar 3 s: r/2 |", "error line 13: the time of bar 1 is already fixed as 3/4"]
 }
 
+test "a piece can change key or time at 10,000 bars" {
+  changes = "time 3/4\ns: G4/2.\ntime 4/4\ns: G4/1\n".repeat(5000)
+  lines = duet(["{changes}time 2/2", "s: G4/1", "time 3/4", "s: G4/2.", "end"])
+  expect lines.count(line => line.starts_with("bar ") and line.ends_with("|")) == 10_001
+  expect lines.last_items(3) == [
+    "bar 10001 s: A4/1 |",
+    "ok",
+    "error line 20007: a piece can change key or time at 10000 bars",
+  ]
+}
+
 const key_names = ["G", "Em", "F", "Dm", "A"]
 
 type KeyIndex = Int where 0 <= it < 5

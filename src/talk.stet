@@ -9,7 +9,7 @@ const max_line_size = 4096
 // A client may send this much of a piece before it starts to read the replies.
 const max_unread_input = 1 << 20
 
-// The unread input can take three times its size as it grows, and the largest piece about 1 MB.
+// The unread input can take three times its size as it grows, and the largest piece about 3 MB.
 const max_memory = 8 << 20
 
 pub const options: listener.Options = listener.Options {

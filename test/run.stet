@@ -22,6 +22,7 @@ fn main() {
   check_longest_last_line(port)
   check_largest_bars(port)
   check_long_piece(port)
+  check_most_changes(port)
 
   if exec.stop(server, :term, 10s) is not :exited(0) { panic("the server didn't stop cleanly") }
 }
@@ -90,4 +91,26 @@ fn check_long_piece(port: net.Port) {
   }
 
   if not reply.contains("kinder C to C | unreachable:0 ") { panic("the long piece has no advice") }
+}
+
+// The most that a piece remembers: the most voices and changes, and more new names than are kept.
+// A second voice then goes through it all from the start.
+fn check_most_changes(port: net.Port) {
+  var input = "transpose G to A\nvoice s comfortable C4-C5 outer C4-C5\n"
+  input.add("voice a comfortable C4-C5 outer C4-C5\n")
+  for voice in 2..64 {
+    input.add("voice {"{voice}".pad_end(4000, 'v')} comfortable C4-C5 outer C4-C5\n")
+  }
+
+  input.add("key Em\ns: F4/1\nkey G\ns: F4/1\n".repeat(50_000))
+  input.add("key F\ntime 3/4\ns: F4/2.\nkey G\ntime 4/4\ns: F4/1\n".repeat(5000))
+  input.add("a: F4/1\n".repeat(100_000) + "a: F4/2.\na: F4/1\n".repeat(5000))
+  input.add("key F\ns: F4/1\n")
+  client = net.connect("127.0.0.1", port)
+  (_, reply) = tasks.all(() => send_all(client, input), () => receive_all(client))
+  if reply.count(" |\n") != 220_000 { panic("the changing piece has marks, or lacks bars") }
+  if reply.count("key G (F#)\nbar ") != 5000 { panic("the second voice lacks key lines") }
+  if not reply.ends_with("a piece can change key or time at 10000 bars\n") {
+    panic("one change too many wasn't refused")
+  }
 }
