@@ -47,6 +47,7 @@ SPEC.md is a brief, so these were decided here. The committee may want them othe
 - Of equally kind keys, the nearest to the requested one is suggested first, and then the lower.
 - A suggested key has at most seven signs. If it has two such spellings, it gets the one that's easier
   over all of the piece's keys, or flats if that's a tie. The written key and its octaves keep their spelling.
+  A `key` that's replaced before a bar isn't one of the piece's keys, but any after the last bar is.
 - A requested key with more than seven signs, such as D#, is given as it was asked for.
 - A length's number has to divide 40,320, so 11 and 13 are refused. A bar has at most 999 beats.
 - A line with a control character or a change of text direction is refused, unless it's a comment.

@@ -251,7 +251,7 @@ fn Staff.follow_ties(edit self, bar: [Entry], heard: [Heard?]) -> Text? {
 data Rehearsal {
   conversation: Session = Session(),
   request: Request,
-  keys: List<Scale>,  // as they're written, and in order
+  keys: List<Scale>,  // the first, the bars', and any given since the last bar
   pickup: Meter?,
   announced: Scale,          // the key whose line the server sent last
   given_key: Scale? = none,  // These two are waiting for a bar.
@@ -309,6 +309,7 @@ fn Rehearsal.settle_key(edit self, number: Int, line: Str) -> Scale {
   }
 
   @bar_keys[number] = fixed
+  @keys = [@keys[0]] + @bar_keys.values()
   @given_key = none
   fixed
 }

@@ -17,7 +17,8 @@ pub type Piece {
   pub readonly score: Score,
   pub readonly given: Given = Given {},
   pub readonly announced: Key,  // the key of the last key line in the replies, before it was moved
-  pub readonly keys_used: KeysUsed,
+  keys_of_bars: KeysUsed,
+  pub readonly keys_used: KeysUsed,  // those, and any that have been given since the last bar
   pub readonly interval: Interval,
   pub readonly pickup: Ticks? = none,  // the length of each voice's first bar, which is then bar 0
   pub readonly parts: Map<Text, Part> = Map(),
@@ -37,12 +38,13 @@ pub type Piece {
   }
 
   // Every key that the piece has been in counts toward how a suggested key is spelled.
-  claim if @given.key is some(key) { @keys_used.includes(key) }
-  claim every method {
-    @keys_used.first == old @keys_used.first and every earlier: Key {
-      if (old @keys_used).includes(earlier) { @keys_used.includes(earlier) }
-    }
+  claim every number: Int { @keys_of_bars.includes(@score.setting_of(number).key) }
+  claim every key: Key {
+    if @keys_of_bars.includes(key) or @given.key == key { @keys_used.includes(key) }
   }
+
+  claim @keys_of_bars.first == @keys_used.first
+  claim every method { @keys_used.first == old @keys_used.first }
 
   claim every method except [add_bar] { identical(@score, old @score) }
   claim every method except [set_pickup] { @pickup == old @pickup }
@@ -90,7 +92,8 @@ pub fn Piece.new(key: Key, interval: Interval) -> Piece {
   claim result.score.begins_in(key) and result.given == Given {}
   claim result.pickup is none and result.parts.is_empty()
 
-  Piece { score: Score(key), announced: key, keys_used: KeysUsed(key), interval }
+  keys = KeysUsed(key)
+  Piece { score: Score(key), announced: key, keys_of_bars: keys, keys_used: keys, interval }
 }
 
 pub fn Piece.new_key(self) -> Key { @announced.moved(@interval) }
@@ -187,6 +190,11 @@ pub fn Piece.add_bar(edit self, voice: Str, words: [Text]) -> BarOutcome {
   edit part = @parts.get(voice) else fail Refusal { reason: "there's no voice called '{voice}'" }
   number = if @pickup is none { part.bar_count + 1 } else { part.bar_count }
   Setting { key, time } = @score.fix(number, @given)
+  if @given.key is not none {
+    @keys_of_bars.add(key)
+    @keys_used = @keys_of_bars
+  }
+
   @given = @given.after(number)
   length = if number == 0 and @pickup is some(pickup) { pickup } else { time.length() }
   place = Place { number, key, length }

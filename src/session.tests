@@ -313,6 +313,13 @@ test "a suggested key is spelled to suit all of the piece's keys" {
   expect sing("{bar}\nkey Ab\nkey C\nend").has("kinder C to C# up | {strain}")
 }
 
+test "a key that's replaced before its bar has no say in how a suggestion is spelled" {
+  bar = "alto: B3/2 B4/2"
+  strain = "unreachable:0 long-high:0 uncomfortable:0"
+  expect sing("key Ab\nkey C\n{bar}\nend").has("kinder C to Db up | {strain}")
+  expect sing("key Ab\nalto: r/1\nkey C\n{bar}\nend").has("kinder C to C# up | {strain}")
+}
+
 test "nothing is suggested when no key is kinder" {
   expect sing("alto: G4/1\nend").last_items(2)
     == ["asked C to D up | unreachable:0 long-high:0 uncomfortable:0", "done"]
