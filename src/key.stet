@@ -93,6 +93,9 @@ pub fn Key.moved(self, interval: Interval) -> Key {
   claim white_key(result.tonic.step) + result.tonic.alteration
     == white_key(@tonic.step) + @tonic.alteration + interval.semitones
 
+  // Every signature changes alike, so keys that agree still do once they're moved.
+  claim fifths_up(result) == fifths_up(self) + 7 * interval.semitones - 12 * interval.steps
+
   Key { tonic: @tonic.moved(interval), mode: @mode }
 }
 

@@ -148,6 +148,10 @@ pub fn Piece.add_bar(edit self, voice: Str, words: [Text]) -> BarOutcome {
   claim succeeds == ((old @parts).has(voice) and (old @score).accepts(next, old @given))
   claim if succeeds { @score.follows(old @score, next, old @given) }
   claim if succeeds { @given == (old @given).after(next) }
+  claim if succeeds {
+    result is :transposed(number, _) | :skipped(number, _) and number == next
+  }
+
   claim every notes: List<Note> {
     if succeeds and spell(words, notes) {
       (old self).is_answer(
@@ -158,6 +162,13 @@ pub fn Piece.add_bar(edit self, voice: Str, words: [Text]) -> BarOutcome {
         @score.setting_of(next).key.moved(@interval),
       )
     }
+  }
+
+  // A key is announced just when the bar couldn't be read from the last one.
+  claim if succeeds {
+    written = @score.setting_of(next).key
+    is_needed = result is :transposed(_, _) and fifths_up(written) != fifths_up(old @announced)
+    @announced == if is_needed { written } else { old @announced }
   }
 
   // Words that aren't all notes are never sent back as a bar.

@@ -37,7 +37,7 @@ pub type Score {
     }
   }
 
-pub fn Given.time_for(self, number: Int) -> Time? {
+fn Given.time_for(self, number: Int) -> Time? {
   match number {
     0 => none
     1 => @time else @opening_time
@@ -67,10 +67,12 @@ pub spec fn Score.begins_in(self, key: Key) -> Bool {
 }
 
 // Whether `setting` has the signature and the length that were given for the bar, or else those of
-// `otherwise`.
+// `otherwise`. A pickup takes no time of its own.
 spec fn obeys(setting: Setting, number: Int, given: Given, otherwise: Setting) -> Bool {
+  unless_given = if number == 1 { given.opening_time else otherwise.time } else { otherwise.time }
+  time = if number == 0 { otherwise.time } else { given.time else unless_given }
   fifths_up(setting.key) == fifths_up(given.key else otherwise.key)
-    and setting.time.length() == (given.time_for(number) else otherwise.time).length()
+    and setting.time.length() == time.length()
 }
 
 // Whether the bar was given another signature or length than it would otherwise have.

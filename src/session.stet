@@ -1,7 +1,7 @@
 // One member's conversation: it carries out each command, and returns the reply. Nothing here
 // waits.
 import ./command { Command }
-import ./key { Direction, Key }
+import ./key { Direction, Key, fifths_up }
 import ./notation { Note }
 import ./piece { BarOutcome, Piece, spell }
 import ./refusal { Refusal }
@@ -13,20 +13,28 @@ pub type Session { line_number: Int = 0, piece: Piece? = none }
 // `text` is whole lines, each with its line ending.
 pub data Reply { text: Text, is_last: Bool = false }
 
-// Whether `line` is the right reply to a bar, whose `words` may not all be notes.
+// Whether `line` is the right reply to a bar, whose `words` may not all be notes, and which took
+// the piece from `was` to `now`. `new_key` is what the bar's key moves to.
 spec fn is_reply(
   line: [u8],
-  piece: Piece,
+  was: Piece,
+  now: Piece,
   voice: Str,
   words: [Text],
-  setting: Setting,
   new_key: Key,
 ) -> Bool {
+  number = was.next_number(voice)
+  setting = now.score.setting_of(number)
   any outcome: BarOutcome {
     shows(line, voice, outcome)
-      and (outcome is :skipped(_, _) or any notes: List<Note> { spell(words, notes) })
+      and match outcome {
+        :skipped(shown, _) => shown == number and now.announced == was.announced
+        :transposed(shown, _) => shown == number
+          and fifths_up(now.announced) == fifths_up(setting.key)
+          and any notes: List<Note> { spell(words, notes) }
+      }
       and every notes: List<Note> {
-        if spell(words, notes) { piece.is_answer(outcome, voice, notes, setting, new_key) }
+        if spell(words, notes) { was.is_answer(outcome, voice, notes, setting, new_key) }
       }
   }
 }
@@ -71,25 +79,29 @@ pub fn Session.new() -> Session { Session {} }
 // A line that's refused ends the conversation, since the music after it could be misread. This uses
 // no port, so nothing that another member sends can reach it.
 pub fn Session.answer(edit self, line: [u8]) -> Reply uses nothing {
-  // From the line that holds a bar to the line that's sent back, the bar keeps the rules.
+  // A bar ends the conversation only if its key or time disagrees, or is one change too many.
+  claim if command.parse_command(line) returns some(:bar(voice, _))
+      and old @piece is some(was)
+      and was.parts.has(voice) {
+    result.is_last == not was.score.accepts(was.next_number(voice), was.given)
+  }
+
+  // From the line that holds a bar to the lines that are sent back, the bar keeps the rules.
   claim if command.parse_command(line) returns some(:bar(voice, words))
-      and old @piece is some(piece)
-      and piece.parts.has(voice) {
-    number = piece.next_number(voice)
-    result.is_last == not piece.score.accepts(number, piece.given)
-      and if not result.is_last and @piece is some(now) {
-        heading: Text = if now.announced == piece.announced { "" } else { key_line(now.new_key()) }
-        setting = now.score.setting_of(number)
-        result.text.starts_with(heading)
-          and is_reply(
-            result.text.bytes[heading.size..],
-            piece,
-            voice,
-            words,
-            setting,
-            setting.key.moved(piece.interval),
-          )
-      }
+      and not result.is_last
+      and old @piece is some(was)
+      and @piece is some(now) {
+    new_key = now.score.setting_of(was.next_number(voice)).key.moved(was.interval)
+    heading: Text = if now.announced == was.announced { "" } else { key_line(now.new_key()) }
+    result.text.starts_with(heading)
+      and is_reply(result.text.bytes[heading.size..], was, now, voice, words, new_key)
+  }
+
+  // The other key lines are these two, so `announced` is always that of the last.
+  claim if command.parse_command(line) returns some(:key(_) | :transpose(_, _, _))
+      and not result.is_last
+      and @piece is some(now) {
+    result.text.ends_with(key_line(now.announced.moved(now.interval)))
   }
 
   // Each setting is what the member last gave for it.
@@ -140,18 +152,34 @@ fn Session.run(edit self, parsed: Command) -> Text {
       @open_piece().set_pickup(length)
       ok_line
     }
-    :bar(voice, words) => {
-      edit piece = @open_piece()
-      announced = piece.announced
-      line = bar_line(voice, piece.add_bar(voice, words))
-      if piece.announced == announced { line } else { key_line(piece.new_key()) + line }
-    }
+    :bar(voice, words) => answer_bar(edit @open_piece(), voice, words)
     :end => {
       summary = wording.summary_lines(@open_piece())
       @piece = none
       summary
     }
   }
+}
+
+fn answer_bar(edit piece: Piece, voice: Str, words: [Text]) -> Text {
+  claim if succeeds {
+    new_key = piece.score.setting_of((old piece).next_number(voice)).key.moved(piece.interval)
+    heading = key_line_since((old piece).announced, piece)
+    result.starts_with(heading)
+      and is_reply(result.bytes[heading.size..], old piece, piece, voice, words, new_key)
+  }
+
+  announced = piece.announced
+  line = bar_line(voice, piece.add_bar(voice, words))
+  heading = key_line_since(announced, piece)
+  reply = heading + line
+  prove reply.bytes[heading.size..] == line
+  reply
+}
+
+// Returns nothing unless the piece has come to announce another key.
+fn key_line_since(announced: Key, piece: Piece) -> Text {
+  if piece.announced == announced { "" } else { key_line(piece.new_key()) }
 }
 
 fn Session.begin_piece(edit self, from: Key, to: Key, direction: Direction?) -> Text {

@@ -1,5 +1,5 @@
 // Accidentals: which pitch each note in a bar means, and how to write the bar in another key.
-import ./key { Key, in_signature }
+import ./key { Key, fifths_up, in_signature }
 import ./notation { Head, Note }
 import ./pitch { Alteration, Interval, Pitch, Step, white_key }
 
@@ -22,6 +22,23 @@ spec fn in_force(habit: Habit, key: Key, notes: [Note], step: Step) -> Int {
 pub spec fn sung(habit: Habit, key: Key, bar: [Note], at: Int) -> Int? {
   head = try (try bar.get(at)).head
   white_key(head.step) + in_force(habit, key, bar[..at + 1], head.step)
+}
+
+// A key line for Em serves for a bar in G, since only the signature matters to a singer.
+pub proof fn only_the_signature_is_read(habit: Habit, key: Key, other: Key, bar: [Note], at: Int) {
+  require fifths_up(key) == fifths_up(other)
+  claim sung(habit, key, bar, at) == sung(habit, other, bar, at)
+
+  if bar.get(at)?.head is some(head) { same_in_force(habit, key, other, bar[..at + 1], head.step) }
+}
+
+proof fn same_in_force(habit: Habit, key: Key, other: Key, notes: [Note], step: Step) {
+  require fifths_up(key) == fifths_up(other)
+  claim in_force(habit, key, notes, step) == in_force(habit, other, notes, step)
+
+  if notes.size > 0 {
+    same_in_force(habit, key, other, notes[..notes.size - 1], step)
+  }
 }
 
 // Whether a singer takes the bar's note at `at` for `meant`, which is none for a rest.
