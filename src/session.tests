@@ -468,3 +468,12 @@ test "in any order, each voice comes back as it would alone" (
     expect bars_as_read(voice, together) == bars_as_read(voice, alone[at])
   }
 }
+
+test "a tie that's copied as it's printed carries its accidental, to the tied note alone" {
+  expect duet(["s: Fn4/1~=la", "s: F4/2 A5/2=lu", "s: Fn4/1~", "s: F4/4~ F4/4 F4/2"]) == [
+    "bar 1 s: Gn4/1~=la |",
+    "bar 2 s: Gn4/2 !B5/2=lu | too-high",
+    "bar 3 s: Gn4/1~ |",
+    "bar 4 s: Gn4/4~ G4/4 G#4/2 |",
+  ]
+}
