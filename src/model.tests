@@ -231,13 +231,14 @@ data Staff {
   tie: Tie? = none,
 }
 
+// Gives a tied note that has no sign the pitch that it's tied from, if that's at the same height.
 // Returns what's wrong with the first tie that reaches another sound.
-fn Staff.follow_ties(edit self, bar: [Entry], heard: [Heard?]) -> Text? {
+fn Staff.follow_ties(edit self, bar: [Entry], edit heard: [Heard?]) -> Text? {
   for at, entry in bar {
     if @tie?.heard is some(from) {
+      if entry.event is :note(height, none) and height == from.height { heard[at] = from }
       to = heard[at] else return "{from.name()} is tied to a rest"
-      hint = if to.height == from.height { " (repeat the accidental)" } else { "" }
-      if to.semitone != from.semitone { return "{from.name()} is tied to {to.name()}{hint}" }
+      if to.semitone != from.semitone { return "{from.name()} is tied to {to.name()}" }
     }
 
     @tie = none
@@ -331,12 +332,17 @@ fn Rehearsal.settle_meter(edit self, number: Int, line: Str) -> Meter {
   fixed
 }
 
-// Without a flaw, the note after a tie is written as the tied one was. A barline can still make
-// that another pitch, which the server has to notice.
+// Returns what's written after a tie from `held`. It has that note's sign only if `drawn` has one.
+fn tied_event(held: Event?, drawn: Event) -> Event {
+  :note(height, sign) = (held else return drawn) else panic("a rest is tied")
+  :note(height, if drawn is :note(_, some(_)) { sign } else { none })
+}
+
+// Without a flaw, every tie reaches a note at the same height.
 fn Rehearsal.add_bar(edit self, voice: Voice, entries: [Entry], flaw: Flaw?) {
   var bar = List<Entry>(), held = @staves[Int(voice)].tie?.event
   for entry in entries {
-    event = if flaw == :stray_ties { entry.event } else { held else entry.event }
+    event = if flaw == :stray_ties { entry.event } else { tied_event(held, entry.event) }
     bar.push(if event is :rest { plain(:rest, entry.length) } else { Entry { ..entry, event } })
     held = if bar[bar.size - 1].is_tied { event } else { none }
   }
@@ -349,10 +355,10 @@ fn Rehearsal.add_bar(edit self, voice: Voice, entries: [Entry], flaw: Flaw?) {
   proper = @settle_meter(number, line)
   reply = @send(line)
 
-  heard = sight_read(key.signature(), bar.map(entry => event_text(entry.event)))
+  var heard = sight_read(key.signature(), bar.map(entry => event_text(entry.event)))
   edit staff = @staves[Int(voice)]
   staff.bar_count += 1
-  broken_tie = staff.follow_ties(bar, heard)
+  broken_tie = staff.follow_ties(bar, edit heard)
   reason: Text? = if flaw == :bad_word { "'C4/11' isn't a note or a rest" } else { broken_tie }
   if reason is some(words_for_it) {
     expect reply == "skipped {number} {voice.name}: {words_for_it}\n"

@@ -477,3 +477,13 @@ test "a tie that's copied as it's printed carries its accidental, to the tied no
     "bar 4 s: Gn4/4~ G4/4 G#4/2 |",
   ]
 }
+
+test "a tied note comes back the same, whether or not its sign is written again" {
+  (letter, sign) = (each("F", "B"), each("bb", "b", "n", "#"))
+  between = each("", "\ns:", "\ns:\ns:", "\nkey Cb\ns:", "\nkey C#\na: {letter}4/1\ns:")
+  chain = each(1, 2, 3)
+  start = "s: {letter}{sign}4/4~"
+  as_printed = duet([start + "{between} {letter}4/4~".repeat(chain), "end"])
+  expect as_printed == duet([start + "{between} {letter}{sign}4/4~".repeat(chain), "end"])
+  expect as_printed.last() == "done" and not as_printed.any(line => line.starts_with("skipped"))
+}
