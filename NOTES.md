@@ -17,9 +17,6 @@ SPEC.md is a brief, so these were decided here. The committee may want them othe
 - **May a note be respelled to be easier to read?** Here it never is, since the interval has to be exact.
   A remote key can therefore give a triple sharp, or a later key with eight flats. At the extremes, a
   reply has what a member couldn't send, such as `A####9`, `B-1` or the key `Bbb`.
-- **Does a tie carry an accidental over the barline?** In print it does. Here only the key and the bar
-  count, as SPEC.md says, so the sign has to be repeated. A tie between different pitches is refused,
-  but not just after a skipped bar, or if the `~` was put after the lyric, where it's part of the word.
 
 ## Rules that must always hold
 1. Every note moves by exactly the interval that I asked for.
@@ -30,11 +27,13 @@ SPEC.md is a brief, so these were decided here. The committee may want them othe
 6. A suggested key really is kinder, and never has more unreachable notes than the one I asked for.
 7. Nobody else's piece affects mine.
 8. Every voice's bar of a given number is read in the same key and time, in whatever order I send them.
+9. Both ends of a tie that's sent back have the same sound, unless a skipped bar lies between.
 
 ## Other rules
 - The returned accidentals are worked out afresh. A member's own reminders are dropped, and none is
   added after a barline. One is added where an accidental in another octave could mislead.
 - A tie may join two spellings of one pitch. One that's left open at `end` or before a skipped bar is ignored.
+  One before a bar with no notes or rests goes on to the bar after.
 - A skipped bar keeps its number. It adds nothing to the summary's strain or the suggestions, and it
   doesn't end a high passage.
 - Each written note counts toward `unreachable`, even if it's tied to the one before.

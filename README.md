@@ -85,8 +85,9 @@ an error when the bar arrives. So voices in different keys or bar lengths must g
   C4 is middle C. Write a tenor where it sounds.
 - **Accidentals** are `#`, `##`, `###`, `b`, `bb`, `bbb` and `n` for a natural. As in a score, a note
   without one follows the latest in the bar on the same letter and octave, or else the key signature.
-  So in G major `F4` is an F sharp. Unlike in a score, a note that's tied over the barline needs its
-  accidental again.
+  So in G major `F4` is an F sharp.
+- **A tie** carries its pitch to a note with no sign on the same letter and octave, even over a barline
+  or a change of key. That's no accidental for the later notes in the bar. Replies repeat the sign.
 - **Length** is how many such notes fill a whole note, with up to three dots: `4` is a quarter, `12`
   a triplet eighth and `20` a quintuplet sixteenth. It goes down to `128`, and `0` is a breve.
 - **A lyric** is all that follows the `=`, up to the next space. A no-break space can join two words

@@ -2,14 +2,14 @@
 import ./key { Key }
 import ./kinder { Shift }
 import ./notation { Note }
-import ./pitch { Interval, Pitch, white_key }
+import ./pitch { Interval, Pitch }
 import ./range { Ranges }
 import ./refusal { Refusal }
 import ./rhythm { Ticks }
 import ./rules {
-  are_added, has_range_marks, is_sent_back, sound_after, tells_length, tied_into, ties_hold,
+  are_added, has_range_marks, is_sent_back, leaves_tied, sound_after, tells_length, ties_hold,
 }
-import ./spelling { sung }
+import ./spelling { Context, sound_of }
 import ./strain { Gauge, Sound, Strain, strain_of }
 
 pub type Part {
@@ -19,7 +19,7 @@ pub type Part {
   pub readonly bar_count: Int = 0,
   pub readonly skipped_count: Int = 0,
   pub readonly wrong_length_count: Int = 0,
-  open_tie: Pitch? = none,  // the last bar's final note, if it's tied over the barline
+  pub readonly open_tie: Pitch? = none,  // the last bar's final note, if that's tied
   pub readonly sounds: ProofOnly<List<Sound>> = proof_only([]),  // all that's been sent back
 }
   // Every gauge has heard every note and rest.
@@ -39,15 +39,8 @@ pub type Mark = short(Ticks) | long(Ticks) | too_high | too_low | high_passage(f
 // A transposed bar. Each word is a note or a rest.
 pub data Bar { words: List<Text>, marks: List<Mark> }
 
-spec fn sound_of(pitch: Pitch?) -> Int? {
-  Pitch { step, alteration } = try pitch
-  white_key(step) + alteration
-}
-
-pub spec fn Part.tied_sound(self) -> Int? { sound_of(@open_tie) }
-
 pub fn Part.new(ranges: Ranges, interval: Interval) -> Part {
-  claim result.ranges == ranges and result.interval == interval and result.tied_sound() is none
+  claim result.ranges == ranges and result.interval == interval and result.open_tie is none
   claim result.sounds.is_empty()
 
   gauges = Map.of(kinder.all_shifts, shift => (shift, Gauge(ranges, shift)))
@@ -57,27 +50,26 @@ pub fn Part.new(ranges: Ranges, interval: Interval) -> Part {
 // Transposes and marks the next bar. If it's refused, nothing changes.
 pub fn Part.add_bar(edit self, place: Place, notes: [Note]) -> Bar {
   spec outer = (old @ranges).outer
+  spec start = Context { key: place.key, tie: old @open_tie }
   claim if succeeds {
-    is_sent_back(result.words, place.key, notes, @interval, place.key.moved(@interval), outer)
+    is_sent_back(result.words, start, notes, @interval, place.key.moved(@interval), outer)
   }
 
   claim if succeeds { tells_length(result.marks, notes, place.length) }
   claim if succeeds {
-    has_range_marks(result.marks, place.key, notes, @interval, outer)
+    has_range_marks(result.marks, start, notes, @interval, outer)
   }
 
-  claim if succeeds { are_added(old @sounds, place.key, notes, @sounds) }
+  claim if succeeds { are_added(old @sounds, start, notes, @sounds) }
 
   // Only a tie between different sounds is refused.
-  spec incoming = (old self).tied_sound()
-  claim succeeds == ties_hold(incoming, place.key, notes)
-  claim if succeeds {
-    @tied_sound() == tied_into(incoming, place.key, notes, notes.size)
-  }
+  claim succeeds == ties_hold(start, notes)
+  claim if succeeds { leaves_tied(start, notes, @open_tie) }
 
   claim if fails { identical(self, old self) }
 
-  pitches = spelling.read_pitches(place.key, notes)
+  context = Context { key: place.key, tie: @open_tie }
+  pitches = spelling.read_printed(context, notes)
   @open_tie = follow_ties(@open_tie, notes, pitches)
   @bar_count += 1
 
@@ -88,9 +80,7 @@ pub fn Part.add_bar(edit self, place: Place, notes: [Note]) -> Bar {
   }
 
   semitones = pitches.map(pitch => pitch?.moved(@interval).semitone())
-  prove every at in 0..notes.size {
-    semitones[at] == sound_after(place.key, notes, @interval, at)
-  }
+  prove every at in 0..notes.size { semitones[at] == sound_after(context, notes, @interval, at) }
 
   if semitones.any(each => each is some(semitone) and semitone > @ranges.outer.highest) {
     marks.push(:too_high)
@@ -104,7 +94,7 @@ pub fn Part.add_bar(edit self, place: Place, notes: [Note]) -> Bar {
     marks.push(:high_passage(first_bar))
   }
 
-  moved = spelling.transpose(place.key, notes, @interval)
+  moved = spelling.transpose(context, notes, @interval)
   Bar { words: range.mark_unreachable(place.key.moved(@interval), moved, @ranges.outer), marks }
 }
 
@@ -147,8 +137,7 @@ pub fn Part.strain_at(self, shift: Shift) -> Strain {
   @gauges[shift].strain
 }
 
-// Returns the tie that the bar leaves open. In print a tie carries its accidental over the barline,
-// so without this check a part that was copied faithfully could be misread by a semitone.
+// Returns the tie that the bar leaves open, and refuses one that joins different sounds.
 fn follow_ties(incoming: Pitch?, notes: [Note], pitches: [Pitch?]) -> Pitch? {
   proved require pitches.size == notes.size
   claim succeeds == every at in 0..notes.size { is_reached(incoming, notes, pitches, at) }
@@ -158,8 +147,7 @@ fn follow_ties(incoming: Pitch?, notes: [Note], pitches: [Pitch?]) -> Pitch? {
   for at, note in notes {
     if open_tie is some(from) and pitches[at]?.semitone() != from.semitone() {
       to = pitches[at]?.name_and_octave() else "a rest"
-      hint = if pitches[at]?.step == from.step { " (repeat the accidental)" } else { "" }
-      fail Refusal { reason: "{from.name_and_octave()} is tied to {to}{hint}" }
+      fail Refusal { reason: "{from.name_and_octave()} is tied to {to}" }
     }
 
     open_tie = if note.is_tied { pitches[at] } else { none }

@@ -7,8 +7,9 @@ import ./pitch { Interval }
 import ./range { Ranges }
 import ./refusal { Refusal }
 import ./rhythm { Ticks, Time }
-import ./rules { are_added, has_range_marks, is_sent_back, tells_length, ties_hold }
+import ./rules { are_added, has_range_marks, is_sent_back, leaves_tied, tells_length, ties_hold }
 import ./score { Given, Score, Setting }
+import ./spelling { Context }
 import ./strain { Strain, strain_of }
 
 const max_voices = 64
@@ -74,10 +75,11 @@ pub spec fn Piece.is_answer(
   new_key: Key,
 ) -> Bool {
   part = @parts.get(voice) else return false
-  if not ties_hold(part.tied_sound(), setting.key, notes) { return outcome is :skipped(_, _) }
+  context = Context { key: setting.key, tie: part.open_tie }
+  if not ties_hold(context, notes) { return outcome is :skipped(_, _) }
   outcome is :transposed(_, bar)
-    and is_sent_back(bar.words, setting.key, notes, @interval, new_key, part.ranges.outer)
-    and has_range_marks(bar.marks, setting.key, notes, @interval, part.ranges.outer)
+    and is_sent_back(bar.words, context, notes, @interval, new_key, part.ranges.outer)
+    and has_range_marks(bar.marks, context, notes, @interval, part.ranges.outer)
     and tells_length(bar.marks, notes, @proper_length(part, setting.time))
 }
 
@@ -118,6 +120,7 @@ pub fn Piece.add_voice(edit self, name: Str, ranges: Ranges) {
     @parts.get(name) is some(part)
       and part.ranges == ranges
       and part.bar_count == 0
+      and part.open_tie is none
       and part.sounds.is_empty()
   }
 
@@ -181,14 +184,17 @@ pub fn Piece.add_bar(edit self, voice: Str, words: [Text]) -> BarOutcome {
     @parts.get(voice)?.bar_count == part.bar_count + 1
   }
 
-  // The strain is measured on exactly the bars that are sent back.
+  // The strain is measured on exactly the bars that are sent back, and only a skipped bar drops a
+  // tie.
   claim if succeeds and (old @parts).get(voice) is some(was) and @parts.get(voice) is some(now) {
     if result is :skipped(_, _) {
-      now.sounds == was.sounds
+      now.sounds == was.sounds and now.open_tie is none
     } else {
+      context = Context { key: @score.setting_of(next).key, tie: was.open_tie }
       every notes: List<Note> {
         if spell(words, notes) {
-          are_added(was.sounds, @score.setting_of(next).key, notes, now.sounds)
+          are_added(was.sounds, context, notes, now.sounds)
+            and leaves_tied(context, notes, now.open_tie)
         }
       }
     }

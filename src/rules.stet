@@ -2,17 +2,17 @@
 import ./key { Key }
 import ./notation { Note, note_text }
 import ./part { Mark }
-import ./pitch { Interval }
+import ./pitch { Interval, Pitch }
 import ./range { Range }
 import ./rhythm { Ticks }
-import ./spelling { sung }
+import ./spelling { Context, as_printed, sound_of, sung, tied_step }
 import ./strain { Sound }
 
 // Rules 1 to 4. `words` are the text of `notes`, moved by `interval` and written for `new_key`.
 // Those that are then outside `outer` have a "!", and no others do.
 pub spec fn is_sent_back(
   words: [Text],
-  key: Key,
+  context: Context,
   notes: [Note],
   interval: Interval,
   new_key: Key,
@@ -20,20 +20,20 @@ pub spec fn is_sent_back(
 ) -> Bool {
   words.size == notes.size and any moved: List<Note> {
     moved.size == notes.size and every at in 0..notes.size {
-      is_moved(key, notes, interval, new_key, moved, at)
-        and is_word_for(words[at], moved[at], sound_after(key, notes, interval, at), outer)
+      is_moved(context, notes, interval, new_key, moved, at)
+        and is_word_for(words[at], moved[at], sound_after(context, notes, interval, at), outer)
     }
   }
 }
 
 // The semitone that the note at `at` should have after the move, or none if it's a rest.
-pub spec fn sound_after(key: Key, notes: [Note], interval: Interval, at: Int) -> Int? {
-  (try sung(:by_the_book, key, notes, at)) + interval.semitones
+pub spec fn sound_after(context: Context, notes: [Note], interval: Interval, at: Int) -> Int? {
+  (try as_printed(context, notes, at)) + interval.semitones
 }
 
 // Only the note's head has changed. It's moved on the staff, and as any singer would read it.
 spec fn is_moved(
-  key: Key,
+  context: Context,
   notes: [Note],
   interval: Interval,
   new_key: Key,
@@ -45,8 +45,8 @@ spec fn is_moved(
   if new_note != (Note { ..note, head: new_note.head }) { return false }
   head = note.head else return new_note.head is none
   new_note.head?.step == head.step + interval.steps
-    and sung(:by_the_book, new_key, moved, at) == sound_after(key, notes, interval, at)
-    and sung(:across_octaves, new_key, moved, at) == sound_after(key, notes, interval, at)
+    and sung(:by_the_book, new_key, moved, at) == sound_after(context, notes, interval, at)
+    and sung(:across_octaves, new_key, moved, at) == sound_after(context, notes, interval, at)
 }
 
 spec fn is_word_for(word: [u8], note: Note, sound: Int?, outer: Range) -> Bool {
@@ -57,17 +57,17 @@ spec fn is_word_for(word: [u8], note: Note, sound: Int?, outer: Range) -> Bool {
 // Rule 4, for the bar as a whole.
 pub spec fn has_range_marks(
   marks: [Mark],
-  key: Key,
+  context: Context,
   notes: [Note],
   interval: Interval,
   outer: Range,
 ) -> Bool {
   is_too_high = any at in 0..notes.size {
-    sound_after(key, notes, interval, at) is some(semitone) and semitone > outer.highest
+    sound_after(context, notes, interval, at) is some(semitone) and semitone > outer.highest
   }
 
   is_too_low = any at in 0..notes.size {
-    sound_after(key, notes, interval, at) is some(semitone) and semitone < outer.lowest
+    sound_after(context, notes, interval, at) is some(semitone) and semitone < outer.lowest
   }
 
   marks.has(:too_high) == is_too_high and marks.has(:too_low) == is_too_low
@@ -83,26 +83,33 @@ pub spec fn tells_length(marks: [Mark], notes: [Note], proper: Ticks) -> Bool {
 }
 
 // Every tie that ends in this bar reaches a note of the same sound.
-pub spec fn ties_hold(incoming: Int?, key: Key, notes: [Note]) -> Bool {
+pub spec fn ties_hold(context: Context, notes: [Note]) -> Bool {
   every at in 0..notes.size {
-    if tied_into(incoming, key, notes, at) is some(semitone) {
-      sung(:by_the_book, key, notes, at) == semitone
+    if tied_into(context, notes, at) is some(semitone) {
+      as_printed(context, notes, at) == semitone
     }
   }
 }
 
-// The sound that's tied to the note at `at`, if one is. `incoming` comes from the bar before.
-pub spec fn tied_into(incoming: Int?, key: Key, notes: [Note], at: Int) -> Int? {
-  previous = notes.get(at - 1) else return incoming
-  if previous.is_tied { sung(:by_the_book, key, notes, at - 1) } else { none }
+// The sound that's tied to the note at `at`, if one is.
+pub spec fn tied_into(context: Context, notes: [Note], at: Int) -> Int? {
+  previous = notes.get(at - 1) else return sound_of(context.tie)
+  if previous.is_tied { as_printed(context, notes, at - 1) } else { none }
+}
+
+// Whether `tie` is the note that the bar leaves tied over the next barline, or none if there's
+// none.
+pub spec fn leaves_tied(context: Context, notes: [Note], tie: Pitch?) -> Bool {
+  sound_of(tie) == tied_into(context, notes, notes.size)
+    and tie?.step == tied_step(context, notes, notes.size)
 }
 
 // For rule 6. `after` is `before`, and then each of the bar's notes and rests at its full length.
-pub spec fn are_added(before: [Sound], key: Key, notes: [Note], after: [Sound]) -> Bool {
+pub spec fn are_added(before: [Sound], context: Context, notes: [Note], after: [Sound]) -> Bool {
   after.size == before.size + notes.size
     and before.is_prefix_of(after)
     and every at, note in notes {
-      after[before.size + at].semitone == sung(:by_the_book, key, notes, at)
+      after[before.size + at].semitone == as_printed(context, notes, at)
         and after[before.size + at].length == note.rhythm.ticks()
     }
 }

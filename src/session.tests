@@ -230,11 +230,8 @@ test "a tie may change its spelling, but not its sound" {
   expect sing("alto: F#4/2~ Gb4/2") == ["bar 1 alto: G#4/2~ Ab4/2 |"]
   expect sing("alto: C4/2~ D4/2") == ["skipped 1 alto: C4 is tied to D4"]
   expect sing("alto: C4/2~ r/2") == ["skipped 1 alto: C4 is tied to a rest"]
-  expect sing("alto: F#4/1~\nalto: F4/1\nalto: G4/1") == [
-    "bar 1 alto: G#4/1~ |",
-    "skipped 2 alto: F#4 is tied to F4 (repeat the accidental)",
-    "bar 3 alto: A4/1 |",
-  ]
+  expect sing("alto: F#4/1~\nalto: Fn4/1\nalto: G4/1")
+    == ["bar 1 alto: G#4/1~ |", "skipped 2 alto: F#4 is tied to F4", "bar 3 alto: A4/1 |"]
 }
 
 // Returns the marks on each of the alto's bars, which `bars` separates by "|".
@@ -480,10 +477,26 @@ test "a tie that's copied as it's printed carries its accidental, to the tied no
 
 test "a tied note comes back the same, whether or not its sign is written again" {
   (letter, sign) = (each("F", "B"), each("bb", "b", "n", "#"))
-  between = each("", "\ns:", "\ns:\ns:", "\nkey Cb\ns:", "\nkey C#\na: {letter}4/1\ns:")
+  between = each("", "\ns:", "\ns:\ns:", "\nkey Cb\ns:", "\na: {letter}4/1\nkey C#\ns:")
   chain = each(1, 2, 3)
   start = "s: {letter}{sign}4/4~"
   as_printed = duet([start + "{between} {letter}4/4~".repeat(chain), "end"])
   expect as_printed == duet([start + "{between} {letter}{sign}4/4~".repeat(chain), "end"])
   expect as_printed.last() == "done" and not as_printed.any(line => line.starts_with("skipped"))
+}
+
+test "a tie carries its pitch through a change of key, but not to a note with another sign" {
+  expect duet(["s: F4/1~", "key F", "s: F4/1~", "s: F4/2 F4/2~", "s: F#4/1"]) == [
+    "bar 1 s: G4/1~ |",
+    "key G (F#)",
+    "bar 2 s: G#4/1~ |",
+    "bar 3 s: G#4/2 Gn4/2~ |",
+    "skipped 4 s: F4 is tied to F#4",
+  ]
+}
+
+test "a tie carries nothing to another octave, another voice, or past a skipped bar" {
+  expect duet(["s: Fn4/1~", "s: F5/1"])[1] == "skipped 2 s: F4 is tied to F#5"
+  expect duet(["s: Fn4/1~", "a: F4/1"])[1] == "bar 1 a: G4/1 |"
+  expect duet(["s: Fn4/1~", "s: X", "s: F4/1"])[2] == "bar 3 s: G4/1 |"
 }

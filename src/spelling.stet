@@ -41,6 +41,29 @@ proof fn same_in_force(habit: Habit, key: Key, other: Key, notes: [Note], step: 
   }
 }
 
+// What a member's bar is read from, besides its own notes. `tie` is tied over from the bar before.
+pub data Context { key: Key, tie: Pitch? = none }
+
+pub spec fn sound_of(pitch: Pitch?) -> Int? {
+  Pitch { step, alteration } = try pitch
+  white_key(step) + alteration
+}
+
+// The place on the staff of the note that's tied to the one at `at`, if one is.
+pub spec fn tied_step(context: Context, bar: [Note], at: Int) -> Int? {
+  previous = bar.get(at - 1) else return context.tie?.step
+  if previous.is_tied { previous.head?.step } else { none }
+}
+
+// The semitone that a member means by the note at `at`. If it has no sign, and is tied from a note
+// on the same letter and octave, it keeps that pitch. A reply never relies on this.
+pub spec fn as_printed(context: Context, bar: [Note], at: Int) -> Int? {
+  head = try (try bar.get(at)).head
+  is_carried = head.accidental is none and tied_step(context, bar, at) == head.step
+  if not is_carried { return sung(:by_the_book, context.key, bar, at) }
+  if at == 0 { sound_of(context.tie) } else { as_printed(context, bar, at - 1) }
+}
+
 // Whether a singer takes the bar's note at `at` for `meant`, which is none for a rest.
 spec fn reads_as(habit: Habit, key: Key, bar: [Note], at: Int, meant: Pitch?) -> Bool {
   match (bar[at].head, meant) {
@@ -51,8 +74,8 @@ spec fn reads_as(habit: Habit, key: Key, bar: [Note], at: Int, meant: Pitch?) ->
   }
 }
 
-// Returns the bar moved by `interval`, and written for the key that `key` moves to.
-pub fn transpose(key: Key, bar: [Note], interval: Interval) -> List<Note> {
+// Returns the bar moved by `interval`, and written for the key that the context's key moves to.
+pub fn transpose(context: Context, bar: [Note], interval: Interval) -> List<Note> {
   // Nothing changes but the heads, and a rest stays a rest.
   claim result.size == bar.size
   claim every at in 0..bar.size { result[at] == Note { ..bar[at], head: result[at].head } }
@@ -64,17 +87,34 @@ pub fn transpose(key: Key, bar: [Note], interval: Interval) -> List<Note> {
   }
 
   claim every at in 0..bar.size {
-    if sung(:by_the_book, key, bar, at) is some(before) {
-      sung(:by_the_book, key.moved(interval), result, at) == before + interval.semitones
-        and sung(:across_octaves, key.moved(interval), result, at) == before + interval.semitones
+    if as_printed(context, bar, at) is some(before) {
+      sung(:by_the_book, context.key.moved(interval), result, at) == before + interval.semitones
+        and sung(:across_octaves, context.key.moved(interval), result, at)
+          == before + interval.semitones
     }
   }
 
-  moved = read_pitches(key, bar).map(written => written?.moved(interval))
-  respell(key.moved(interval), bar, moved)
+  moved = read_printed(context, bar).map(written => written?.moved(interval))
+  respell(context.key.moved(interval), bar, moved)
 }
 
-// Returns the pitch of each note in the bar, and none for each rest.
+// Returns the pitch of each note in a member's bar, and none for each rest.
+pub fn read_printed(context: Context, bar: [Note]) -> List<Pitch?> {
+  claim result.size == bar.size
+  claim every at in 0..bar.size { result[at]?.step == bar[at].head?.step }
+  claim every at in 0..bar.size { sound_of(result[at]) == as_printed(context, bar, at) }
+
+  // The ties come second, since what they carry is no accidental for the rest of the bar.
+  var pitches = read_pitches(context.key, bar)
+  for at, note in bar {
+    tie = if at == 0 { context.tie } else if bar[at - 1].is_tied { pitches[at - 1] } else { none }
+    if tie is some(from) and note.head == (Head { step: from.step }) { pitches[at] = from }
+  }
+
+  pitches
+}
+
+// The same, going by the key and the bar's signs alone.
 pub fn read_pitches(key: Key, bar: [Note]) -> List<Pitch?> {
   claim result.size == bar.size
   claim every at in 0..bar.size { reads_as(:by_the_book, key, bar, at, result[at]) }
