@@ -500,3 +500,10 @@ test "a tie carries nothing to another octave, another voice, or past a skipped 
   expect duet(["s: Fn4/1~", "a: F4/1"])[1] == "bar 1 a: G4/1 |"
   expect duet(["s: Fn4/1~", "s: X", "s: F4/1"])[2] == "bar 3 s: G4/1 |"
 }
+
+test "a tie that's put after the lyric isn't taken for part of the word" {
+  expect duet(["s: Fn4/1=la~", "s: G4/1=la~ja"]) == [
+    "skipped 1 s: 'Fn4/1=la~' isn't a note or a rest (the ~ goes before the =)",
+    "bar 2 s: A4/1=la~ja |",
+  ]
+}
