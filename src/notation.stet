@@ -46,12 +46,15 @@ proof fn comes_apart(note: Note) {
 // What a member may send. A reply can have other octaves, and more signs.
 pub spec fn can_be_sent(note: Note) -> Bool {
   head = note.head else return not note.is_tied and note.lyric is none
-  is_usual(head) and not (note.lyric is some(lyric) and hides_note(lyric))
+  is_usual(head) and not (note.lyric is some(lyric) and (hides_note(lyric) or lyric.ends_with("~")))
 }
 
 spec fn is_usual(head: Head) -> Bool { 0 <= head.step < 70 and -3 <= (head.accidental else 0) <= 3 }
 
 pub fn parse_note(word: Str) -> Note? {
+  // A word that ends as a tied note does is never taken for one that isn't tied.
+  claim if result is some(note) and word.ends_with("~") { note.is_tied }
+
   // Every byte of the word is in the note, and no note that may be sent is refused or misread.
   claim if result is some(note) { word == note_text(note) and can_be_sent(note) }
   claim every note: Note {

@@ -507,3 +507,10 @@ test "a tie that's put after the lyric isn't taken for part of the word" {
     "bar 2 s: A4/1=la~ja |",
   ]
 }
+
+test "any lyric that ends with a ~ is refused, wherever it is in the bar" {
+  lyric = each("", "la", "õn-", "ne,", "la~ja", "a=b", "ja\u{a0}ma", "~la")
+  note = "Fn4/{each("2", "4.")}{each("", "~")}={lyric}{each("~", "~~")}"
+  expect duet(["s: {each("", "r/8 ")}{note}{each("", " F4/4")}"])
+    == ["skipped 1 s: '{note}' isn't a note or a rest (the ~ goes before the =)"]
+}
