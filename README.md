@@ -91,7 +91,8 @@ an error when the bar arrives. So voices in different keys or bar lengths must g
 - **Length** is how many such notes fill a whole note, with up to three dots: `4` is a quarter, `12`
   a triplet eighth and `20` a quintuplet sixteenth. It goes down to `128`, and `0` is a breve.
 - **A lyric** is all that follows the `=`, up to the next space. A no-break space can join two words
-  of a lyric. If a note or a rest follows one, the bar is skipped.
+  of a lyric. If a note or a rest follows one, the bar is skipped. So is a bar with a lyric that ends
+  with `~`, since a tie goes before the `=`.
 
 ## Replies
 A bar comes back at once, in the same notation, with `!` before each note that's outside the outer

@@ -68,12 +68,17 @@ pub fn parse_note(word: Str) -> Note? {
   length = try after_place
   is_tied = length.ends_with("~")
   rhythm = try rhythm.parse_rhythm(length.trim_suffix("~"))
-  if lyric is some(sung) and hides_note(sung) { return none }
+  if lyric is some(sung) and (hides_note(sung) or sung.ends_with("~")) { return none }
   if place != "r" {
     return Note { head: try parse_head(place), rhythm, is_tied, lyric }
   }
 
   if is_tied or lyric is not none { none } else { Note { head: none, rhythm } }
+}
+
+// Whether the word has a "~" after its lyric, and not after a note that's hidden there.
+pub fn has_misplaced_tie(word: Str) -> Bool {
+  word.cut('=').1 is some(lyric) and lyric.ends_with("~") and not hides_note(lyric)
 }
 
 // Whether a note or a rest begins after a space in the lyric, such as a no-break one. The member

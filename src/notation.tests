@@ -19,7 +19,7 @@ test parse_head {
 
 test "a note is written just as it was read" {
   head = each("C4", "Fn5", "Bbb0", "Ebbb2", "G###9")
-  word = "{head}/{each("4", "12..", "0~")}{each("", "=", "=rõõm!", "=a=b/4~", "=|")}"
+  word = "{head}/{each("4", "12..", "0~")}{each("", "=", "=rõõm!", "=a=b/4~.", "=|")}"
   expect parse_note(word)?.written() == word
 }
 

@@ -230,7 +230,15 @@ fn read_notes(words: [Text]) -> List<Note> {
     if spell(words, notes) { succeeds and result == notes }
   }
 
-  words.map(word => notation.parse_note(word) else fail refusal.not_a("a note or a rest", word))
+  words.map(word => notation.parse_note(word) else fail not_a_note(word))
+}
+
+fn not_a_note(word: Str) -> Refusal {
+  if notation.has_misplaced_tie(word) {
+    return Refusal { reason: "'{word}' isn't a note or a rest (the ~ goes before the =)" }
+  }
+
+  refusal.not_a("a note or a rest", word)
 }
 
 // The whole choir's strain if the piece is moved by `shift`. Of two of these, the lower is kinder.

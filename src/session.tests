@@ -81,8 +81,9 @@ fn check_lyric(lyric: Str) {
     == ["bar 1 alto: D4/2={lyric} !D6/2~={lyric} | too-high"]
 }
 
-test "a lyric keeps its punctuation, wherever that stands" {
-  for byte in u8('!')..='~' {
+test "a lyric keeps its punctuation, wherever that stands, except for a ~ at its end" {
+  check_lyric("~õn~~ne")
+  for byte in u8('!')..'~' {
     mark = Char(byte)
     check_lyric("{mark}")
     check_lyric("{mark}õn{mark}{mark}ne{mark}")
@@ -94,7 +95,7 @@ test "a lyric keeps its letters as they were typed" {
 }
 
 test "a note after a lyric and a no-break space isn't sent back unmoved" {
-  notes = "C4/2=la\u{a0}C6/2=la"
+  notes = "C4/2=la\u{a0}C6/2{each("=la", "~")}"
   expect sing("alto: {notes}") == [
     "skipped 1 alto: '{notes}' isn't a note or a rest (it has a no-break or other unusual space)",
   ]
