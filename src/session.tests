@@ -32,6 +32,13 @@ test "H gets a hint" {
   expect sing("voice a comfortable C4-H4 outer C4-C5")[0].ends_with("(write B for H, and Bb for B)")
 }
 
+test "a word that only begins with H gets no hint" {
+  expect sing("alto: G4/2=Suur Hümn\nalto: H4/1") == [
+    "skipped 1 alto: 'Hümn' isn't a note or a rest",
+    "skipped 2 alto: 'H4/1' isn't a note or a rest (write B for H, and Bb for B)",
+  ]
+}
+
 test "only a comment may hold what a terminal would act on" {
   char = each("\u{0}", "\u{1b}", "\u{7f}", "\u{9b}", "\u{202e}", "\u{2066}")
   expect sing("# {char}\nalto: C4/1=l{char}a") == ["error line 4: the line has a control character"]
