@@ -39,6 +39,29 @@ test "a word that only begins with H gets no hint" {
   ]
 }
 
+test "the hint about H is given exactly when following it would mend the word" {
+  form = each(
+    "alto: _",
+    "key _",
+    "end\ntranspose _ to C",
+    "voice v comfortable _ outer C0-B9",
+    "voice v comfortable B4-B4 outer _",
+    "time _",
+    "pickup _",
+    "_",
+  )
+  for start in ["H", "Hb", "h", "C", "C4-H", "C5-H", "H3-H", "Suur-H", "3/"] {
+    for ending in ["", "m", "ümn", "4", "4/1", "4/11", "4/1=Hümn", "4/1=la~", "4-C5", "4-C4"] {
+      word = start + ending
+      with_b = word.replace("H", "B")
+      reply = sing(form.replace("_", word)).join("\n")
+      is_mended = reply.contains("'{word}' isn't")
+        and not sing(form.replace("_", with_b)).join("\n").contains("'{with_b}' isn't")
+      expect reply.contains("write B for H") == is_mended
+    }
+  }
+}
+
 test "only a comment may hold what a terminal would act on" {
   char = each("\u{0}", "\u{1b}", "\u{7f}", "\u{9b}", "\u{202e}", "\u{2066}")
   expect sing("# {char}\nalto: C4/1=l{char}a") == ["error line 4: the line has a control character"]
