@@ -5,7 +5,7 @@ SPEC.md is a brief, so these were decided here. The committee may want them othe
 - **Which line is refused when a `time` before a pickup disagrees with bar 1?** Here it's the next bar 1
   that's sent, and not the pickup, since a later `time` may still replace it. If none is sent, nothing is.
 - **Note names are English.** Estonian scores call B "H", and B flat "B". Here `B` is always the
-  note a semitone below C, and `H` is refused with a hint, so that a part in the other system is noticed.
+  note a semitone below C, and `H` is refused, with a hint if the word would do with B for each H.
   One that has no H isn't noticed, and its B is read as a natural unless the key signature flattens it.
 - **What is a long high passage?** Here it's eight quarter notes' worth of singing above the comfortable
   range, with never a whole quarter note of rest or lower notes in between. Tempo isn't considered.

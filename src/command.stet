@@ -75,7 +75,7 @@ pub fn parse_command(line: [u8]) -> Command? {
     ["pickup", ..] => fail expected("pickup BEATS/UNIT")
     ["end"] => :end
     ["end", ..] => fail expected("end")
-    else => fail not_a("a command", first)
+    else => fail not_a("a command", first, _ => false)
   }
 }
 
@@ -99,11 +99,13 @@ fn read_voice_name(word: Str) -> Text {
 }
 
 fn read_key(word: Str) -> Key {
-  key.parse_key(word) else fail not_a("a key, such as G, Bb or F#m", word)
+  key.parse_key(word)
+    else fail not_a("a key, such as G, Bb or F#m", word, other => key.parse_key(other) is not none)
 }
 
 fn read_time(word: Str) -> Time {
-  rhythm.parse_time(word) else fail not_a("a length, such as 3/4", word)
+  rhythm.parse_time(word)
+    else fail not_a("a length, such as 3/4", word, other => rhythm.parse_time(other) is not none)
 }
 
 fn read_ranges(comfortable_word: Str, outer_word: Str) -> Ranges {
@@ -117,5 +119,9 @@ fn read_ranges(comfortable_word: Str, outer_word: Str) -> Ranges {
 }
 
 fn read_range(word: Str) -> Range {
-  range.parse_range(word) else fail not_a("a range from low to high, such as Bb3-E5", word)
+  range.parse_range(word) else fail not_a(
+    "a range from low to high, such as Bb3-E5",
+    word,
+    other => range.parse_range(other) is not none,
+  )
 }

@@ -238,7 +238,7 @@ fn not_a_note(word: Str) -> Refusal {
     return Refusal { reason: "'{word}' isn't a note or a rest (the ~ goes before the =)" }
   }
 
-  refusal.not_a("a note or a rest", word)
+  refusal.not_a("a note or a rest", word, other => notation.parse_note(other) is not none)
 }
 
 // The whole choir's strain if the piece is moved by `shift`. Of two of these, the lower is kinder.
