@@ -1,22 +1,9 @@
 # Notes
 
 ## Open questions
-SPEC.md is a brief, so these were decided here. The committee may want them otherwise.
+This was decided here. The committee may want it otherwise.
 - **Which line is refused when a `time` before a pickup disagrees with bar 1?** Here it's the next bar 1
   that's sent, and not the pickup, since a later `time` may still replace it. If none is sent, nothing is.
-- **Note names are English.** Estonian scores call B "H", and B flat "B". Here `B` is always the
-  note a semitone below C, and `H` is refused, with a hint if the word would do with B for each H.
-  One that has no H isn't noticed, and its B is read as a natural unless the key signature flattens it.
-- **What is a long high passage?** Here it's eight quarter notes' worth of singing above the comfortable
-  range, with never a whole quarter note of rest or lower notes in between. Tempo isn't considered.
-- **What makes a key kinder?** Here it's fewer unreachable notes, then less time in long high passages,
-  and then less time outside the comfortable ranges, with all voices counting alike. So a kinder key
-  may put a note out of the altos' reach to bring two into the sopranos'.
-- **Should keys be suggested when a bar was skipped?** Here they are, from the other bars, though the
-  skipped one may have the highest note. The alternative is to suggest none until it's been mended.
-- **May a note be respelled to be easier to read?** Here it never is, since the interval has to be exact.
-  A remote key can therefore give a triple sharp, or a later key with eight flats. At the extremes, a
-  reply has what a member couldn't send, such as `A####9`, `B-1` or the key `Bbb`.
 
 ## Rules that must always hold
 1. Every note moves by exactly the interval that I asked for.
@@ -30,12 +17,22 @@ SPEC.md is a brief, so these were decided here. The committee may want them othe
 9. Both ends of a tie that's sent back have the same sound, unless a skipped bar lies between.
 
 ## Other rules
+- Note names are English, where Estonian scores call B "H", and B flat "B". `B` is always the note a
+  semitone below C, unless a sign or the key alters it. `H` is refused, with a hint if the word would
+  do with B for each H. An Estonian part that has no H isn't noticed.
+- A long high passage is counted in quarter notes, whatever the tempo. Rests and lower notes both
+  count as a break.
+- All voices count alike toward a kinder key, so one may put a note out of the altos' reach to bring
+  two into the sopranos'.
+- A note is never respelled to be easier to read, since the interval has to be exact. A remote key can
+  therefore give a triple sharp, or a later key with eight flats. At the extremes, a reply has what a
+  member couldn't send, such as `A####9`, `B-1` or the key `Bbb`.
 - The returned accidentals are worked out afresh. A member's own reminders are dropped, and none is
   added after a barline. One is added where an accidental in another octave could mislead.
 - A tie may join two spellings of one pitch. One that's left open at `end` or before a skipped bar is ignored.
   One before a bar with no notes or rests goes on to the bar after.
-- A skipped bar keeps its number. It adds nothing to the summary's strain or the suggestions, and it
-  doesn't end a high passage.
+- A skipped bar keeps its number. It adds nothing to the summary's strain, and it doesn't end a high
+  passage. Keys are still suggested from the other bars, though it may have the highest note.
 - Each written note counts toward `unreachable`, even if it's tied to the one before.
 - A voice's name can't begin with `#` or a byte order mark, since its bars wouldn't reach it.
 - Voices needn't have as many bars as each other. The summary gives each one's number.

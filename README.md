@@ -116,6 +116,9 @@ and a piece may have 64 voices and any number of bars, and change key or time at
 client may be silent for ten minutes between lines. One that sends over a megabyte has to read the
 replies as it goes.
 
+A connection whose first line is shaped like an HTTP request, even a comment such as `# x HTTP/1.1`,
+is closed with no reply.
+
 The server takes one connection for every 16 MB of its memory, which is the machine's unless you set
 a limit such as `STET_MEMORY=1G`. Anyone else gets `error: the server is full`.
 
