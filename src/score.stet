@@ -47,6 +47,8 @@ fn Given.time_for(self, number: Int) -> Time? {
 
 // Returns what's still waiting once a bar has been sent.
 pub fn Given.after(self, number: Int) -> Given {
+  claim result.key is none and result.time is none
+
   match number {
     0 => Given { opening_time: @time else @opening_time }
     1 => Given {}
