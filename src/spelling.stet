@@ -28,17 +28,6 @@ pub spec fn sung(habit: Habit, key: Key, bar: [Note], at: Int) -> Int? {
 pub proof fn only_the_signature_is_read(habit: Habit, key: Key, other: Key, bar: [Note], at: Int) {
   require fifths_up(key) == fifths_up(other)
   claim sung(habit, key, bar, at) == sung(habit, other, bar, at)
-
-  if bar.get(at)?.head is some(head) { same_in_force(habit, key, other, bar[..at + 1], head.step) }
-}
-
-proof fn same_in_force(habit: Habit, key: Key, other: Key, notes: [Note], step: Step) {
-  require fifths_up(key) == fifths_up(other)
-  claim in_force(habit, key, notes, step) == in_force(habit, other, notes, step)
-
-  if notes.size > 0 {
-    same_in_force(habit, key, other, notes[..notes.size - 1], step)
-  }
 }
 
 // What a member's bar is read from, besides its own notes. `tie` is tied over from the bar before.
