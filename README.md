@@ -131,7 +131,8 @@ a limit such as `STET_MEMORY=1G`. Anyone else gets `error: the server is full`.
 - The key that was last announced has the signature of the bar that comes back. A new one is announced
   just before the bar exactly when that's needed.
 - A tied note with no sign keeps the pitch that it's tied from, if that's on the same letter and octave.
-  No other note is affected, and both ends of a tie that's sent back have the same sound.
+  No other note is affected, and both ends of a tie that's sent back have the same sound, unless a
+  skipped bar lies between.
 - A note gets a `!` exactly when it's outside that voice's outer range.
 - A bar is read in the key and time of its number, which never change once any voice has sent it. They
   have the signature and length that were last given for it, or else those of the bar before.
