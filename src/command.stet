@@ -1,12 +1,13 @@
 // Reads the lines that a member sends. README.md describes them.
 import ./key { Direction, Key }
-import ./range { Range, Ranges }
+import ./range { Half, Range, Ranges }
 import ./refusal { Refusal, not_a }
 import ./rhythm { Ticks, Time }
 
 pub type Command =
   | transpose(from: Key, to: Key, direction: Direction?)
   | voice(name: Text, ranges: Ranges)
+  | half(voice: Text, half: Half, ranges: Ranges)
   | key(Key)
   | time(Time)
   | pickup(length: Ticks)
@@ -66,7 +67,12 @@ pub fn parse_command(line: [u8]) -> Command? {
     ["transpose", ..] => fail expected("transpose KEY to KEY [up|down]")
     ["voice", name, "comfortable", inner, "outer", outer] =>
       :voice(read_voice_name(name), read_ranges(inner, outer))
-    ["voice", ..] => fail expected("voice NAME comfortable LOW-HIGH outer LOW-HIGH")
+    ["upper", name, "comfortable", inner, "outer", outer] =>
+      :half(name, :upper, read_ranges(inner, outer))
+    ["lower", name, "comfortable", inner, "outer", outer] =>
+      :half(name, :lower, read_ranges(inner, outer))
+    ["voice" | "upper" | "lower", ..] =>
+      fail expected("{first} NAME comfortable LOW-HIGH outer LOW-HIGH")
     ["key", name] => :key(read_key(name))
     ["key", ..] => fail expected("key KEY")
     ["time", length] => :time(read_time(length))

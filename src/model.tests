@@ -37,10 +37,22 @@ table Meter   | written: Str | units: Int {
   alla_breve  | "4/2"        | 3360
 }
 
-table Voice | ranges: Str                       | comfortable: (Int, Int) | outer: (Int, Int) {
-  soprano   | "comfortable E4-C#5 outer C4-F5"  | (52, 61)                | (48, 65)
-  alto      | "comfortable Bb3-F#4 outer A3-D5" | (46, 54)                | (45, 62)
+table Span | written: Str                      | comfortable: (Int, Int) | outer: (Int, Int) {
+  soprano  | "comfortable E4-C#5 outer C4-F5"  | (52, 61)                | (48, 65)
+  alto     | "comfortable Bb3-F#4 outer A3-D5" | (46, 54)                | (45, 62)
+  high     | "comfortable A4-E5 outer G4-F5"   | (57, 64)                | (55, 65)
+  wide     | "comfortable C4-D5 outer C4-D5"   | (48, 62)                | (48, 62)
+  middle   | "comfortable F4-Bb4 outer D4-C5"  | (53, 58)                | (50, 60)
+  low      | "comfortable C4-E4 outer C4-F4"   | (48, 52)                | (48, 53)
 }
+
+table Voice | span: Span {
+  soprano   | :soprano
+  alto      | :alto
+}
+
+type Side = upper | lower
+data Half { voice: Voice, side: Side, span: Span }
 
 table Lyric | written: Str {
   wordless  | ""
@@ -60,11 +72,13 @@ type Line =
   | flawed_bar(Voice, List<Entry>, Flaw)
   | change_key(Tonic, is_minor: Bool)
   | change_time(Meter)
+  | late_half(Half)
 
 data Request { from: Tonic, to: Tonic, is_minor: Bool, way: Way }
 
 data Heard { height: Int, semitone: Int }
-data Sung { semitone: Int?, units: Int, bar: Int }
+data Assigned { semitone: Int, singers: List<Span> }
+data Sung { pitches: List<Assigned>, units: Int, bar: Int }
 
 // A key, whose tonic is counted in fifths above C. A moved key can be any distance away.
 data Scale { tonic: Int, is_minor: Bool }
@@ -156,15 +170,20 @@ fn sight_read(signature: Int, heads: [Text]) -> List<Heard?> {
   })
 }
 
-fn is_outside(semitone: Int?, shift: Int, range: (Int, Int)) -> Bool {
-  semitone is some(written) and not (range.0 <= written + shift <= range.1)
+fn Assigned.is_unreachable(self, shift: Int) -> Bool {
+  @singers.any(span => not (span.outer.0 <= @semitone + shift <= span.outer.1))
+}
+
+// Whether `is_so` holds for any singer, given their ranges and the moved pitch that they sing.
+fn Sung.anyone(self, shift: Int, is_so: fn(Span, Int) -> Bool) -> Bool {
+  @pitches.any(pitch => pitch.singers.any(span => is_so(span, pitch.semitone + shift)))
 }
 
 // Returns each passage above the comfortable range, as its high notes.
-fn high_passages(voice: Voice, part: [Sung], shift: Int) -> List<List<Sung>> {
+fn high_passages(part: [Sung], shift: Int) -> List<List<Sung>> {
   var passages = List<List<Sung>>(), last_high: Int? = none
   for at, note in part {
-    if not is_outside(note.semitone, shift, (0, voice.comfortable.1)) { continue }
+    if not note.anyone(shift, (span, pitch) => pitch > span.comfortable.1) { continue }
     goes_on =
       last_high is some(last) and part[last + 1..at].sum(between => between.units) < whole / 4
     if not goes_on { passages.push([]) }
@@ -184,20 +203,20 @@ fn fraction(units: Int) -> Text {
 }
 
 // Returns the marks for bar `number`, which is the last so far.
-fn marks_for(voice: Voice, part: [Sung], number: Int, proper: Int, shift: Int) -> Text {
+fn marks_for(part: [Sung], number: Int, proper: Int, shift: Int) -> Text {
   bar = part.filter(note => note.bar == number)
   var marks = ""
   if units_in(bar) < proper { marks.add(" short:{fraction(proper - units_in(bar))}") }
   if units_in(bar) > proper { marks.add(" long:{fraction(units_in(bar) - proper)}") }
-  if bar.any(note => is_outside(note.semitone, shift, (0, voice.outer.1))) {
+  if bar.any(note => note.anyone(shift, (span, pitch) => pitch > span.outer.1)) {
     marks.add(" too-high")
   }
 
-  if bar.any(note => is_outside(note.semitone, shift, (voice.outer.0, 999))) {
+  if bar.any(note => note.anyone(shift, (span, pitch) => pitch < span.outer.0)) {
     marks.add(" too-low")
   }
 
-  for passage in high_passages(voice, part, shift) {
+  for passage in high_passages(part, shift) {
     mark = " high-passage:{passage[0].bar}-{number}"
     is_here = passage.any(note => note.bar == number)
     if is_here and units_in(passage) >= 2 * whole and not marks.contains(mark) { marks.add(mark) }
@@ -207,12 +226,16 @@ fn marks_for(voice: Voice, part: [Sung], number: Int, proper: Int, shift: Int) -
 }
 
 // Returns the unreachable notes, the time in long high passages, and the uncomfortable time.
-fn part_strain(voice: Voice, part: [Sung], shift: Int) -> (Int, Int, Int) {
-  passages = high_passages(voice, part, shift).map(notes => units_in(notes))
+fn part_strain(part: [Sung], shift: Int) -> (Int, Int, Int) {
+  passages = high_passages(part, shift).map(notes => units_in(notes))
+  uncomfortable = part.filter(note => {
+    note.anyone(shift, (span, pitch) => not (span.comfortable.0 <= pitch <= span.comfortable.1))
+  })
+
   (
-    part.count(note => is_outside(note.semitone, shift, voice.outer)),
+    part.sum(note => note.pitches.count(pitch => pitch.is_unreachable(shift))),
     passages.filter(total => total >= 2 * whole).sum(),
-    units_in(part.filter(note => is_outside(note.semitone, shift, voice.comfortable))),
+    units_in(uncomfortable),
   )
 }
 
@@ -224,11 +247,17 @@ fn strain_text(strain: (Int, Int, Int)) -> Text {
 data Tie { event: Event, heard: Heard }
 
 data Staff {
+  span: Span,
+  halves: Map<Side, Span> = Map(),
   notes: List<Sung> = [],
   bar_count: Int = 0,
   skipped_count: Int = 0,
   wrong_length_count: Int = 0,
   tie: Tie? = none,
+}
+
+fn Staff.assign(self, semitone: Int) -> Assigned {
+  Assigned { semitone, singers: Side.all.map(side => @halves.get(side) else @span) }
 }
 
 // Gives a tied note that has no sign the pitch that it's tied from, if that's at the same height.
@@ -260,7 +289,7 @@ data Rehearsal {
   waiting_meters: Map<Int, Meter> = Map(),  // by the number of the bar that each belongs to
   bar_keys: Map<Int, Scale> = Map(),        // by number, for every bar that any voice has sent
   bar_meters: Map<Int, Meter> = Map(),      // the same, except for a pickup
-  staves: List<Staff> = [Staff {}, Staff {}],
+  staves: List<Staff> = Voice.all.map(voice => Staff { span: voice.span }),
 }
 
 fn Rehearsal.send(edit self, line: Str) -> Text { @conversation.answer(line).text }
@@ -276,7 +305,10 @@ fn Rehearsal.begin(edit self) {
   plural = if @shift().abs() == 1 { "" } else { "s" }
   expect @send("transpose {from.name()} to {to.name()} {way}")
     == "{moving} {@shift().abs()} semitone{plural}\n{to.line()}"
-  for voice in Voice.all { expect @send("voice {voice.name} {voice.ranges}") == "ok\n" }
+  for voice in Voice.all {
+    expect @send("voice {voice.name} {voice.span.written}") == "ok\n"
+  }
+
   if @pickup is some(pickup) { expect @send("pickup {pickup.written}") == "ok\n" }
 }
 
@@ -298,6 +330,21 @@ fn Rehearsal.check_refused(self, line: Str, reason: Str) {
   reply = doomed.answer(line)
   expect reply.is_last and reply.text.starts_with("error line ")
   expect reply.text.cut_text(": ").1 == "{reason}\n"
+}
+
+fn Rehearsal.add_half(edit self, half: Half) {
+  Half { voice, side, span } = half
+  line = "{side.name} {voice.name} {span.written}"
+  if @staves[Int(voice)].halves.has(side) {
+    @check_refused(line, "the {side.name} half of '{voice.name}' has already been given")
+  } else if @staves[Int(voice)].bar_count > 0 {
+    @check_refused(line, "a half has to be given before its voice's first bar")
+  } else if span.outer.0 < voice.span.outer.0 or span.outer.1 > voice.span.outer.1 {
+    @check_refused(line, "a half's outer range must lie within its voice's")
+  } else {
+    expect @send(line) == "ok\n"
+    @staves[Int(voice)].halves[side] = span
+  }
 }
 
 // Returns the key of the bar that `line` is about to send. If the member has given another, they
@@ -369,7 +416,13 @@ fn Rehearsal.add_bar(edit self, voice: Voice, entries: [Entry], flaw: Flaw?) {
 
   if bar.sum(entry => entry.length.units) != proper.units { staff.wrong_length_count += 1 }
   for at, entry in bar {
-    staff.notes.push(Sung { semitone: heard[at]?.semitone, units: entry.length.units, bar: number })
+    pitches: List<Assigned> = if heard[at] is some(note) {
+      [staff.assign(note.semitone)]
+    } else {
+      []
+    }
+
+    staff.notes.push(Sung { pitches, units: entry.length.units, bar: number })
   }
 
   var start = "bar {number} {voice.name}:"
@@ -381,7 +434,7 @@ fn Rehearsal.add_bar(edit self, voice: Voice, entries: [Entry], flaw: Flaw?) {
   expect reply.starts_with(start)
   (music, marks) = reply[start.size..].cut('|')
   @check_music(voice, bar, heard, music)
-  expect marks == "{marks_for(voice, @staves[Int(voice)].notes, number, proper.units, @shift())}\n"
+  expect marks == "{marks_for(@staves[Int(voice)].notes, number, proper.units, @shift())}\n"
 }
 
 fn Rehearsal.check_music(self, voice: Voice, bar: [Entry], heard: [Heard?], music: Str) {
@@ -398,12 +451,13 @@ fn Rehearsal.check_music(self, voice: Voice, bar: [Entry], heard: [Heard?], musi
       semitone: note.semitone + shift,
     })
 
-    expect returned[at].starts_with("!") == is_outside(before?.semitone, shift, voice.outer)
+    expect returned[at].starts_with("!")
+      == (before is some(note) and @staves[Int(voice)].assign(note.semitone).is_unreachable(shift))
   }
 }
 
 fn Rehearsal.choir_strain(self, shift: Int) -> (Int, Int, Int) {
-  parts = Voice.all.map(voice => part_strain(voice, @staves[Int(voice)].notes, shift))
+  parts = @staves.map(staff => part_strain(staff.notes, shift))
   (parts.sum(part => part.0), parts.sum(part => part.1), parts.sum(part => part.2))
 }
 
@@ -433,7 +487,7 @@ fn Rehearsal.end(edit self) {
     staff = @staves[Int(voice)]
     summary.add("part {voice.name}: bars:{staff.bar_count} skipped:{staff.skipped_count}")
     summary.add(" wrong-length:{staff.wrong_length_count}")
-    summary.add(" | {strain_text(part_strain(voice, staff.notes, asked))}\n")
+    summary.add(" | {strain_text(part_strain(staff.notes, asked))}\n")
   }
 
   summary.add("asked {@verdict(@fifths(), asked)}\n")
@@ -448,14 +502,16 @@ fn Rehearsal.end(edit self) {
   expect @send("end") == "{summary}done\n"
 }
 
-fn check_piece(request: Request, pickup: Meter?, lines: [Line]) {
+fn check_piece(request: Request, pickup: Meter?, halves: [Half], lines: [Line]) {
   first = Scale { tonic: request.from, is_minor: request.is_minor }
   var piece = Rehearsal { request, pickup, keys: [first], announced: first }
   piece.begin()
+  for half in halves { piece.add_half(half) }
   for line in lines {
     match line {
       :change_key(tonic, is_minor) => piece.change_key(Scale { tonic, is_minor })
       :change_time(meter) => piece.change_time(meter)
+      :late_half(half) => piece.add_half(half)
       :bars(voice, bars) => for entries in bars { piece.add_bar(voice, entries, none) }
       :flawed_bar(voice, entries, flaw) => piece.add_bar(voice, entries, flaw)
     }
@@ -464,8 +520,13 @@ fn check_piece(request: Request, pickup: Meter?, lines: [Line]) {
   piece.end()
 }
 
-test "a whole piece agrees with the model" (request: Request, pickup: Meter?, lines: List<Line>) {
-  check_piece(request, pickup, lines)
+test "a whole piece agrees with the model" (
+  request: Request,
+  pickup: Meter?,
+  halves: List<Half>,
+  lines: List<Line>,
+) {
+  check_piece(request, pickup, halves, lines)
 }
 
 test "every request that can be written agrees with the model" {
@@ -473,7 +534,7 @@ test "every request that can be written agrees with the model" {
   for from in -8..=12 {
     for to in -8..=12 {
       bar: List<Entry> = [plain(:note(30, none), :whole_note), plain(:note(37, 1), :whole_note)]
-      check_piece(Request { from, to, is_minor, way }, none, [:bars(:alto, [bar])])
+      check_piece(Request { from, to, is_minor, way }, none, [], [:bars(:alto, [bar])])
     }
   }
 }
@@ -500,7 +561,7 @@ test "a time of so many beats is filled by that many notes, and by no other numb
   for unit in 1..=128 {
     var conversation = Session()
     _ = conversation.answer("transpose C to C")
-    _ = conversation.answer("voice alto {Voice.alto.ranges}")
+    _ = conversation.answer("voice alto {Span.alto.written}")
     is_accepted = not conversation.answer("time {beats}/{unit}").is_last
     expect is_accepted == (40_320 % unit == 0)
     if not is_accepted { continue }

@@ -3,7 +3,7 @@ import ./key { Key }
 import ./kinder { Shift }
 import ./notation { Note }
 import ./pitch { Interval, Pitch }
-import ./range { Ranges }
+import ./range { VoiceRanges }
 import ./refusal { Refusal }
 import ./rhythm { Ticks }
 import ./rules {
@@ -13,7 +13,7 @@ import ./spelling { Context, sound_of }
 import ./strain { Gauge, Sound, Strain, strain_of }
 
 pub type Part {
-  pub readonly ranges: Ranges,
+  pub readonly ranges: VoiceRanges,
   pub readonly interval: Interval,
   gauges: Map<Shift, Gauge>,  // With one for every shift, no bar has to be kept.
   pub readonly bar_count: Int = 0,
@@ -27,6 +27,9 @@ pub type Part {
     gauge.shift == shift and gauge.ranges == @ranges and gauge.sounds == @sounds
   }
 
+  // There's no music before the first bar, so until then a part can be begun again.
+  claim @bar_count > 0 or (@bar_count == 0 and @sounds.is_empty() and @open_tie is none)
+
   claim every method { @ranges == old @ranges and @interval == old @interval }
 
 // Where a bar falls in the score: its number, the key that it's written in, and its proper length.
@@ -39,7 +42,7 @@ pub type Mark = short(Ticks) | long(Ticks) | too_high | too_low | high_passage(f
 // A transposed bar. Each word is a note or a rest.
 pub data Bar { words: List<Text>, marks: List<Mark> }
 
-pub fn Part.new(ranges: Ranges, interval: Interval) -> Part {
+pub fn Part.new(ranges: VoiceRanges, interval: Interval) -> Part {
   claim result.ranges == ranges and result.interval == interval and result.open_tie is none
   claim result.sounds.is_empty()
 
@@ -49,15 +52,14 @@ pub fn Part.new(ranges: Ranges, interval: Interval) -> Part {
 
 // Transposes and marks the next bar. If it's refused, nothing changes.
 pub fn Part.add_bar(edit self, place: Place, notes: [Note]) -> Bar {
-  spec outer = (old @ranges).outer
   spec start = Context { key: place.key, tie: old @open_tie }
   claim if succeeds {
-    is_sent_back(result.words, start, notes, @interval, place.key.moved(@interval), outer)
+    is_sent_back(result.words, start, notes, @interval, place.key.moved(@interval), @ranges)
   }
 
   claim if succeeds { tells_length(result.marks, notes, place.length) }
   claim if succeeds {
-    has_range_marks(result.marks, start, notes, @interval, outer)
+    has_range_marks(result.marks, start, notes, @interval, @ranges)
   }
 
   claim if succeeds { are_added(old @sounds, start, notes, @sounds) }
@@ -82,11 +84,11 @@ pub fn Part.add_bar(edit self, place: Place, notes: [Note]) -> Bar {
   semitones = pitches.map(pitch => pitch?.moved(@interval).semitone())
   prove every at in 0..notes.size { semitones[at] == sound_after(context, notes, @interval, at) }
 
-  if semitones.any(each => each is some(semitone) and semitone > @ranges.outer.highest) {
+  if semitones.any(each => each is some(semitone) and @ranges.fit(semitone).is_too_high) {
     marks.push(:too_high)
   }
 
-  if semitones.any(each => each is some(semitone) and semitone < @ranges.outer.lowest) {
+  if semitones.any(each => each is some(semitone) and @ranges.fit(semitone).is_too_low) {
     marks.push(:too_low)
   }
 
@@ -95,12 +97,12 @@ pub fn Part.add_bar(edit self, place: Place, notes: [Note]) -> Bar {
   }
 
   moved = spelling.transpose(context, notes, @interval)
-  Bar { words: range.mark_unreachable(place.key.moved(@interval), moved, @ranges.outer), marks }
+  Bar { words: range.mark_unreachable(place.key.moved(@interval), moved, @ranges), marks }
 }
 
 // Returns the first bar of each long high passage that this bar is part of, in the requested key.
 fn Part.measure_strain(edit self, bar_number: Int, notes: [Note], pitches: [Pitch?]) -> List<Int> {
-  proved require pitches.size == notes.size
+  proved require pitches.size == notes.size, @bar_count > 0
   spec start = (old @sounds).size
   claim @sounds.size == start + notes.size and (old @sounds).is_prefix_of(@sounds)
   claim every at in 0..notes.size {

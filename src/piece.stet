@@ -4,7 +4,7 @@ import ./kinder { KeysUsed, Shift, Trial }
 import ./notation { Note, can_be_sent, note_text }
 import ./part { Bar, Part, Place }
 import ./pitch { Interval }
-import ./range { Ranges }
+import ./range { Half, Ranges, VoiceRanges }
 import ./refusal { Refusal }
 import ./rhythm { Ticks, Time }
 import ./rules { are_added, has_range_marks, is_sent_back, leaves_tied, tells_length, ties_hold }
@@ -29,12 +29,12 @@ pub type Piece {
   claim every method { @interval == old @interval }
 
   // A voice keeps the ranges that it was given.
-  claim every method {
+  claim every method except [add_half] {
     every name, part in old @parts { @parts.get(name) is some(now) and now.ranges == part.ranges }
   }
 
-  // Only a bar changes what's known of a voice's music.
-  claim every method except [add_bar] {
+  // Only a bar changes what's known of a voice's music. A half comes before there is any.
+  claim every method except [add_bar, add_half] {
     every name, part in old @parts { @parts.get(name) is some(now) and identical(now, part) }
   }
 
@@ -78,8 +78,8 @@ pub spec fn Piece.is_answer(
   context = Context { key: setting.key, tie: part.open_tie }
   if not ties_hold(context, notes) { return outcome is :skipped(_, _) }
   outcome is :transposed(_, bar)
-    and is_sent_back(bar.words, context, notes, @interval, new_key, part.ranges.outer)
-    and has_range_marks(bar.marks, context, notes, @interval, part.ranges.outer)
+    and is_sent_back(bar.words, context, notes, @interval, new_key, part.ranges)
+    and has_range_marks(bar.marks, context, notes, @interval, part.ranges)
     and tells_length(bar.marks, notes, @proper_length(part, setting.time))
 }
 
@@ -118,7 +118,7 @@ pub fn Piece.change_time(edit self, time: Time) {
 pub fn Piece.add_voice(edit self, name: Str, ranges: Ranges) {
   claim if succeeds {
     @parts.get(name) is some(part)
-      and part.ranges == ranges
+      and part.ranges == (VoiceRanges { own: ranges })
       and part.bar_count == 0
       and part.open_tie is none
       and part.sounds.is_empty()
@@ -132,8 +132,47 @@ pub fn Piece.add_voice(edit self, name: Str, ranges: Ranges) {
     fail Refusal { reason: "a piece can have {max_voices} voices" }
   }
 
-  @parts[name] = Part(ranges, @interval)
+  @parts[name] = Part(VoiceRanges { own: ranges }, @interval)
 }
+
+pub fn Piece.add_half(edit self, voice: Str, half: Half, ranges: Ranges) {
+  claim succeeds
+    == ((old @parts).get(voice) is some(was)
+      and was.bar_count == 0
+      and (if half is :upper { was.ranges.upper } else { was.ranges.lower }) is none
+      and was.ranges.own.outer.lowest <= ranges.outer.lowest
+      and ranges.outer.highest <= was.ranges.own.outer.highest)
+
+  // Nothing changes but that half's ranges.
+  claim every name, was in old @parts {
+    @parts.get(name) is some(now)
+      and if succeeds and name == voice {
+        now.ranges == was.ranges.with_half(half, ranges)
+          and now.bar_count == was.bar_count
+          and now.open_tie == was.open_tie
+          and now.sounds == was.sounds
+      } else {
+        identical(now, was)
+      }
+  }
+
+  edit part = @parts.get(voice) else fail no_such_voice(voice)
+  if part.ranges.given_for(half) is not none {
+    fail Refusal { reason: "the {half.name} half of '{voice}' has already been given" }
+  }
+
+  if part.bar_count > 0 {
+    fail Refusal { reason: "a half has to be given before its voice's first bar" }
+  }
+
+  if not part.ranges.own.outer.covers(ranges.outer) {
+    fail Refusal { reason: "a half's outer range must lie within its voice's" }
+  }
+
+  part = Part(part.ranges.with_half(half, ranges), @interval)
+}
+
+fn no_such_voice(name: Str) -> Refusal { Refusal { reason: "there's no voice called '{name}'" } }
 
 pub fn Piece.set_pickup(edit self, length: Ticks) {
   claim if succeeds { @pickup == length }
@@ -204,7 +243,7 @@ pub fn Piece.add_bar(edit self, voice: Str, words: [Text]) -> BarOutcome {
     other == voice or identical(@parts.get(other), (old @parts).get(other))
   }
 
-  edit part = @parts.get(voice) else fail Refusal { reason: "there's no voice called '{voice}'" }
+  edit part = @parts.get(voice) else fail no_such_voice(voice)
   number = if @pickup is none { part.bar_count + 1 } else { part.bar_count }
   Setting { key, time } = @score.fix(number, @given)
   if @given.key is not none {

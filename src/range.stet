@@ -10,6 +10,29 @@ pub data Range { lowest: Int, highest: Int }
 pub data Ranges { comfortable: Range, outer: Range }
   where outer.lowest <= comfortable.lowest <= comfortable.highest <= outer.highest
 
+pub type Half = upper | lower
+
+// A voice's own ranges, and those of the halves that have been given any.
+pub data VoiceRanges { own: Ranges, upper: Ranges? = none, lower: Ranges? = none }
+
+pub fn VoiceRanges.given_for(self, half: Half) -> Ranges? {
+  match half {
+    :upper => @upper
+    :lower => @lower
+  }
+}
+
+pub fn VoiceRanges.with_half(self, half: Half, ranges: Ranges) -> VoiceRanges {
+  claim result.own == @own
+  claim result.upper == if half is :upper { some(ranges) } else { @upper }
+  claim result.lower == if half is :lower { some(ranges) } else { @lower }
+
+  match half {
+    :upper => VoiceRanges { ..self, upper: ranges }
+    :lower => VoiceRanges { ..self, lower: ranges }
+  }
+}
+
 // Reads a range such as "Bb3-F#5". No key signature applies to it.
 pub fn parse_range(word: Str) -> Range? {
   (first, second) = word.cut('-')
@@ -27,12 +50,54 @@ pub fn Range.has(self, semitone: Int) -> Bool { @lowest <= semitone <= @highest 
 
 pub fn Range.covers(self, inner: Range) -> Bool { @has(inner.lowest) and @has(inner.highest) }
 
-// Returns the bar's notes as they're sent, with a "!" before each one that's outside `outer`.
-pub fn mark_unreachable(key: Key, bar: [Note], outer: Range) -> List<Text> {
+// How a pitch suits those who sing it. Each field is true if it's so for any of them.
+pub data Fit {
+  is_high: Bool,  // above the comfortable range
+  is_low: Bool,
+  is_too_high: Bool,  // above the outer range
+  is_too_low: Bool,
+}
+
+// Both halves sing a single note.
+spec fn singers(ranges: VoiceRanges) -> [Ranges] {
+  [ranges.upper else ranges.own, ranges.lower else ranges.own]
+}
+
+pub spec fn fit_of(ranges: VoiceRanges, semitone: Int) -> Fit {
+  all = singers(ranges)
+  Fit {
+    is_high: all.any(singer => semitone > singer.comfortable.highest),
+    is_low: all.any(singer => semitone < singer.comfortable.lowest),
+    is_too_high: all.any(singer => semitone > singer.outer.highest),
+    is_too_low: all.any(singer => semitone < singer.outer.lowest),
+  }
+}
+
+pub fn VoiceRanges.fit(self, semitone: Int) -> Fit {
+  claim result == fit_of(self, semitone)
+
+  fit_for_both(@upper else @own, @lower else @own, semitone)
+}
+
+fn fit_for_both(one: Ranges, other: Ranges, semitone: Int) -> Fit {
+  Fit {
+    is_high: semitone > min(one.comfortable.highest, other.comfortable.highest),
+    is_low: semitone < max(one.comfortable.lowest, other.comfortable.lowest),
+    is_too_high: semitone > min(one.outer.highest, other.outer.highest),
+    is_too_low: semitone < max(one.outer.lowest, other.outer.lowest),
+  }
+}
+
+pub spec fn is_out_of_reach(fit: Fit) -> Bool { fit.is_too_high or fit.is_too_low }
+
+pub fn Fit.is_unreachable(self) -> Bool { @is_too_high or @is_too_low }
+
+// Returns the bar's notes as they're sent, with a "!" before each one that someone can't reach.
+pub fn mark_unreachable(key: Key, bar: [Note], ranges: VoiceRanges) -> List<Text> {
   claim result.size == bar.size
   claim every at in 0..bar.size {
     if sung(:by_the_book, key, bar, at) is some(semitone)
-        and (semitone < outer.lowest or semitone > outer.highest) {
+        and is_out_of_reach(fit_of(ranges, semitone)) {
       result[at] == "!" + note_text(bar[at])
     } else {
       result[at] == note_text(bar[at])
@@ -41,7 +106,7 @@ pub fn mark_unreachable(key: Key, bar: [Note], outer: Range) -> List<Text> {
 
   pitches = spelling.read_pitches(key, bar)
   List.filled_by(bar.size, at => {
-    is_unreachable = pitches[at] is some(pitch) and not outer.has(pitch.semitone())
+    is_unreachable = pitches[at] is some(pitch) and ranges.fit(pitch.semitone()).is_unreachable()
     if is_unreachable { "!" + bar[at].written() } else { bar[at].written() }
   })
 }

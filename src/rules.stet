@@ -3,25 +3,25 @@ import ./key { Key }
 import ./notation { Note, note_text }
 import ./part { Mark }
 import ./pitch { Interval, Pitch }
-import ./range { Range }
+import ./range { VoiceRanges, fit_of, is_out_of_reach }
 import ./rhythm { Ticks }
 import ./spelling { Context, as_printed, sound_of, sung, tied_step }
 import ./strain { Sound }
 
 // Rules 1 to 4. `words` are the text of `notes`, moved by `interval` and written for `new_key`.
-// Those that are then outside `outer` have a "!", and no others do.
+// Those that someone then can't reach have a "!", and no others do.
 pub spec fn is_sent_back(
   words: [Text],
   context: Context,
   notes: [Note],
   interval: Interval,
   new_key: Key,
-  outer: Range,
+  ranges: VoiceRanges,
 ) -> Bool {
   words.size == notes.size and any moved: List<Note> {
     moved.size == notes.size and every at in 0..notes.size {
       is_moved(context, notes, interval, new_key, moved, at)
-        and is_word_for(words[at], moved[at], sound_after(context, notes, interval, at), outer)
+        and is_word_for(words[at], moved[at], sound_after(context, notes, interval, at), ranges)
     }
   }
 }
@@ -49,8 +49,8 @@ spec fn is_moved(
     and sung(:across_octaves, new_key, moved, at) == sound_after(context, notes, interval, at)
 }
 
-spec fn is_word_for(word: [u8], note: Note, sound: Int?, outer: Range) -> Bool {
-  is_outside = sound is some(semitone) and not (outer.lowest <= semitone <= outer.highest)
+spec fn is_word_for(word: [u8], note: Note, sound: Int?, ranges: VoiceRanges) -> Bool {
+  is_outside = sound is some(semitone) and is_out_of_reach(fit_of(ranges, semitone))
   if is_outside { word == "!" + note_text(note) } else { word == note_text(note) }
 }
 
@@ -60,14 +60,16 @@ pub spec fn has_range_marks(
   context: Context,
   notes: [Note],
   interval: Interval,
-  outer: Range,
+  ranges: VoiceRanges,
 ) -> Bool {
   is_too_high = any at in 0..notes.size {
-    sound_after(context, notes, interval, at) is some(semitone) and semitone > outer.highest
+    sound_after(context, notes, interval, at) is some(semitone)
+      and fit_of(ranges, semitone).is_too_high
   }
 
   is_too_low = any at in 0..notes.size {
-    sound_after(context, notes, interval, at) is some(semitone) and semitone < outer.lowest
+    sound_after(context, notes, interval, at) is some(semitone)
+      and fit_of(ranges, semitone).is_too_low
   }
 
   marks.has(:too_high) == is_too_high and marks.has(:too_low) == is_too_low

@@ -4,6 +4,7 @@ import ./command { Command }
 import ./key { Direction, Key, fifths_up }
 import ./notation { Note }
 import ./piece { BarOutcome, Piece, spell }
+import ./range { VoiceRanges }
 import ./refusal { Refusal }
 import ./score { Given, Setting }
 import ./wording { bar_line, error_line, key_line, moving_line, ok_line, shows }
@@ -51,11 +52,20 @@ spec fn obeys(before: Piece?, parsed: Command, after: Piece?) -> Bool {
       and now.parts.is_empty()
 
   if parsed is :end | :transpose(_, _, _) { return false }
-  if parsed is :voice(name, ranges) and now.parts.get(name)?.ranges != ranges { return false }
+  if parsed is :voice(name, ranges)
+      and now.parts.get(name)?.ranges != (VoiceRanges { own: ranges }) {
+    return false
+  }
+
   now.interval == was.interval
     and obeys_key_and_time(was, parsed, now)
     and now.pickup == (if parsed is :pickup(length) { some(length) } else { was.pickup })
-    and every name, part in was.parts { now.parts.get(name)?.ranges == part.ranges }
+    and every name, part in was.parts {
+      now.parts.get(name)?.ranges == match parsed {
+        :half(voice, half, ranges) if voice == name => part.ranges.with_half(half, ranges)
+        else => part.ranges
+      }
+    }
 }
 
 // A key or a time waits for the next bar, and only a bar changes the score.
@@ -137,6 +147,10 @@ fn Session.run(edit self, parsed: Command) -> Text {
     :transpose(from, to, direction) => @begin_piece(from, to, direction)
     :voice(name, ranges) => {
       @open_piece().add_voice(name, ranges)
+      ok_line
+    }
+    :half(voice, half, ranges) => {
+      @open_piece().add_half(voice, half, ranges)
       ok_line
     }
     :key(written) => {

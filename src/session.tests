@@ -545,3 +545,61 @@ test "any lyric that ends with a ~ is refused, wherever it is in the bar" {
   expect duet(["s: {each("", "r/8 ")}{note}{each("", " F4/4")}"])
     == ["skipped 1 s: '{note}' isn't a note or a rest (the ~ goes before the =)"]
 }
+
+// Returns the replies to `lines`, in a piece for the sopranos that's moved up a tone from G.
+fn sopranos(lines: [Str]) -> List<Text> {
+  replies("transpose G to A\nvoice s comfortable C4-E5 outer A3-A5\n{lines.join("\n")}")
+    .split_off(3)
+}
+
+const seconds = "lower s comfortable C4-C5 outer A3-E5"
+const firsts = "upper s comfortable E4-F#5 outer C4-A5"
+
+test "both halves sing a single note, and one that isn't given has the voice's ranges" {
+  bar = "s: A3/4 E5/4 A5/4 G4/4"
+  expect sopranos([seconds, bar]) == ["ok", "bar 1 s: B3/4 !F5/4 !B5/4 A4/4 | too-high"]
+  expect sopranos([firsts, bar]) == ["ok", "bar 1 s: !B3/4 F5/4 !B5/4 A4/4 | too-high too-low"]
+  expect sopranos([firsts, seconds, bar])[2] == "bar 1 s: !B3/4 !F5/4 !B5/4 A4/4 | too-high too-low"
+}
+
+test "a note that's too high for one half and too low for the other counts once" {
+  halves = ["upper s comfortable C5-E5 outer C5-A5", "lower s comfortable C4-E4 outer A3-E4"]
+  expect sopranos(halves + ["s: G4/1", "end"])[2..4] == [
+    "bar 1 s: !A4/1 | too-high too-low",
+    "part s: bars:1 skipped:0 wrong-length:0 | unreachable:1 long-high:0 uncomfortable:1",
+  ]
+}
+
+test "the voice's own comfort has no say in a note that suits both halves" {
+  halves = ["upper s comfortable A3-A5 outer A3-A5", "lower s comfortable A3-A5 outer A3-A5"]
+  expect sopranos(halves + ["s: G5/1", "end"])[3].ends_with("uncomfortable:0")
+  expect sopranos([each(halves), "s: G5/1", "end"])[2].ends_with("uncomfortable:1")
+}
+
+test "a half is given once, after its voice and before that voice's first bar" {
+  too_late = "error line 4: a half has to be given before its voice's first bar"
+  expect sopranos(["s: G4/1", seconds]) == ["bar 1 s: A4/1 |", too_late]
+  expect sopranos([each("s: oops", "s:"), each(firsts, seconds)])[1] == too_late
+  expect sopranos([each(seconds, "lower s comfortable C4-E5 outer A3-A5"), seconds])
+    == ["ok", "error line 4: the lower half of 's' has already been given"]
+  expect sopranos(["lower a comfortable C4-C5 outer A3-E5"])
+    == ["error line 3: there's no voice called 'a'"]
+}
+
+test "a half may follow another voice's bars, and changes nothing for that voice" {
+  before: List<Str> = ["voice a comfortable C4-E5 outer A3-A5", "a: Fn5/1~"]
+  after = ["a: F5/1", "end"]
+  var lines = sopranos(before + [seconds] + after)
+  expect lines.remove(2) == "ok"
+  expect lines == sopranos(before + after)
+}
+
+test "a half's outer range includes its comfortable one, and lies within the voice's" {
+  half = each("upper", "lower")
+  expect sopranos(["{half} s comfortable E4-F#5 outer {each("C4-B5", "C4-A#5", "Ab3-A5")}"])
+    == ["error line 3: a half's outer range must lie within its voice's"]
+  expect sopranos(["{half} s comfortable C4-F5 outer C4-E5"])
+    == ["error line 3: the outer range must include the comfortable one"]
+  expect sopranos(["{half} s C4-E5"])
+    == ["error line 3: expected '{half} NAME comfortable LOW-HIGH outer LOW-HIGH'"]
+}

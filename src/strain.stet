@@ -1,5 +1,5 @@
 // How hard a part is on a voice, measured as its notes go by.
-import ./range { Range, Ranges }
+import ./range { VoiceRanges, fit_of, is_out_of_reach }
 import ./rhythm { Ticks, whole_note }
 
 // A passage is long once it has this much singing above the comfortable range.
@@ -24,48 +24,51 @@ pub fn Strain.add(edit self, other: Strain) {
 }
 
 // The strain of singing `sounds` moved by `shift`, in the order of Strain's fields.
-pub spec fn strain_of(sounds: [Sound], ranges: Ranges, shift: Int) -> (Int, Int, Int) {
-  top = ranges.comfortable.highest - shift
+pub spec fn strain_of(sounds: [Sound], ranges: VoiceRanges, shift: Int) -> (Int, Int, Int) {
   (
-    sounds.count(sound => is_outside(sound, ranges.outer, shift)),
-    ended_passages(sounds, top) + if_long(open_passage(sounds, top)),
-    sounds.sum(sound => if is_outside(sound, ranges.comfortable, shift) {
-      sound.length
-    } else {
-      0
-    }),
+    sounds.count(sound => is_unreachable(sound, ranges, shift)),
+    ended_passages(sounds, ranges, shift) + if_long(open_passage(sounds, ranges, shift)),
+    sounds.sum(sound => if is_uncomfortable(sound, ranges, shift) { sound.length } else { 0 }),
   )
 }
 
 pub spec fn Strain.amounts(self) -> (Int, Int, Int) { (@unreachable, @long_high, @uncomfortable) }
 
-spec fn is_outside(sound: Sound, range: Range, shift: Int) -> Bool {
-  sound.semitone is some(written) and not (range.lowest <= written + shift <= range.highest)
+spec fn is_unreachable(sound: Sound, ranges: VoiceRanges, shift: Int) -> Bool {
+  sound.semitone is some(written) and is_out_of_reach(fit_of(ranges, written + shift))
 }
 
-spec fn is_high(sound: Sound, top: Int) -> Bool {
-  sound.semitone is some(written) and written > top
+spec fn is_uncomfortable(sound: Sound, ranges: VoiceRanges, shift: Int) -> Bool {
+  is_high(sound, ranges, shift)
+    or (sound.semitone is some(written) and fit_of(ranges, written + shift).is_low)
 }
 
-// The time since the last note above `top`.
-spec fn relief_after(sounds: [Sound], top: Int) -> Int {
+spec fn is_high(sound: Sound, ranges: VoiceRanges, shift: Int) -> Bool {
+  sound.semitone is some(written) and fit_of(ranges, written + shift).is_high
+}
+
+// The time since the last high note.
+spec fn relief_after(sounds: [Sound], ranges: VoiceRanges, shift: Int) -> Int {
   last = sounds.last() else return 0
-  if is_high(last, top) { 0 } else { relief_after(sounds[..sounds.size - 1], top) + last.length }
+  if is_high(last, ranges, shift) { return 0 }
+  relief_after(sounds[..sounds.size - 1], ranges, shift) + last.length
 }
 
-// The time above `top` since the last break of a quarter note.
-spec fn open_passage(sounds: [Sound], top: Int) -> Int {
+// The time in high notes since the last break of a quarter note.
+spec fn open_passage(sounds: [Sound], ranges: VoiceRanges, shift: Int) -> Int {
   last = sounds.last() else return 0
-  if 4 * relief_after(sounds, top) >= whole_note { return 0 }
-  open_passage(sounds[..sounds.size - 1], top) + if is_high(last, top) { last.length } else { 0 }
+  if 4 * relief_after(sounds, ranges, shift) >= whole_note { return 0 }
+  earlier = open_passage(sounds[..sounds.size - 1], ranges, shift)
+  earlier + if is_high(last, ranges, shift) { last.length } else { 0 }
 }
 
-// The time above `top` in the long passages that such a break has ended.
-spec fn ended_passages(sounds: [Sound], top: Int) -> Int {
+// The time in the high notes of the long passages that such a break has ended.
+spec fn ended_passages(sounds: [Sound], ranges: VoiceRanges, shift: Int) -> Int {
   if sounds.is_empty() { return 0 }
   earlier = sounds[..sounds.size - 1]
-  is_break = 4 * relief_after(sounds, top) >= whole_note
-  ended_passages(earlier, top) + if is_break { if_long(open_passage(earlier, top)) } else { 0 }
+  is_break = 4 * relief_after(sounds, ranges, shift) >= whole_note
+  ended_passages(earlier, ranges, shift)
+    + if is_break { if_long(open_passage(earlier, ranges, shift)) } else { 0 }
 }
 
 // It takes eight quarter notes.
@@ -77,7 +80,7 @@ type Passage { first_bar: Int, high: Ticks = 0, relief: Ticks = 0 }
 
 // Follows one part, as it would be sung when moved by `shift` semitones.
 pub type Gauge {
-  pub readonly ranges: Ranges,
+  pub readonly ranges: VoiceRanges,
   pub readonly shift: Int,
   passage: Passage? = none,
   pub readonly strain: Strain = Strain {},
@@ -85,14 +88,14 @@ pub type Gauge {
 }
   // The running totals are what the whole part would give.
   claim @strain.amounts() == strain_of(@sounds, @ranges, @shift)
-  claim is_open(@passage, @sounds, @ranges.comfortable.highest - @shift)
+  claim is_open(@passage, @sounds, @ranges, @shift)
 
-spec fn is_open(passage: Passage?, sounds: [Sound], top: Int) -> Bool {
-  Passage { high, relief, .. } = passage else return open_passage(sounds, top) == 0
-  high == open_passage(sounds, top) and relief == relief_after(sounds, top)
+spec fn is_open(passage: Passage?, sounds: [Sound], ranges: VoiceRanges, shift: Int) -> Bool {
+  Passage { high, relief, .. } = passage else return open_passage(sounds, ranges, shift) == 0
+  high == open_passage(sounds, ranges, shift) and relief == relief_after(sounds, ranges, shift)
 }
 
-pub fn Gauge.new(ranges: Ranges, shift: Int) -> Gauge { Gauge { ranges, shift } }
+pub fn Gauge.new(ranges: VoiceRanges, shift: Int) -> Gauge { Gauge { ranges, shift } }
 
 // If the sound is a high note of a passage that's now long, returns the bar where that began.
 pub fn Gauge.add(edit self, sound: Sound) -> Int? {
@@ -101,12 +104,10 @@ pub fn Gauge.add(edit self, sound: Sound) -> Int? {
 
   @sounds = proof_only(@sounds + [sound])
   if sound.semitone is some(written) {
-    semitone = written + @shift
-    if not @ranges.outer.has(semitone) { @strain.unreachable += 1 }
-    if not @ranges.comfortable.has(semitone) { @strain.uncomfortable += sound.length }
-    if semitone > @ranges.comfortable.highest {
-      return extend_passage(edit @passage, edit @strain, sound)
-    }
+    fit = @ranges.fit(written + @shift)
+    if fit.is_unreachable() { @strain.unreachable += 1 }
+    if fit.is_high or fit.is_low { @strain.uncomfortable += sound.length }
+    if fit.is_high { return extend_passage(edit @passage, edit @strain, sound) }
   }
 
   relieve(edit @passage, sound.length)
