@@ -2,7 +2,7 @@
 import ./key { Key }
 import ./kinder { Shift }
 import ./notation { Note }
-import ./pitch { Interval, Pitch }
+import ./pitch { Chord, Interval, Pitch, Tone }
 import ./range { VoiceRanges }
 import ./refusal { Refusal }
 import ./rhythm { Ticks }
@@ -81,38 +81,42 @@ pub fn Part.add_bar(edit self, place: Place, notes: [Note]) -> Bar {
     @wrong_length_count += 1
   }
 
-  semitones = pitches.map(pitch => pitch?.moved(@interval).semitone())
-  prove every at in 0..notes.size { semitones[at] == sound_after(context, notes, @interval, at) }
-
-  if semitones.any(each => each is some(semitone) and @ranges.fit(semitone).is_too_high) {
+  chords = pitches.map(pitch => as_chord(pitch))
+  shift = @interval.semitones
+  if chords.any(chord => chord.any(tone => @ranges.fit(chord, tone, shift).is_too_high)) {
     marks.push(:too_high)
   }
 
-  if semitones.any(each => each is some(semitone) and @ranges.fit(semitone).is_too_low) {
+  if chords.any(chord => chord.any(tone => @ranges.fit(chord, tone, shift).is_too_low)) {
     marks.push(:too_low)
   }
 
-  for first_bar in @measure_strain(place.number, notes, pitches) {
+  for first_bar in @measure_strain(place.number, notes, chords) {
     marks.push(:high_passage(first_bar))
   }
 
   moved = spelling.transpose(context, notes, @interval)
-  Bar { words: range.mark_unreachable(place.key.moved(@interval), moved, @ranges), marks }
+  Bar { words: range.mark_unreachable(moved, chords, @ranges, shift), marks }
+}
+
+fn as_chord(pitch: Pitch?) -> Chord {
+  single = pitch else return []
+  [Tone { step: single.step, semitone: single.semitone() }]
 }
 
 // Returns the first bar of each long high passage that this bar is part of, in the requested key.
-fn Part.measure_strain(edit self, bar_number: Int, notes: [Note], pitches: [Pitch?]) -> List<Int> {
-  proved require pitches.size == notes.size, @bar_count > 0
+fn Part.measure_strain(edit self, bar_number: Int, notes: [Note], chords: [Chord]) -> List<Int> {
+  proved require chords.size == notes.size, @bar_count > 0
   spec start = (old @sounds).size
   claim @sounds.size == start + notes.size and (old @sounds).is_prefix_of(@sounds)
   claim every at in 0..notes.size {
-    @sounds[start + at].semitone == sound_of(pitches[at])
+    @sounds[start + at].chord == chords[at]
       and @sounds[start + at].length == notes[at].rhythm.ticks()
   }
 
   var first_bars = List<Int>()
   for at, note in notes {
-    sound = Sound { semitone: pitches[at]?.semitone(), length: note.rhythm.ticks(), bar_number }
+    sound = Sound { chord: chords[at], length: note.rhythm.ticks(), bar_number }
     for shift, edit gauge in @gauges {
       passage = gauge.add(sound)
       if shift == @interval.semitones and passage is some(first_bar) {

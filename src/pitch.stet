@@ -8,6 +8,13 @@ pub type Alteration = Int
 
 pub data Pitch { step: Step, alteration: Alteration }
 
+// One pitch of a note or a chord, once the key, the bar's signs and any tie have been applied.
+pub data Tone { step: Step, semitone: Int, is_tied: Bool = false }
+
+// What sounds together, in the order that it's written. A single note has one tone, and a rest
+// none.
+pub type Chord = List<Tone>
+
 // Both parts are needed, since C to D# and C to Eb sound alike but are spelled differently.
 // They're negative for a move down.
 pub data Interval { steps: Int, semitones: Int }

@@ -1,8 +1,6 @@
 // What a voice can sing, and the marks on the notes that it can't.
-import ./key { Key }
 import ./notation { Note, note_text }
-import ./pitch { Pitch }
-import ./spelling { sung }
+import ./pitch { Chord, Pitch, Tone }
 
 // The ends are in semitones above C0, and are part of the range.
 pub data Range { lowest: Int, highest: Int }
@@ -58,13 +56,23 @@ pub data Fit {
   is_too_low: Bool,
 }
 
-// Both halves sing a single note.
-spec fn singers(ranges: VoiceRanges) -> [Ranges] {
-  [ranges.upper else ranges.own, ranges.lower else ranges.own]
+// The ranges of whoever sings `tone`. A single note is both highest and lowest, so it has two.
+spec fn singers(ranges: VoiceRanges, chord: [Tone], tone: Tone) -> [Ranges] {
+  upper = ranges.upper else ranges.own
+  lower = ranges.lower else ranges.own
+  is_highest = every other in chord { other.semitone <= tone.semitone }
+  is_lowest = every other in chord { other.semitone >= tone.semitone }
+  match (is_highest, is_lowest) {
+    (true, true) => [upper, lower]
+    (true, false) => [upper]
+    (false, true) => [lower]
+    (false, false) => [ranges.own]
+  }
 }
 
-pub spec fn fit_of(ranges: VoiceRanges, semitone: Int) -> Fit {
-  all = singers(ranges)
+pub spec fn fit_of(ranges: VoiceRanges, chord: [Tone], tone: Tone, shift: Int) -> Fit {
+  all = singers(ranges, chord, tone)
+  semitone = tone.semitone + shift
   Fit {
     is_high: all.any(singer => semitone > singer.comfortable.highest),
     is_low: all.any(singer => semitone < singer.comfortable.lowest),
@@ -73,10 +81,21 @@ pub spec fn fit_of(ranges: VoiceRanges, semitone: Int) -> Fit {
   }
 }
 
-pub fn VoiceRanges.fit(self, semitone: Int) -> Fit {
-  claim result == fit_of(self, semitone)
+// Returns how `tone`, which is one of the chord's, suits its singers when it's moved by `shift`.
+pub fn VoiceRanges.fit(self, chord: [Tone], tone: Tone, shift: Int) -> Fit {
+  claim result == fit_of(self, chord, tone, shift)
 
-  fit_for_both(@upper else @own, @lower else @own, semitone)
+  upper = @upper else @own
+  lower = @lower else @own
+  has_higher = chord.any(other => other.semitone > tone.semitone)
+  has_lower = chord.any(other => other.semitone < tone.semitone)
+  semitone = tone.semitone + shift
+  if has_higher and has_lower { return fit_for_both(@own, @own, semitone) }
+  fit_for_both(
+    if has_higher { lower } else { upper },
+    if has_lower { upper } else { lower },
+    semitone,
+  )
 }
 
 fn fit_for_both(one: Ranges, other: Ranges, semitone: Int) -> Fit {
@@ -93,20 +112,25 @@ pub spec fn is_out_of_reach(fit: Fit) -> Bool { fit.is_too_high or fit.is_too_lo
 pub fn Fit.is_unreachable(self) -> Bool { @is_too_high or @is_too_low }
 
 // Returns the bar's notes as they're sent, with a "!" before each one that someone can't reach.
-pub fn mark_unreachable(key: Key, bar: [Note], ranges: VoiceRanges) -> List<Text> {
+// `chords` are how they sounded before they were moved by `shift`.
+pub fn mark_unreachable(
+  bar: [Note],
+  chords: [Chord],
+  ranges: VoiceRanges,
+  shift: Int,
+) -> List<Text> {
+  proved require chords.size == bar.size
   claim result.size == bar.size
-  claim every at in 0..bar.size {
-    if sung(:by_the_book, key, bar, at) is some(semitone)
-        and is_out_of_reach(fit_of(ranges, semitone)) {
+  claim every at, chord in chords {
+    if chord.any(tone => is_out_of_reach(fit_of(ranges, chord, tone, shift))) {
       result[at] == "!" + note_text(bar[at])
     } else {
       result[at] == note_text(bar[at])
     }
   }
 
-  pitches = spelling.read_pitches(key, bar)
   List.filled_by(bar.size, at => {
-    is_unreachable = pitches[at] is some(pitch) and ranges.fit(pitch.semitone()).is_unreachable()
+    is_unreachable = chords[at].any(tone => ranges.fit(chords[at], tone, shift).is_unreachable())
     if is_unreachable { "!" + bar[at].written() } else { bar[at].written() }
   })
 }

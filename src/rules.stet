@@ -2,8 +2,8 @@
 import ./key { Key }
 import ./notation { Note, note_text }
 import ./part { Mark }
-import ./pitch { Interval, Pitch }
-import ./range { VoiceRanges, fit_of, is_out_of_reach }
+import ./pitch { Interval, Pitch, Tone }
+import ./range { Fit, VoiceRanges, fit_of, is_out_of_reach }
 import ./rhythm { Ticks }
 import ./spelling { Context, as_printed, sound_of, sung, tied_step }
 import ./strain { Sound }
@@ -49,8 +49,13 @@ spec fn is_moved(
     and sung(:across_octaves, new_key, moved, at) == sound_after(context, notes, interval, at)
 }
 
+spec fn fit_alone(ranges: VoiceRanges, semitone: Int) -> Fit {
+  c0 = Tone { step: 0, semitone: 0 }
+  fit_of(ranges, [c0], c0, semitone)
+}
+
 spec fn is_word_for(word: [u8], note: Note, sound: Int?, ranges: VoiceRanges) -> Bool {
-  is_outside = sound is some(semitone) and is_out_of_reach(fit_of(ranges, semitone))
+  is_outside = sound is some(semitone) and is_out_of_reach(fit_alone(ranges, semitone))
   if is_outside { word == "!" + note_text(note) } else { word == note_text(note) }
 }
 
@@ -64,12 +69,12 @@ pub spec fn has_range_marks(
 ) -> Bool {
   is_too_high = any at in 0..notes.size {
     sound_after(context, notes, interval, at) is some(semitone)
-      and fit_of(ranges, semitone).is_too_high
+      and fit_alone(ranges, semitone).is_too_high
   }
 
   is_too_low = any at in 0..notes.size {
     sound_after(context, notes, interval, at) is some(semitone)
-      and fit_of(ranges, semitone).is_too_low
+      and fit_alone(ranges, semitone).is_too_low
   }
 
   marks.has(:too_high) == is_too_high and marks.has(:too_low) == is_too_low
@@ -111,7 +116,8 @@ pub spec fn are_added(before: [Sound], context: Context, notes: [Note], after: [
   after.size == before.size + notes.size
     and before.is_prefix_of(after)
     and every at, note in notes {
-      after[before.size + at].semitone == as_printed(context, notes, at)
+      after[before.size + at].chord.size <= 1
+        and after[before.size + at].chord.first()?.semitone == as_printed(context, notes, at)
         and after[before.size + at].length == note.rhythm.ticks()
     }
 }

@@ -1,4 +1,5 @@
 // How hard a part is on a voice, measured as its notes go by.
+import ./pitch { Chord }
 import ./range { VoiceRanges, fit_of, is_out_of_reach }
 import ./rhythm { Ticks, whole_note }
 
@@ -8,11 +9,11 @@ const long_passage = 2 * whole_note
 // It ends after this much rest or lower singing in a row. A shorter dip doesn't relieve the voice.
 const enough_relief = whole_note / 4
 
-// A note, or a rest if `semitone` is none.
-pub data Sound { semitone: Int?, length: Ticks, bar_number: Int }
+// A note, a chord or a rest.
+pub data Sound { chord: Chord, length: Ticks, bar_number: Int }
 
 pub data Strain {
-  unreachable: Size = 0,     // how many notes are outside the outer range
+  unreachable: Size = 0,     // how many pitches are outside the outer range
   long_high: Ticks = 0,      // how long the high notes of long passages last
   uncomfortable: Ticks = 0,  // how long the notes outside the comfortable range last
 }
@@ -26,7 +27,7 @@ pub fn Strain.add(edit self, other: Strain) {
 // The strain of singing `sounds` moved by `shift`, in the order of Strain's fields.
 pub spec fn strain_of(sounds: [Sound], ranges: VoiceRanges, shift: Int) -> (Int, Int, Int) {
   (
-    sounds.count(sound => is_unreachable(sound, ranges, shift)),
+    sounds.sum(sound => unreachable_in(sound, ranges, shift)),
     ended_passages(sounds, ranges, shift) + if_long(open_passage(sounds, ranges, shift)),
     sounds.sum(sound => if is_uncomfortable(sound, ranges, shift) { sound.length } else { 0 }),
   )
@@ -34,17 +35,17 @@ pub spec fn strain_of(sounds: [Sound], ranges: VoiceRanges, shift: Int) -> (Int,
 
 pub spec fn Strain.amounts(self) -> (Int, Int, Int) { (@unreachable, @long_high, @uncomfortable) }
 
-spec fn is_unreachable(sound: Sound, ranges: VoiceRanges, shift: Int) -> Bool {
-  sound.semitone is some(written) and is_out_of_reach(fit_of(ranges, written + shift))
+spec fn unreachable_in(sound: Sound, ranges: VoiceRanges, shift: Int) -> Int {
+  sound.chord.count(tone => is_out_of_reach(fit_of(ranges, sound.chord, tone, shift)))
 }
 
 spec fn is_uncomfortable(sound: Sound, ranges: VoiceRanges, shift: Int) -> Bool {
   is_high(sound, ranges, shift)
-    or (sound.semitone is some(written) and fit_of(ranges, written + shift).is_low)
+    or any tone in sound.chord { fit_of(ranges, sound.chord, tone, shift).is_low }
 }
 
 spec fn is_high(sound: Sound, ranges: VoiceRanges, shift: Int) -> Bool {
-  sound.semitone is some(written) and fit_of(ranges, written + shift).is_high
+  any tone in sound.chord { fit_of(ranges, sound.chord, tone, shift).is_high }
 }
 
 // The time since the last high note.
@@ -103,13 +104,16 @@ pub fn Gauge.add(edit self, sound: Sound) -> Int? {
   claim @sounds == old @sounds + [sound] and @ranges == old @ranges and @shift == old @shift
 
   @sounds = proof_only(@sounds + [sound])
-  if sound.semitone is some(written) {
-    fit = @ranges.fit(written + @shift)
+  var is_anyone_high = false, is_anyone_low = false
+  for tone in sound.chord {
+    fit = @ranges.fit(sound.chord, tone, @shift)
     if fit.is_unreachable() { @strain.unreachable += 1 }
-    if fit.is_high or fit.is_low { @strain.uncomfortable += sound.length }
-    if fit.is_high { return extend_passage(edit @passage, edit @strain, sound) }
+    if fit.is_high { is_anyone_high = true }
+    if fit.is_low { is_anyone_low = true }
   }
 
+  if is_anyone_high or is_anyone_low { @strain.uncomfortable += sound.length }
+  if is_anyone_high { return extend_passage(edit @passage, edit @strain, sound) }
   relieve(edit @passage, sound.length)
   none
 }
