@@ -7,15 +7,25 @@ import ./rhythm { Rhythm, rhythm_text }
 // like depends on the key and the bar.
 pub data Head { step: Step, accidental: Alteration? = none }
 
-// A rest has no head. `is_tied` joins a note to the next.
-pub data Note { head: Head?, rhythm: Rhythm, is_tied: Bool = false, lyric: Text? = none }
+// A rest has no heads, and a chord has several. `is_tied` joins them all to the next note.
+pub data Note { heads: List<Head>, rhythm: Rhythm, is_tied: Bool = false, lyric: Text? = none }
 
-// The notation, as README.md gives it. A note is its head, a "/", and then all that's to stay the
-// same in every key.
-pub spec fn note_text(note: Note) -> [u8] { head_text(note.head) + "/" + rhythm_and_lyric(note) }
+// The notation, as README.md gives it. A note is its heads, a "/", and then all that's to stay the
+// same in every key. `marks` says which of the heads have a "!".
+pub spec fn marked_text(note: Note, marks: [Bool]) -> [u8] {
+  heads_text(note.heads, marks) + "/" + rhythm_and_lyric(note)
+}
 
-spec fn head_text(head: Head?) -> [u8] {
-  Head { step, accidental } = head else return "r"
+pub spec fn note_text(note: Note) -> [u8] { marked_text(note, []) }
+
+spec fn heads_text(heads: [Head], marks: [Bool]) -> [u8] {
+  head = heads.last() else return "r"
+  last = if marks.get(heads.size - 1) == true { "!" + head_text(head) } else { head_text(head) }
+  if heads.size == 1 { last } else { heads_text(heads[..heads.size - 1], marks) + "+" + last }
+}
+
+spec fn head_text(head: Head) -> [u8] {
+  Head { step, accidental } = head
   ["CDEFGAB"[step.floor_mod(7)]] + accidental_text(accidental) + signed_decimal(step.floor_div(7))
 }
 
@@ -35,18 +45,21 @@ spec fn length_text(note: Note) -> [u8] {
 
 // A note's text comes apart where it was joined, whatever its lyric holds.
 proof fn comes_apart(note: Note) {
-  spec music = head_text(note.head) + "/" + length_text(note)
+  spec music = heads_text(note.heads, []) + "/" + length_text(note)
   claim note_text(note).cut('=').0 == music
   claim (note_text(note).cut('=').1 is none) == (note.lyric is none)
   claim if note.lyric is some(lyric) { note_text(note).cut('=').1 is some(rest) and rest == lyric }
-  claim music.cut('/').0 == head_text(note.head) and music.cut('/').1 == some(length_text(note))
+  claim music.cut('/').0 == heads_text(note.heads, [])
+    and music.cut('/').1 == some(length_text(note))
   claim length_text(note).ends_with("~") == note.is_tied
 }
 
 // What a member may send. A reply can have other octaves, and more signs.
 pub spec fn can_be_sent(note: Note) -> Bool {
-  head = note.head else return not note.is_tied and note.lyric is none
-  is_usual(head) and not (note.lyric is some(lyric) and (hides_note(lyric) or lyric.ends_with("~")))
+  if note.heads.is_empty() { return not note.is_tied and note.lyric is none }
+  note.heads.size == 1
+    and is_usual(note.heads[0])
+    and not (note.lyric is some(lyric) and (hides_note(lyric) or lyric.ends_with("~")))
 }
 
 spec fn is_usual(head: Head) -> Bool { 0 <= head.step < 70 and -3 <= (head.accidental else 0) <= 3 }
@@ -70,10 +83,10 @@ pub fn parse_note(word: Str) -> Note? {
   rhythm = try rhythm.parse_rhythm(length.trim_suffix("~"))
   if lyric is some(sung) and (hides_note(sung) or sung.ends_with("~")) { return none }
   if place != "r" {
-    return Note { head: try parse_head(place), rhythm, is_tied, lyric }
+    return Note { heads: [try parse_head(place)], rhythm, is_tied, lyric }
   }
 
-  if is_tied or lyric is not none { none } else { Note { head: none, rhythm } }
+  if is_tied or lyric is not none { none } else { Note { heads: [], rhythm } }
 }
 
 // Whether the word has a "~" after its lyric, and not after a note that's hidden there.
@@ -128,10 +141,24 @@ pub fn Head.written(self) -> Text {
   "{pitch.letter_of(@step)}{signs}{@step.floor_div(7)}"
 }
 
-pub fn Note.written(self) -> Text {
-  claim result == note_text(self)
+fn write_heads(heads: [Head], marks: [Bool]) -> Text {
+  claim result == heads_text(heads, marks)
 
-  var word = "{@head?.written() else "r"}/{@rhythm.written()}"
+  if heads.is_empty() { return "r" }
+  var text = ""
+  for line, head in heads {
+    if line > 0 { text.add("+") }
+    if marks.get(line) == true { text.add("!") }
+    text.add(head.written())
+  }
+
+  text
+}
+
+pub fn Note.written(self, marks: [Bool] = []) -> Text {
+  claim result == marked_text(self, marks)
+
+  var word = "{write_heads(@heads, marks)}/{@rhythm.written()}"
   if @is_tied { word.add("~") }
   if @lyric is some(lyric) { word.add("={lyric}") }
   word

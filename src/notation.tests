@@ -1,12 +1,12 @@
 test "a note has a head, a length, a tie and a lyric" {
   expect parse_note("F#4/8.~=õn-") == Note {
-    head: Head { step: 31, accidental: 1 },
+    heads: [Head { step: 31, accidental: 1 }],
     rhythm: Rhythm { division: 8, dots: 1 },
     is_tied: true,
     lyric: "õn-",
   }
 
-  expect parse_note("r/2") == Note { head: none, rhythm: Rhythm { division: 2 } }
+  expect parse_note("r/2") == Note { heads: [], rhythm: Rhythm { division: 2 } }
 }
 
 test parse_head {

@@ -2,14 +2,12 @@
 import ./key { Key }
 import ./kinder { Shift }
 import ./notation { Note }
-import ./pitch { Chord, Interval, Pitch, Tone }
+import ./pitch { Chord, Interval, Tone }
 import ./range { VoiceRanges }
 import ./refusal { Refusal }
 import ./rhythm { Ticks }
-import ./rules {
-  are_added, has_range_marks, is_sent_back, leaves_tied, sound_after, tells_length, ties_hold,
-}
-import ./spelling { Context, sound_of }
+import ./rules { are_added, has_range_marks, is_sent_back, tells_length, ties_hold, ties_reach }
+import ./spelling { Context, are_meant, chord_before }
 import ./strain { Gauge, Sound, Strain, strain_of }
 
 pub type Part {
@@ -19,7 +17,7 @@ pub type Part {
   pub readonly bar_count: Int = 0,
   pub readonly skipped_count: Int = 0,
   pub readonly wrong_length_count: Int = 0,
-  pub readonly open_tie: Pitch? = none,  // the last bar's final note, if that's tied
+  pub readonly last_chord: Chord = [],  // whose ties the next bar has to take up
   pub readonly sounds: ProofOnly<List<Sound>> = proof_only([]),  // all that's been sent back
 }
   // Every gauge has heard every note and rest.
@@ -28,7 +26,7 @@ pub type Part {
   }
 
   // There's no music before the first bar, so until then a part can be begun again.
-  claim @bar_count > 0 or (@bar_count == 0 and @sounds.is_empty() and @open_tie is none)
+  claim @bar_count > 0 or (@bar_count == 0 and @sounds.is_empty() and @last_chord.is_empty())
 
   claim every method { @ranges == old @ranges and @interval == old @interval }
 
@@ -43,36 +41,40 @@ pub type Mark = short(Ticks) | long(Ticks) | too_high | too_low | high_passage(f
 pub data Bar { words: List<Text>, marks: List<Mark> }
 
 pub fn Part.new(ranges: VoiceRanges, interval: Interval) -> Part {
-  claim result.ranges == ranges and result.interval == interval and result.open_tie is none
+  claim result.ranges == ranges and result.interval == interval and result.last_chord.is_empty()
   claim result.sounds.is_empty()
 
   gauges = Map.of(kinder.all_shifts, shift => (shift, Gauge(ranges, shift)))
   Part { ranges, interval, gauges }
 }
 
-// Transposes and marks the next bar. If it's refused, nothing changes.
-pub fn Part.add_bar(edit self, place: Place, notes: [Note]) -> Bar {
-  spec start = Context { key: place.key, tie: old @open_tie }
+// Transposes and marks the next bar, whose notes mean `chords`. If it's refused, nothing changes.
+pub fn Part.add_bar(edit self, place: Place, notes: [Note], chords: [Chord]) -> Bar {
+  spec start = Context { key: place.key, last_chord: old @last_chord }
+  proved require are_meant(Context { key: place.key, last_chord: @last_chord }, notes, chords)
   claim if succeeds {
-    is_sent_back(result.words, start, notes, @interval, place.key.moved(@interval), @ranges)
+    is_sent_back(result.words, notes, chords, @interval, place.key.moved(@interval), @ranges)
   }
 
   claim if succeeds { tells_length(result.marks, notes, place.length) }
   claim if succeeds {
-    has_range_marks(result.marks, start, notes, @interval, @ranges)
+    has_range_marks(result.marks, chords, @ranges, @interval.semitones)
   }
 
-  claim if succeeds { are_added(old @sounds, start, notes, @sounds) }
+  claim if succeeds { are_added(old @sounds, notes, chords, @sounds) }
 
-  // Only a tie between different sounds is refused.
-  claim succeeds == ties_hold(start, notes)
-  claim if succeeds { leaves_tied(start, notes, @open_tie) }
+  // Only a tie that doesn't reach its sound is refused.
+  claim succeeds == ties_hold(start, chords)
+  claim if succeeds { @last_chord == chord_before(start, chords, chords.size) }
 
   claim if fails { identical(self, old self) }
 
-  context = Context { key: place.key, tie: @open_tie }
-  pitches = spelling.read_printed(context, notes)
-  @open_tie = follow_ties(@open_tie, notes, pitches)
+  context = Context { key: place.key, last_chord: @last_chord }
+  for at, chord in chords {
+    check_ties(chords.get(at - 1) else context.last_chord, chord)
+  }
+
+  if chords.last() is some(last) { @last_chord = last }
   @bar_count += 1
 
   var marks = List<Mark>()
@@ -81,7 +83,6 @@ pub fn Part.add_bar(edit self, place: Place, notes: [Note]) -> Bar {
     @wrong_length_count += 1
   }
 
-  chords = pitches.map(pitch => as_chord(pitch))
   shift = @interval.semitones
   if chords.any(chord => chord.any(tone => @ranges.fit(chord, tone, shift).is_too_high)) {
     marks.push(:too_high)
@@ -95,24 +96,16 @@ pub fn Part.add_bar(edit self, place: Place, notes: [Note]) -> Bar {
     marks.push(:high_passage(first_bar))
   }
 
-  moved = spelling.transpose(context, notes, @interval)
-  Bar { words: range.mark_unreachable(moved, chords, @ranges, shift), marks }
-}
-
-fn as_chord(pitch: Pitch?) -> Chord {
-  single = pitch else return []
-  [Tone { step: single.step, semitone: single.semitone() }]
+  moved = spelling.transpose(context, notes, chords, @interval)
+  words =
+    List.filled_by(moved.size, at => range.mark_unreachable(moved[at], chords[at], @ranges, shift))
+  Bar { words, marks }
 }
 
 // Returns the first bar of each long high passage that this bar is part of, in the requested key.
 fn Part.measure_strain(edit self, bar_number: Int, notes: [Note], chords: [Chord]) -> List<Int> {
   proved require chords.size == notes.size, @bar_count > 0
-  spec start = (old @sounds).size
-  claim @sounds.size == start + notes.size and (old @sounds).is_prefix_of(@sounds)
-  claim every at in 0..notes.size {
-    @sounds[start + at].chord == chords[at]
-      and @sounds[start + at].length == notes[at].rhythm.ticks()
-  }
+  claim are_added(old @sounds, notes, chords, @sounds)
 
   var first_bars = List<Int>()
   for at, note in notes {
@@ -134,7 +127,7 @@ fn Part.measure_strain(edit self, bar_number: Int, notes: [Note], chords: [Chord
 pub fn Part.skip_bar(edit self) {
   @bar_count += 1
   @skipped_count += 1
-  @open_tie = none
+  @last_chord = []
 }
 
 pub fn Part.strain_at(self, shift: Shift) -> Strain {
@@ -143,33 +136,22 @@ pub fn Part.strain_at(self, shift: Shift) -> Strain {
   @gauges[shift].strain
 }
 
-// Returns the tie that the bar leaves open, and refuses one that joins different sounds.
-fn follow_ties(incoming: Pitch?, notes: [Note], pitches: [Pitch?]) -> Pitch? {
-  proved require pitches.size == notes.size
-  claim succeeds == every at in 0..notes.size { is_reached(incoming, notes, pitches, at) }
-  claim if succeeds { result == tie_before(incoming, notes, pitches, notes.size) }
+fn check_ties(before: [Tone], chord: [Tone]) {
+  claim succeeds == ties_reach(before, chord)
 
-  var open_tie = incoming
-  for at, note in notes {
-    if open_tie is some(from) and pitches[at]?.semitone() != from.semitone() {
-      to = pitches[at]?.name_and_octave() else "a rest"
-      fail Refusal { reason: "{from.name_and_octave()} is tied to {to}" }
+  for from in before {
+    if from.is_tied and not chord.any(to => to.semitone == from.semitone) {
+      fail Refusal { reason: "{name_of([from])} is tied to {name_of(chord)}" }
     }
-
-    open_tie = if note.is_tied { pitches[at] } else { none }
   }
-
-  open_tie
 }
 
-spec fn tie_before(incoming: Pitch?, notes: [Note], pitches: [Pitch?], at: Int) -> Pitch? {
-  previous = notes.get(at - 1) else return incoming
-  if previous.is_tied { try pitches.get(at - 1) } else { none }
-}
-
-spec fn is_reached(incoming: Pitch?, notes: [Note], pitches: [Pitch?], at: Int) -> Bool {
-  from = tie_before(incoming, notes, pitches, at) else return true
-  pitches.get(at) is some(to) and sound_of(to) == sound_of(from)
+fn name_of(chord: [Tone]) -> Text {
+  if chord.is_empty() {
+    "a rest"
+  } else {
+    chord.map(tone => tone.pitch().name_and_octave()).join("+")
+  }
 }
 
 fn length_mark(notes: [Note], proper: Ticks) -> Mark? {

@@ -3,13 +3,13 @@ import ./key { Key, fifths_up }
 import ./kinder { KeysUsed, Shift, Trial }
 import ./notation { Note, can_be_sent, note_text }
 import ./part { Bar, Part, Place }
-import ./pitch { Interval }
+import ./pitch { Chord, Interval }
 import ./range { Half, Ranges, VoiceRanges }
 import ./refusal { Refusal }
 import ./rhythm { Ticks, Time }
-import ./rules { are_added, has_range_marks, is_sent_back, leaves_tied, tells_length, ties_hold }
+import ./rules { are_added, has_range_marks, is_sent_back, tells_length, ties_hold }
 import ./score { Given, Score, Setting }
-import ./spelling { Context }
+import ./spelling { Context, are_meant, chord_before }
 import ./strain { Strain, strain_of }
 
 const max_voices = 64
@@ -75,12 +75,18 @@ pub spec fn Piece.is_answer(
   new_key: Key,
 ) -> Bool {
   part = @parts.get(voice) else return false
-  context = Context { key: setting.key, tie: part.open_tie }
-  if not ties_hold(context, notes) { return outcome is :skipped(_, _) }
-  outcome is :transposed(_, bar)
-    and is_sent_back(bar.words, context, notes, @interval, new_key, part.ranges)
-    and has_range_marks(bar.marks, context, notes, @interval, part.ranges)
-    and tells_length(bar.marks, notes, @proper_length(part, setting.time))
+  context = Context { key: setting.key, last_chord: part.last_chord }
+  any chords: List<Chord> {
+    are_meant(context, notes, chords)
+      and if ties_hold(context, chords) {
+        outcome is :transposed(_, bar)
+          and is_sent_back(bar.words, notes, chords, @interval, new_key, part.ranges)
+          and has_range_marks(bar.marks, chords, part.ranges, @interval.semitones)
+          and tells_length(bar.marks, notes, @proper_length(part, setting.time))
+      } else {
+        outcome is :skipped(_, _)
+      }
+  }
 }
 
 // Whether `words` are the text of `notes`, all of which a member may send.
@@ -120,7 +126,7 @@ pub fn Piece.add_voice(edit self, name: Str, ranges: Ranges) {
     @parts.get(name) is some(part)
       and part.ranges == (VoiceRanges { own: ranges })
       and part.bar_count == 0
-      and part.open_tie is none
+      and part.last_chord.is_empty()
       and part.sounds.is_empty()
   }
 
@@ -149,7 +155,7 @@ pub fn Piece.add_half(edit self, voice: Str, half: Half, ranges: Ranges) {
       and if succeeds and name == voice {
         now.ranges == was.ranges.with_half(half, ranges)
           and now.bar_count == was.bar_count
-          and now.open_tie == was.open_tie
+          and now.last_chord == was.last_chord
           and now.sounds == was.sounds
       } else {
         identical(now, was)
@@ -227,13 +233,16 @@ pub fn Piece.add_bar(edit self, voice: Str, words: [Text]) -> BarOutcome {
   // tie.
   claim if succeeds and (old @parts).get(voice) is some(was) and @parts.get(voice) is some(now) {
     if result is :skipped(_, _) {
-      now.sounds == was.sounds and now.open_tie is none
+      now.sounds == was.sounds and now.last_chord.is_empty()
     } else {
-      context = Context { key: @score.setting_of(next).key, tie: was.open_tie }
+      context = Context { key: @score.setting_of(next).key, last_chord: was.last_chord }
       every notes: List<Note> {
         if spell(words, notes) {
-          are_added(was.sounds, context, notes, now.sounds)
-            and leaves_tied(context, notes, now.open_tie)
+          any chords: List<Chord> {
+            are_meant(context, notes, chords)
+              and are_added(was.sounds, notes, chords, now.sounds)
+              and now.last_chord == chord_before(context, chords, chords.size)
+          }
         }
       }
     }
@@ -254,7 +263,11 @@ pub fn Piece.add_bar(edit self, voice: Str, words: [Text]) -> BarOutcome {
   @given = @given.after(number)
   length = if number == 0 and @pickup is some(pickup) { pickup } else { time.length() }
   place = Place { number, key, length }
-  bar = part.add_bar(place, read_notes(words)) catch Refusal { reason } {
+  bar = {
+    notes = read_notes(words)
+    chords = spelling.read_printed(Context { key, last_chord: part.last_chord }, notes)
+    part.add_bar(place, notes, chords)
+  } catch Refusal { reason } {
     part.skip_bar()
     return :skipped(number, reason)
   }

@@ -56,6 +56,8 @@ pub fn spelled_at(step: Step, semitone: Int) -> Pitch {
   Pitch { step, alteration: semitone - natural_semitone(step) }
 }
 
+pub fn Tone.pitch(self) -> Pitch { spelled_at(@step, @semitone) }
+
 pub fn Pitch.moved(self, interval: Interval) -> Pitch {
   claim result.step == @step + interval.steps
   claim result.semitone() == @semitone() + interval.semitones

@@ -1,6 +1,6 @@
 // What a voice can sing, and the marks on the notes that it can't.
-import ./notation { Note, note_text }
-import ./pitch { Chord, Pitch, Tone }
+import ./notation { Note, marked_text }
+import ./pitch { Pitch, Tone }
 
 // The ends are in semitones above C0, and are part of the range.
 pub data Range { lowest: Int, highest: Int }
@@ -111,26 +111,14 @@ pub spec fn is_out_of_reach(fit: Fit) -> Bool { fit.is_too_high or fit.is_too_lo
 
 pub fn Fit.is_unreachable(self) -> Bool { @is_too_high or @is_too_low }
 
-// Returns the bar's notes as they're sent, with a "!" before each one that someone can't reach.
-// `chords` are how they sounded before they were moved by `shift`.
-pub fn mark_unreachable(
-  bar: [Note],
-  chords: [Chord],
-  ranges: VoiceRanges,
-  shift: Int,
-) -> List<Text> {
-  proved require chords.size == bar.size
-  claim result.size == bar.size
-  claim every at, chord in chords {
-    if chord.any(tone => is_out_of_reach(fit_of(ranges, chord, tone, shift))) {
-      result[at] == "!" + note_text(bar[at])
-    } else {
-      result[at] == note_text(bar[at])
-    }
-  }
+// The text of `note`, with a "!" before each pitch that someone who sings it can't reach. `chord`
+// is how it sounded before it was moved by `shift`.
+pub spec fn marked_word(note: Note, chord: [Tone], ranges: VoiceRanges, shift: Int) -> [u8] {
+  marked_text(note, chord.map(tone => is_out_of_reach(fit_of(ranges, chord, tone, shift))))
+}
 
-  List.filled_by(bar.size, at => {
-    is_unreachable = chords[at].any(tone => ranges.fit(chords[at], tone, shift).is_unreachable())
-    if is_unreachable { "!" + bar[at].written() } else { bar[at].written() }
-  })
+pub fn mark_unreachable(note: Note, chord: [Tone], ranges: VoiceRanges, shift: Int) -> Text {
+  claim result == marked_word(note, chord, ranges, shift)
+
+  note.written(chord.map(tone => ranges.fit(chord, tone, shift).is_unreachable()))
 }

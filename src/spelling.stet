@@ -1,178 +1,225 @@
-// Accidentals: which pitch each note in a bar means, and how to write the bar in another key.
+// Accidentals: which pitch each head in a bar means, and how to write the bar in another key.
 import ./key { Key, fifths_up, in_signature }
 import ./notation { Head, Note }
-import ./pitch { Alteration, Interval, Pitch, Step, white_key }
+import ./pitch { Alteration, Chord, Interval, Pitch, Step, Tone, white_key }
 
 // By the book an accidental applies in its own octave, but many singers carry it to the others.
 pub spec type Habit = by_the_book | across_octaves
 
-// The rule for reading music. After `notes`, a note at `step` is altered by the latest accidental
+// A chord's pitches are read from left to right, as if they were notes in a row.
+pub spec fn in_a_row(notes: [Note]) -> [Head] {
+  last = notes.last() else return []
+  in_a_row(notes[..notes.size - 1]) + last.heads
+}
+
+// The rule for reading music. After `heads`, a note at `step` is altered by the latest accidental
 // in the bar that applies to it, or else by the key signature.
-spec fn in_force(habit: Habit, key: Key, notes: [Note], step: Step) -> Int {
-  last = notes.last() else return in_signature(key, step)
-  if last.head is some(head) and head.accidental is some(alteration) {
+spec fn in_force(habit: Habit, key: Key, heads: [Head], step: Step) -> Int {
+  head = heads.last() else return in_signature(key, step)
+  if head.accidental is some(alteration) {
     same_letter = head.step.floor_mod(7) == step.floor_mod(7)
     if head.step == step or (habit is :across_octaves and same_letter) { return alteration }
   }
 
-  in_force(habit, key, notes[..notes.size - 1], step)
+  in_force(habit, key, heads[..heads.size - 1], step)
 }
 
-// The semitone that a singer takes the bar's note at `at` for, or none if it's a rest.
-pub spec fn sung(habit: Habit, key: Key, bar: [Note], at: Int) -> Int? {
-  head = try (try bar.get(at)).head
-  white_key(head.step) + in_force(habit, key, bar[..at + 1], head.step)
+// The semitone that a singer takes `head` for, after the bar's `earlier` ones.
+pub spec fn sung(habit: Habit, key: Key, earlier: [Head], head: Head) -> Int {
+  white_key(head.step) + (head.accidental else in_force(habit, key, earlier, head.step))
 }
 
 // A key line for Em serves for a bar in G, since only the signature matters to a singer.
-pub proof fn only_the_signature_is_read(habit: Habit, key: Key, other: Key, bar: [Note], at: Int) {
+pub proof fn only_the_signature_is_read(
+  habit: Habit,
+  key: Key,
+  other: Key,
+  earlier: [Head],
+  head: Head,
+) {
   require fifths_up(key) == fifths_up(other)
-  claim sung(habit, key, bar, at) == sung(habit, other, bar, at)
+  claim sung(habit, key, earlier, head) == sung(habit, other, earlier, head)
 }
 
-// What a member's bar is read from, besides its own notes. `tie` is tied over from the bar before.
-pub data Context { key: Key, tie: Pitch? = none }
+// What a member's bar is read from, besides its own notes. `last_chord` is what came just before
+// the barline, and may be tied over it.
+pub data Context { key: Key, last_chord: Chord = [] }
 
-pub spec fn sound_of(pitch: Pitch?) -> Int? {
-  Pitch { step, alteration } = try pitch
-  white_key(step) + alteration
+pub spec fn chord_before(context: Context, chords: [Chord], at: Int) -> [Tone] {
+  chords.get(at - 1) else context.last_chord
 }
 
-// The place on the staff of the note that's tied to the one at `at`, if one is.
-pub spec fn tied_step(context: Context, bar: [Note], at: Int) -> Int? {
-  previous = bar.get(at - 1) else return context.tie?.step
-  if previous.is_tied { previous.head?.step } else { none }
+// The sound that a tie from `before` carries to a head with no sign at `step`, if one does.
+pub spec fn carried_to(before: [Tone], step: Step) -> Int? {
+  before.first_where(tone => tone.is_tied and tone.step == step)?.semitone
 }
 
-// The semitone that a member means by the note at `at`. If it has no sign, and is tied from a note
-// on the same letter and octave, it keeps that pitch. A reply never relies on this.
-pub spec fn as_printed(context: Context, bar: [Note], at: Int) -> Int? {
-  head = try (try bar.get(at)).head
-  is_carried = head.accidental is none and tied_step(context, bar, at) == head.step
-  if not is_carried { return sung(:by_the_book, context.key, bar, at) }
-  if at == 0 { sound_of(context.tie) } else { as_printed(context, bar, at - 1) }
+// The semitone that a member means by `head`, in the note or chord that follows `before`.
+spec fn as_printed(key: Key, earlier: [Head], before: [Tone], head: Head) -> Int {
+  if head.accidental is none and carried_to(before, head.step) is some(tied) { return tied }
+  sung(:by_the_book, key, earlier, head)
 }
 
-// Whether a singer takes the bar's note at `at` for `meant`, which is none for a rest.
-spec fn reads_as(habit: Habit, key: Key, bar: [Note], at: Int, meant: Pitch?) -> Bool {
-  match (bar[at].head, meant) {
-    (none, none) => true
-    (some(head), some(Pitch { step, alteration })) =>
-      head.step == step and in_force(habit, key, bar[..at + 1], step) == alteration
-    else => false
+spec fn is_meant(key: Key, earlier: [Head], before: [Tone], note: Note, chord: [Tone]) -> Bool {
+  chord.size == note.heads.size and every line, head in note.heads {
+    chord[line].step == head.step
+      and chord[line].semitone == as_printed(key, earlier + note.heads[..line], before, head)
+      and chord[line].is_tied == note.is_tied
   }
 }
 
-// Returns the bar moved by `interval`, and written for the key that the context's key moves to.
-pub fn transpose(context: Context, bar: [Note], interval: Interval) -> List<Note> {
-  // Nothing changes but the heads, and a rest stays a rest.
-  claim result.size == bar.size
-  claim every at in 0..bar.size { result[at] == Note { ..bar[at], head: result[at].head } }
-  claim every at in 0..bar.size { (result[at].head is none) == (bar[at].head is none) }
-
-  // Every note moves by exactly the interval, both on the staff and as anyone would sing it.
-  claim every at in 0..bar.size {
-    if bar[at].head is some(head) { result[at].head?.step == head.step + interval.steps }
+// Whether `chords` are what a member means by the bar's notes.
+pub spec fn are_meant(context: Context, bar: [Note], chords: [Chord]) -> Bool {
+  chords.size == bar.size and every at, note in bar {
+    is_meant(context.key, in_a_row(bar[..at]), chord_before(context, chords, at), note, chords[at])
   }
-
-  claim every at in 0..bar.size {
-    if as_printed(context, bar, at) is some(before) {
-      sung(:by_the_book, context.key.moved(interval), result, at) == before + interval.semitones
-        and sung(:across_octaves, context.key.moved(interval), result, at)
-          == before + interval.semitones
-    }
-  }
-
-  moved = read_printed(context, bar).map(written => written?.moved(interval))
-  respell(context.key.moved(interval), bar, moved)
 }
 
-// Returns the pitch of each note in a member's bar, and none for each rest.
-pub fn read_printed(context: Context, bar: [Note]) -> List<Pitch?> {
-  claim result.size == bar.size
-  claim every at in 0..bar.size { result[at]?.step == bar[at].head?.step }
-  claim every at in 0..bar.size { sound_of(result[at]) == as_printed(context, bar, at) }
-
-  // The ties come second, since what they carry is no accidental for the rest of the bar.
-  var pitches = read_pitches(context.key, bar)
-  for at, note in bar {
-    tie = if at == 0 { context.tie } else if bar[at - 1].is_tied { pitches[at - 1] } else { none }
-    if tie is some(from) and note.head == (Head { step: from.step }) { pitches[at] = from }
-  }
-
-  pitches
+// Only the heads of `note`, which means `chord`, have changed. Each is moved on the staff, and as
+// any singer would read it after the `earlier` ones.
+spec fn is_moved(
+  note: Note,
+  chord: [Tone],
+  interval: Interval,
+  new_key: Key,
+  earlier: [Head],
+  moved: Note,
+) -> Bool {
+  moved == (Note { ..note, heads: moved.heads })
+    and moved.heads.size == note.heads.size == chord.size
+    and every line, head in moved.heads {
+      sound = chord[line].semitone + interval.semitones
+      head.step == chord[line].step + interval.steps
+        and sung(:by_the_book, new_key, earlier + moved.heads[..line], head) == sound
+        and sung(:across_octaves, new_key, earlier + moved.heads[..line], head) == sound
+    }
 }
 
-// The same, going by the key and the bar's signs alone.
-pub fn read_pitches(key: Key, bar: [Note]) -> List<Pitch?> {
-  claim result.size == bar.size
-  claim every at in 0..bar.size { reads_as(:by_the_book, key, bar, at, result[at]) }
-
-  var pitches = List<Pitch?>(), by_step = Map<Step, Alteration>()
-  for at, note in bar {
-    // The notes so far have been read correctly, and `by_step` holds their accidentals.
-    invariant every done in 0..at { reads_as(:by_the_book, key, bar, done, pitches[done]) }
-    invariant every step: Step {
-      in_force(:by_the_book, key, bar[..at], step)
-        == (by_step.get(step) else in_signature(key, step))
-    }
-
-    Head { step, accidental } = note.head else {
-      pitches.push(none)
-      continue
-    }
-
-    if accidental is some(alteration) { by_step[step] = alteration }
-    pitches.push(Pitch { step, alteration: by_step.get(step) else key.alteration_at(step) })
+// Rules 1 to 3. `moved` is the bar, which means `chords`, moved by `interval` and written for
+// `new_key`.
+pub spec fn are_moved(
+  bar: [Note],
+  chords: [Chord],
+  interval: Interval,
+  new_key: Key,
+  moved: [Note],
+) -> Bool {
+  moved.size == bar.size == chords.size and every at, note in bar {
+    is_moved(note, chords[at], interval, new_key, in_a_row(moved[..at]), moved[at])
   }
-
-  pitches
 }
 
-// Returns the bar with each note put at its entry in `pitches`. A note gets an accidental if a
-// singer with either habit would misread it without one.
-fn respell(key: Key, bar: [Note], pitches: [Pitch?]) -> List<Note> {
-  require pitches.size == bar.size
-  claim result.size == bar.size
-  claim every at in 0..bar.size { result[at] == Note { ..bar[at], head: result[at].head } }
-  claim every at in 0..bar.size { reads_as(:by_the_book, key, result, at, pitches[at]) }
-  claim every at in 0..bar.size { reads_as(:across_octaves, key, result, at, pitches[at]) }
-
-  var written = List<Note>(), by_step = Map<Step, Alteration>(), by_letter = Map<Int, Alteration>()
-  for at, note in bar {
-    invariant written.size == at
-    invariant every done in 0..at {
-      written[done] == Note { ..bar[done], head: written[done].head }
-    }
-
-    invariant every done in 0..at { reads_as(:by_the_book, key, written, done, pitches[done]) }
-    invariant every done in 0..at { reads_as(:across_octaves, key, written, done, pitches[done]) }
-    invariant every step: Step {
-      in_force(:by_the_book, key, written, step) == (by_step.get(step) else in_signature(key, step))
-    }
-
-    invariant every step: Step {
-      in_force(:across_octaves, key, written, step)
-        == (by_letter.get(step.floor_mod(7)) else in_signature(key, step))
-    }
-
-    Pitch { step, alteration } = pitches[at] else {
-      written.push(Note { ..note, head: none })
-      continue
-    }
-
-    letter = step.floor_mod(7)
-    by_key = key.alteration_at(step)
-    is_clear = alteration == (by_step.get(step) else by_key)
-      and alteration == (by_letter.get(letter) else by_key)
-    if is_clear {
-      written.push(Note { ..note, head: Head { step } })
-    } else {
-      by_step[step] = alteration
-      by_letter[letter] = alteration
-      written.push(Note { ..note, head: Head { step, accidental: alteration } })
-    }
+// The accidentals so far in a bar.
+type Signs {
+  key: Key,
+  by_step: Map<Step, Alteration> = Map(),
+  by_letter: Map<Int, Alteration> = Map(),
+  heads: ProofOnly<List<Head>> = proof_only([]),
+}
+  claim every step: Step {
+    in_force(:by_the_book, @key, @heads, step) == (@by_step.get(step) else in_signature(@key, step))
   }
 
-  written
+  claim every step: Step {
+    in_force(:across_octaves, @key, @heads, step)
+      == (@by_letter.get(step.floor_mod(7)) else in_signature(@key, step))
+  }
+
+  claim every method { @key == old @key }
+
+fn Signs.add(edit self, head: Head) {
+  claim @heads == old @heads + [head]
+
+  @heads = proof_only(@heads + [head])
+  if head.accidental is some(alteration) {
+    @by_step[head.step] = alteration
+    @by_letter[head.step.floor_mod(7)] = alteration
+  }
+}
+
+// Returns the semitone that the next head has by the book.
+fn Signs.sound_of(self, head: Head) -> Int {
+  claim result == sung(:by_the_book, @key, @heads, head)
+
+  alteration = head.accidental else @by_step.get(head.step) else @key.alteration_at(head.step)
+  Pitch { step: head.step, alteration }.semitone()
+}
+
+// Whether a singer with either habit would read the pitch correctly without an accidental.
+fn Signs.imply(self, pitch: Pitch) -> Bool {
+  claim result
+    == (in_force(:by_the_book, @key, @heads, pitch.step) == pitch.alteration
+      and in_force(:across_octaves, @key, @heads, pitch.step) == pitch.alteration)
+
+  by_key = @key.alteration_at(pitch.step)
+  pitch.alteration == (@by_step.get(pitch.step) else by_key)
+    and pitch.alteration == (@by_letter.get(pitch.step.floor_mod(7)) else by_key)
+}
+
+// Returns what sounds at each note, chord and rest of a member's bar.
+pub fn read_printed(context: Context, bar: [Note]) -> List<Chord> {
+  claim are_meant(context, bar, result)
+
+  var chords = List<Chord>(), signs = Signs { key: context.key }
+  for note in bar {
+    chord = read_chord(edit signs, chords.last() else context.last_chord, note)
+    chords.push(chord)
+  }
+
+  chords
+}
+
+fn read_chord(edit signs: Signs, before: [Tone], note: Note) -> Chord {
+  claim is_meant(signs.key, old signs.heads, before, note, result)
+  claim signs.key == old signs.key and signs.heads == old signs.heads + note.heads
+
+  var chord = List<Tone>()
+  for head in note.heads {
+    // What a tie carries is no accidental for the rest of the bar.
+    carried = if head.accidental is none { tied_sound(before, head.step) } else { none }
+    semitone = carried else signs.sound_of(head)
+    chord.push(Tone { step: head.step, semitone, is_tied: note.is_tied })
+    signs.add(head)
+  }
+
+  chord
+}
+
+fn tied_sound(before: [Tone], step: Step) -> Int? {
+  claim result == carried_to(before, step)
+
+  before.first_where(tone => tone.is_tied and tone.step == step)?.semitone
+}
+
+// Returns the bar, which means `chords`, moved by `interval` and written for the key that the
+// context's key moves to.
+pub fn transpose(context: Context, bar: [Note], chords: [Chord], interval: Interval) -> List<Note> {
+  proved require are_meant(context, bar, chords)
+  claim are_moved(bar, chords, interval, context.key.moved(interval), result)
+
+  var moved = List<Note>(), signs = Signs { key: context.key.moved(interval) }
+  for at, note in bar { moved.push(respell(edit signs, note, chords[at], interval)) }
+
+  moved
+}
+
+// A head gets an accidental only if it could be misread without one.
+fn respell(edit signs: Signs, note: Note, chord: [Tone], interval: Interval) -> Note {
+  proved require chord.size == note.heads.size
+  claim is_moved(note, chord, interval, signs.key, old signs.heads, result)
+  claim signs.key == old signs.key and signs.heads == old signs.heads + result.heads
+
+  var heads = List<Head>()
+  for tone in chord {
+    moved = tone.pitch().moved(interval)
+    head = Head {
+      step: moved.step,
+      accidental: if signs.imply(moved) { none } else { moved.alteration },
+    }
+
+    heads.push(head)
+    signs.add(head)
+  }
+
+  Note { ..note, heads }
 }

@@ -1,12 +1,15 @@
 import ./helpers { bar_of, key_of }
 
+fn transposed(from: Str, bar: [Note], interval: Interval) -> List<Note> {
+  context = Context { key: key_of(from) }
+  transpose(context, bar, read_printed(context, bar), interval)
+}
+
 // Transposes a bar of quarter notes, which are written here without their lengths.
 fn heads(from: Str, to: Str, text: Str) -> Text {
   interval = key.interval_between(key_of(from), key_of(to), none)
   bar = bar_of(text.words().map(word => "{word}/4").join(" "))
-  transpose(Context { key: key_of(from) }, bar, interval)
-    .map(note => note.written().replace("/4", ""))
-    .join(" ")
+  transposed(from, bar, interval).map(note => note.written().replace("/4", "")).join(" ")
 }
 
 test "the notes of the key need no accidentals, between any two keys" {
@@ -43,6 +46,6 @@ test heads {
 
 test "rhythms, ties and lyrics are kept" {
   bar = bar_of("E4/4.=Mu F4/8~=i- F4/12 r/6 G4/4=sa!")
-  moved = transpose(Context { key: key_of("C") }, bar, Interval { steps: -1, semitones: -2 })
+  moved = transposed("C", bar, Interval { steps: -1, semitones: -2 })
   expect moved == bar_of("D4/4.=Mu E4/8~=i- E4/12 r/6 F4/4=sa!")
 }
