@@ -1,7 +1,9 @@
-// Notes as they're written, such as `F#4/8.~=ma` and the rest `r/4`.
+// Notes as they're written, such as `F#4/8.~=ma`, the chord `G4+B4/4` and the rest `r/4`.
 import unicode
 import ./pitch { Alteration, Step }
 import ./rhythm { Rhythm, rhythm_text }
+
+const max_pitches = 4  // in a chord
 
 // A note's place on the staff, and the accidental in front of it, if it has one. What it sounds
 // like depends on the key and the bar.
@@ -57,9 +59,15 @@ proof fn comes_apart(note: Note) {
 // What a member may send. A reply can have other octaves, and more signs.
 pub spec fn can_be_sent(note: Note) -> Bool {
   if note.heads.is_empty() { return not note.is_tied and note.lyric is none }
-  note.heads.size == 1
-    and is_usual(note.heads[0])
+  fit_one_stem(note.heads)
+    and note.heads.all(head => is_usual(head))
     and not (note.lyric is some(lyric) and (hides_note(lyric) or lyric.ends_with("~")))
+}
+
+spec fn fit_one_stem(heads: [Head]) -> Bool {
+  heads.size <= 4 and every line, head in heads {
+    every earlier in 0..line { heads[earlier].step != head.step }
+  }
 }
 
 spec fn is_usual(head: Head) -> Bool { 0 <= head.step < 70 and -3 <= (head.accidental else 0) <= 3 }
@@ -82,11 +90,44 @@ pub fn parse_note(word: Str) -> Note? {
   is_tied = length.ends_with("~")
   rhythm = try rhythm.parse_rhythm(length.trim_suffix("~"))
   if lyric is some(sung) and (hides_note(sung) or sung.ends_with("~")) { return none }
-  if place != "r" {
-    return Note { heads: [try parse_head(place)], rhythm, is_tied, lyric }
+  if place == "r" {
+    return if is_tied or lyric is not none { none } else { Note { heads: [], rhythm } }
   }
 
-  if is_tied or lyric is not none { none } else { Note { heads: [], rhythm } }
+  heads = try parse_heads(place)
+  if can_share_stem(heads) { Note { heads, rhythm, is_tied, lyric } } else { none }
+}
+
+// Reads one head, or several that are joined by "+".
+fn parse_heads(place: Str) -> List<Head>? {
+  claim if result is some(heads) { are_spelled_by(place, heads) }
+  claim every heads: List<Head> {
+    if are_spelled_by(place, heads) { result == heads }
+  }
+
+  var heads = List<Head>()
+  for word in place.split('+') { heads.push(try parse_head(word)) }
+  heads
+}
+
+spec fn are_spelled_by(place: [u8], heads: [Head]) -> Bool {
+  heads.size > 0 and place == heads_text(heads, []) and heads.all(head => is_usual(head))
+}
+
+fn can_share_stem(heads: [Head]) -> Bool {
+  claim result == fit_one_stem(heads)
+
+  if heads.size > max_pitches { return false }
+  for line, head in heads {
+    if heads[..line].any(earlier => earlier.step == head.step) { return false }
+  }
+
+  true
+}
+
+// Whether the word joins pitches that can't be one chord.
+pub fn has_impossible_chord(word: Str) -> Bool {
+  parse_heads(word.cut('/').0) is some(heads) and not can_share_stem(heads)
 }
 
 // Whether the word has a "~" after its lyric, and not after a note that's hidden there.

@@ -18,7 +18,7 @@ test parse_head {
 }
 
 test "a note is written just as it was read" {
-  head = each("C4", "Fn5", "Bbb0", "Ebbb2", "G###9")
+  head = each("C4", "Fn5", "Bbb0", "Ebbb2", "G###9", "G4+B4", "D5+Bb3+F#4+C0")
   word = "{head}/{each("4", "12..", "0~")}{each("", "=", "=rõõm!", "=a=b/4~.", "=|")}"
   expect parse_note(word)?.written() == word
 }
@@ -26,4 +26,5 @@ test "a note is written just as it was read" {
 test "other words aren't notes" {
   expect parse_note(each("", "C", "4", "C4", "C/4", "C4/", "c4/4", "H4/4", "C#b4/4")) is none
   expect parse_note(each("C10/4", "C4/4~~", "C4/~4", "r/4~", "r/4=la", "Cõ/4", "!C4/4")) is none
+  expect parse_note(each("+/4", "C4+/4", "+C4/4", "C4++E4/4", "C4/4+E4/4", "C4+r/4")) is none
 }

@@ -6,7 +6,9 @@ import ./pitch { Chord, Interval, Tone }
 import ./range { VoiceRanges }
 import ./refusal { Refusal }
 import ./rhythm { Ticks }
-import ./rules { are_added, has_range_marks, is_sent_back, tells_length, ties_hold, ties_reach }
+import ./rules {
+  are_added, can_be_sung, has_range_marks, is_sent_back, sounds_differ, tells_length, ties_reach,
+}
 import ./spelling { Context, are_meant, chord_before }
 import ./strain { Gauge, Sound, Strain, strain_of }
 
@@ -63,14 +65,15 @@ pub fn Part.add_bar(edit self, place: Place, notes: [Note], chords: [Chord]) -> 
 
   claim if succeeds { are_added(old @sounds, notes, chords, @sounds) }
 
-  // Only a tie that doesn't reach its sound is refused.
-  claim succeeds == ties_hold(start, chords)
+  // Only a tie that doesn't reach its sound is refused, or a chord that has a sound twice.
+  claim succeeds == can_be_sung(start, chords)
   claim if succeeds { @last_chord == chord_before(start, chords, chords.size) }
 
   claim if fails { identical(self, old self) }
 
   context = Context { key: place.key, last_chord: @last_chord }
   for at, chord in chords {
+    check_sounds_differ(chord)
     check_ties(chords.get(at - 1) else context.last_chord, chord)
   }
 
@@ -134,6 +137,16 @@ pub fn Part.strain_at(self, shift: Shift) -> Strain {
   claim result.amounts() == strain_of(@sounds, @ranges, shift)
 
   @gauges[shift].strain
+}
+
+fn check_sounds_differ(chord: [Tone]) {
+  claim succeeds == sounds_differ(chord)
+
+  for line, tone in chord {
+    if chord[..line].any(earlier => earlier.semitone == tone.semitone) {
+      fail Refusal { reason: "{name_of(chord)} has the same sound twice" }
+    }
+  }
 }
 
 fn check_ties(before: [Tone], chord: [Tone]) {

@@ -7,7 +7,7 @@ import ./pitch { Chord, Interval }
 import ./range { Half, Ranges, VoiceRanges }
 import ./refusal { Refusal }
 import ./rhythm { Ticks, Time }
-import ./rules { are_added, has_range_marks, is_sent_back, tells_length, ties_hold }
+import ./rules { are_added, can_be_sung, has_range_marks, is_sent_back, tells_length }
 import ./score { Given, Score, Setting }
 import ./spelling { Context, are_meant, chord_before }
 import ./strain { Strain, strain_of }
@@ -78,7 +78,7 @@ pub spec fn Piece.is_answer(
   context = Context { key: setting.key, last_chord: part.last_chord }
   any chords: List<Chord> {
     are_meant(context, notes, chords)
-      and if ties_hold(context, chords) {
+      and if can_be_sung(context, chords) {
         outcome is :transposed(_, bar)
           and is_sent_back(bar.words, notes, chords, @interval, new_key, part.ranges)
           and has_range_marks(bar.marks, chords, part.ranges, @interval.semitones)
@@ -288,6 +288,11 @@ fn read_notes(words: [Text]) -> List<Note> {
 fn not_a_note(word: Str) -> Refusal {
   if notation.has_misplaced_tie(word) {
     return Refusal { reason: "'{word}' isn't a note or a rest (the ~ goes before the =)" }
+  }
+
+  if notation.has_impossible_chord(word) {
+    rule = "a chord has up to four pitches, and no two with the same letter and octave"
+    return Refusal { reason: "'{word}' isn't a note or a rest ({rule})" }
   }
 
   refusal.not_a("a note or a rest", word, other => notation.parse_note(other) is not none)

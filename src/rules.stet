@@ -63,9 +63,17 @@ pub spec fn ties_reach(before: [Tone], chord: [Tone]) -> Bool {
   }
 }
 
-// The same, for every tie that ends in this bar.
-pub spec fn ties_hold(context: Context, chords: [Chord]) -> Bool {
-  every at, chord in chords { ties_reach(chord_before(context, chords, at), chord) }
+pub spec fn sounds_differ(chord: [Tone]) -> Bool {
+  every line, tone in chord {
+    every earlier in 0..line { chord[earlier].semitone != tone.semitone }
+  }
+}
+
+// Every tie that ends in this bar reaches its sound, and no chord has a sound twice.
+pub spec fn can_be_sung(context: Context, chords: [Chord]) -> Bool {
+  every at, chord in chords {
+    ties_reach(chord_before(context, chords, at), chord) and sounds_differ(chord)
+  }
 }
 
 // For rule 6. `after` is `before`, and then each of the bar's notes, chords and rests at its full

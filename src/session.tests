@@ -603,3 +603,82 @@ test "a half's outer range includes its comfortable one, and lies within the voi
   expect sopranos(["{half} s C4-E5"])
     == ["error line 3: expected '{half} NAME comfortable LOW-HIGH outer LOW-HIGH'"]
 }
+
+test "a chord comes back in the same order, and its length counts once" {
+  expect sopranos(["s: G4/4=Mu G4+B4/4=lau- D5+B4+G4/2=lu", "s: G4+B4/2."])
+    == ["bar 1 s: A4/4=Mu A4+C5/4=lau- E5+C5+A4/2=lu |", "bar 2 s: A4+C5/2. | short:1/4"]
+}
+
+test "a sign in one line holds for the other" {
+  expect sopranos(["s: A4+C#5/4 C5+E5/4 Fn4+F5/4 F4+Cn5/4"])
+    == ["bar 1 s: B4+D#5/4 D5+F5/4 Gn4+G#5/4 Gn4+Dn5/4 |"]
+}
+
+test "each pitch of a chord is marked and counted, in every key that's tried" {
+  expect sopranos(["s: F3+A5/2 G3+G5/2", "s: A5+B5/1", "end"]) == [
+    "bar 1 s: !G3+!B5/2 A3+A5/2 | too-high too-low",
+    "bar 2 s: !B5+!C6/1 | too-high high-passage:1-2",
+    "part s: bars:2 skipped:0 wrong-length:0 | unreachable:4 long-high:2 uncomfortable:2",
+    "asked G to A up | unreachable:4 long-high:2 uncomfortable:2",
+    "kinder G to C down | unreachable:2 long-high:0 uncomfortable:1",
+    "kinder G to B down | unreachable:2 long-high:0 uncomfortable:1",
+    "kinder G to Bb down | unreachable:2 long-high:0 uncomfortable:1",
+    "done",
+  ]
+}
+
+test "the halves sing a chord's highest and lowest pitches" {
+  expect sopranos([seconds, firsts, "s: C5+E5/4 E5/4 G5+E5/4 C5+E5+G5/4", "s: A3+D4/2 A3/2"]) == [
+    "ok",
+    "ok",
+    "bar 1 s: D5+F5/4 !F5/4 A5+!F5/4 D5+F5+A5/4 | too-high",
+    "bar 2 s: B3+E4/2 !B3/2 | too-low",
+  ]
+}
+
+test "the highest pitch goes by sound, and not by its place on the staff" {
+  expect sopranos([seconds, firsts, "s: E#5+Fb5/1"])[2] == "bar 1 s: F##5+!Gb5/1 | too-high"
+}
+
+test "a passage may be high for the lower half alone" {
+  expect sopranos([seconds, firsts, "s: C5+E5/1", "s: C5/1", "s: A4+E5/1", "end"])[2..] == [
+    "bar 1 s: D5+F5/1 |",
+    "bar 2 s: D5/1 | high-passage:1-2",
+    "bar 3 s: B4+F5/1 |",
+    "part s: bars:3 skipped:0 wrong-length:0 | unreachable:0 long-high:2 uncomfortable:2",
+    "asked G to A up | unreachable:0 long-high:2 uncomfortable:2",
+    "kinder G to G | unreachable:0 long-high:0 uncomfortable:0",
+    "kinder G to Gb down | unreachable:0 long-high:0 uncomfortable:0",
+    "kinder G to F down | unreachable:0 long-high:0 uncomfortable:0",
+    "done",
+  ]
+}
+
+test "a chord can't have a rest, five pitches, or one letter and octave twice" {
+  word = each("G4+G#4/1", "G4+B4+G4/1", "C4+D4+E4+G4+A4/1")
+  rule = "a chord has up to four pitches, and no two with the same letter and octave"
+  expect sopranos(["s: {word}", "s: r+G4/1", "s: C4+D4+G4+G5/1"]) == [
+    "skipped 1 s: '{word}' isn't a note or a rest ({rule})",
+    "skipped 2 s: 'r+G4/1' isn't a note or a rest",
+    "bar 3 s: D4+E4+A4+A5/1 |",
+  ]
+}
+
+test "a chord can't have one sound twice, whether by its signs, the key, the bar or a tie" {
+  expect sopranos(["s: B#4+C5/1", "s: F4+D5+Gb4/1", "s: B#4/2 C5+B4/2", "s: B#4/1~", "s: B4+C5/1"])
+    == [
+      "skipped 1 s: B#4+C5 has the same sound twice",
+      "skipped 2 s: F#4+D5+Gb4 has the same sound twice",
+      "skipped 3 s: C5+B#4 has the same sound twice",
+      "bar 4 s: C##5/1~ |",
+      "skipped 5 s: B#4+C5 has the same sound twice",
+    ]
+}
+
+test "a tie after a chord's length holds every pitch, wherever it stands in the next" {
+  expect sopranos(["s: Fn4+Bb4/1~", "s: D5+B4+F4/2 G4+B4/2~", "s: G4/1"]) == [
+    "bar 1 s: Gn4+Cn5/1~ |",
+    "bar 2 s: E5+Cn5+Gn4/2 A4+C#5/2~ |",
+    "skipped 3 s: B4 is tied to G4",
+  ]
+}
