@@ -6,8 +6,8 @@ import ./rhythm { Rhythm, rhythm_text }
 const max_pitches = 4  // in a chord
 
 // A note's place on the staff, and the accidental in front of it, if it has one. What it sounds
-// like depends on the key and the bar.
-pub data Head { step: Step, accidental: Alteration? = none }
+// like depends on the key and the bar. Only in a chord can it have a tie of its own.
+pub data Head { step: Step, accidental: Alteration? = none, is_tied: Bool = false }
 
 // A rest has no heads, and a chord has several. `is_tied` joins them all to the next note.
 pub data Note { heads: List<Head>, rhythm: Rhythm, is_tied: Bool = false, lyric: Text? = none }
@@ -27,7 +27,11 @@ spec fn heads_text(heads: [Head], marks: [Bool]) -> [u8] {
 }
 
 spec fn head_text(head: Head) -> [u8] {
-  Head { step, accidental } = head
+  if head.is_tied { pitch_text(head) + "~" } else { pitch_text(head) }
+}
+
+spec fn pitch_text(head: Head) -> [u8] {
+  Head { step, accidental, .. } = head
   ["CDEFGAB"[step.floor_mod(7)]] + accidental_text(accidental) + signed_decimal(step.floor_div(7))
 }
 
@@ -61,6 +65,7 @@ pub spec fn can_be_sent(note: Note) -> Bool {
   if note.heads.is_empty() { return not note.is_tied and note.lyric is none }
   fit_one_stem(note.heads)
     and note.heads.all(head => is_usual(head))
+    and (if note.heads.any(head => head.is_tied) { note.heads.size > 1 and not note.is_tied })
     and not (note.lyric is some(lyric) and (hides_note(lyric) or lyric.ends_with("~")))
 }
 
@@ -95,6 +100,7 @@ pub fn parse_note(word: Str) -> Note? {
   }
 
   heads = try parse_heads(place)
+  if heads.any(head => head.is_tied) and (is_tied or heads.size == 1) { return none }
   if can_share_stem(heads) { Note { heads, rhythm, is_tied, lyric } } else { none }
 }
 
@@ -106,8 +112,18 @@ fn parse_heads(place: Str) -> List<Head>? {
   }
 
   var heads = List<Head>()
-  for word in place.split('+') { heads.push(try parse_head(word)) }
+  for word in place.split('+') { heads.push(try parse_head_and_tie(word)) }
   heads
+}
+
+fn parse_head_and_tie(word: Str) -> Head? {
+  claim if result is some(head) { word == head_text(head) and is_usual(head) }
+  claim every head: Head {
+    if word == head_text(head) and is_usual(head) { result == head }
+  }
+
+  head = try parse_head(word.trim_suffix("~"))
+  Head { ..head, is_tied: word.ends_with("~") }
 }
 
 spec fn are_spelled_by(place: [u8], heads: [Head]) -> Bool {
@@ -147,9 +163,12 @@ fn hides_note(lyric: Str) -> Bool {
 
 // Reads a letter, an optional accidental and an octave from 0 to 9, such as "C4" or "Bb3".
 pub fn parse_head(word: Str) -> Head? {
-  claim if result is some(head) { word == head_text(head) and is_usual(head) }
+  claim if result is some(head) {
+    word == pitch_text(head) and is_usual(head) and not head.is_tied
+  }
+
   claim every head: Head {
-    if word == head_text(head) and is_usual(head) { result == head }
+    if word == pitch_text(head) and is_usual(head) and not head.is_tied { result == head }
   }
 
   letter = try pitch.parse_letter(try word.get(0))
@@ -179,7 +198,7 @@ pub fn Head.written(self) -> Text {
     some(alteration) => pitch.signs_of(alteration)
   }
 
-  "{pitch.letter_of(@step)}{signs}{@step.floor_div(7)}"
+  "{pitch.letter_of(@step)}{signs}{@step.floor_div(7)}{if @is_tied { "~" } else { "" }}"
 }
 
 fn write_heads(heads: [Head], marks: [Bool]) -> Text {

@@ -64,7 +64,7 @@ spec fn is_meant(key: Key, earlier: [Head], before: [Tone], note: Note, chord: [
   chord.size == note.heads.size and every line, head in note.heads {
     chord[line].step == head.step
       and chord[line].semitone == as_printed(key, earlier + note.heads[..line], before, head)
-      and chord[line].is_tied == note.is_tied
+      and chord[line].is_tied == (note.is_tied or head.is_tied)
   }
 }
 
@@ -90,6 +90,7 @@ spec fn is_moved(
     and every line, head in moved.heads {
       sound = chord[line].semitone + interval.semitones
       head.step == chord[line].step + interval.steps
+        and head.is_tied == note.heads[line].is_tied
         and sung(:by_the_book, new_key, earlier + moved.heads[..line], head) == sound
         and sung(:across_octaves, new_key, earlier + moved.heads[..line], head) == sound
     }
@@ -178,7 +179,7 @@ fn read_chord(edit signs: Signs, before: [Tone], note: Note) -> Chord {
     // What a tie carries is no accidental for the rest of the bar.
     carried = if head.accidental is none { tied_sound(before, head.step) } else { none }
     semitone = carried else signs.sound_of(head)
-    chord.push(Tone { step: head.step, semitone, is_tied: note.is_tied })
+    chord.push(Tone { step: head.step, semitone, is_tied: note.is_tied or head.is_tied })
     signs.add(head)
   }
 
@@ -210,11 +211,12 @@ fn respell(edit signs: Signs, note: Note, chord: [Tone], interval: Interval) -> 
   claim signs.key == old signs.key and signs.heads == old signs.heads + result.heads
 
   var heads = List<Head>()
-  for tone in chord {
+  for line, tone in chord {
     moved = tone.pitch().moved(interval)
     head = Head {
       step: moved.step,
       accidental: if signs.imply(moved) { none } else { moved.alteration },
+      is_tied: note.heads[line].is_tied,
     }
 
     heads.push(head)
