@@ -55,7 +55,7 @@ pub fn Part.add_bar(edit self, place: Place, notes: [Note], chords: [Chord]) -> 
   spec start = Context { key: place.key, last_chord: old @last_chord }
   proved require are_meant(Context { key: place.key, last_chord: @last_chord }, notes, chords)
   claim if succeeds {
-    is_sent_back(result.words, notes, chords, @interval, place.key.moved(@interval), @ranges)
+    is_sent_back(result.words, start, notes, chords, @interval, place.key.moved(@interval), @ranges)
   }
 
   claim if succeeds { tells_length(result.marks, notes, place.length) }

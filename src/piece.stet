@@ -80,7 +80,7 @@ pub spec fn Piece.is_answer(
     are_meant(context, notes, chords)
       and if can_be_sung(context, chords) {
         outcome is :transposed(_, bar)
-          and is_sent_back(bar.words, notes, chords, @interval, new_key, part.ranges)
+          and is_sent_back(bar.words, context, notes, chords, @interval, new_key, part.ranges)
           and has_range_marks(bar.marks, chords, part.ranges, @interval.semitones)
           and tells_length(bar.marks, notes, @proper_length(part, setting.time))
       } else {

@@ -12,6 +12,7 @@ import ./strain { Sound }
 // written for `new_key`. The pitches that someone then can't reach have a "!", and no others do.
 pub spec fn is_sent_back(
   words: [Text],
+  context: Context,
   notes: [Note],
   chords: [Chord],
   interval: Interval,
@@ -20,7 +21,7 @@ pub spec fn is_sent_back(
 ) -> Bool {
   any moved: List<Note> {
     words.size == moved.size == chords.size
-      and are_moved(notes, chords, interval, new_key, moved)
+      and are_moved(context, notes, chords, interval, new_key, moved)
       and every at, word in words {
         word == marked_word(moved[at], chords[at], ranges, interval.semitones)
       }

@@ -709,3 +709,9 @@ test "a tie after one pitch carries only that pitch, and a mark goes before it" 
     "bar 3 s: !Cn6+G4/1 | too-high high-passage:1-3",
   ]
 }
+
+test "a pitch gets a sign if a tie would otherwise carry another pitch to it" {
+  expect sing("alto: F#4/1~\nalto: Gb4+Fn4/1")
+    == ["bar 1 alto: G#4/1~ |", "bar 2 alto: Ab4+Gn4/1 |"]
+  expect sing("alto: F#4/1\nalto: Gb4+Fn4/1") == ["bar 1 alto: G#4/1 |", "bar 2 alto: Ab4+G4/1 |"]
+}

@@ -76,8 +76,9 @@ pub spec fn are_meant(context: Context, bar: [Note], chords: [Chord]) -> Bool {
 }
 
 // Only the heads of `note`, which means `chord`, have changed. Each is moved on the staff, and as
-// any singer would read it after the `earlier` ones.
+// any singer would read it after the `earlier` ones, even one who follows the ties from `before`.
 spec fn is_moved(
+  before: [Tone],
   note: Note,
   chord: [Tone],
   interval: Interval,
@@ -93,12 +94,16 @@ spec fn is_moved(
         and head.is_tied == note.heads[line].is_tied
         and sung(:by_the_book, new_key, earlier + moved.heads[..line], head) == sound
         and sung(:across_octaves, new_key, earlier + moved.heads[..line], head) == sound
+        and if head.accidental is none and carried_to(before, chord[line].step) is some(tied) {
+          tied + interval.semitones == sound
+        }
     }
 }
 
 // Rules 1 to 3. `moved` is the bar, which means `chords`, moved by `interval` and written for
 // `new_key`.
 pub spec fn are_moved(
+  context: Context,
   bar: [Note],
   chords: [Chord],
   interval: Interval,
@@ -106,7 +111,8 @@ pub spec fn are_moved(
   moved: [Note],
 ) -> Bool {
   moved.size == bar.size == chords.size and every at, note in bar {
-    is_moved(note, chords[at], interval, new_key, in_a_row(moved[..at]), moved[at])
+    before = chord_before(context, chords, at)
+    is_moved(before, note, chords[at], interval, new_key, in_a_row(moved[..at]), moved[at])
   }
 }
 
@@ -196,26 +202,37 @@ fn tied_sound(before: [Tone], step: Step) -> Int? {
 // context's key moves to.
 pub fn transpose(context: Context, bar: [Note], chords: [Chord], interval: Interval) -> List<Note> {
   proved require are_meant(context, bar, chords)
-  claim are_moved(bar, chords, interval, context.key.moved(interval), result)
+  claim are_moved(context, bar, chords, interval, context.key.moved(interval), result)
 
   var moved = List<Note>(), signs = Signs { key: context.key.moved(interval) }
-  for at, note in bar { moved.push(respell(edit signs, note, chords[at], interval)) }
+  for at, note in bar {
+    before = chords.get(at - 1) else context.last_chord
+    moved.push(respell(edit signs, before, note, chords[at], interval))
+  }
 
   moved
 }
 
 // A head gets an accidental only if it could be misread without one.
-fn respell(edit signs: Signs, note: Note, chord: [Tone], interval: Interval) -> Note {
+fn respell(
+  edit signs: Signs,
+  before: [Tone],
+  note: Note,
+  chord: [Tone],
+  interval: Interval,
+) -> Note {
   proved require chord.size == note.heads.size
-  claim is_moved(note, chord, interval, signs.key, old signs.heads, result)
+  claim is_moved(before, note, chord, interval, signs.key, old signs.heads, result)
   claim signs.key == old signs.key and signs.heads == old signs.heads + result.heads
 
   var heads = List<Head>()
   for line, tone in chord {
     moved = tone.pitch().moved(interval)
+    is_clear =
+      signs.imply(moved) and (tied_sound(before, tone.step) else tone.semitone) == tone.semitone
     head = Head {
       step: moved.step,
-      accidental: if signs.imply(moved) { none } else { moved.alteration },
+      accidental: if is_clear { none } else { moved.alteration },
       is_tied: note.heads[line].is_tied,
     }
 
