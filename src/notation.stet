@@ -151,14 +151,20 @@ pub fn has_misplaced_tie(word: Str) -> Bool {
   word.cut('=').1 is some(lyric) and lyric.ends_with("~") and not hides_note(lyric)
 }
 
-// Whether a note or a rest begins after a space in the lyric, such as a no-break one. The member
-// would take it for part of the music, but it wouldn't be moved or counted.
+// Whether a note, a chord or a rest begins after a space in the lyric, such as a no-break one. The
+// member would take it for part of the music, but it wouldn't be moved or counted.
 fn hides_note(lyric: Str) -> Bool {
   // With its "=", the lyric has a first word even if it begins with a space.
   unicode.words("={lyric}")[1..].any(word => {
     (place, length) = word.cut('/')
-    length is not none and (place == "r" or parse_head(place) is not none)
+    length is not none and looks_like_music(place)
   })
+}
+
+// This includes a chord that would be refused, since the member would still see it as one.
+fn looks_like_music(place: Str) -> Bool {
+  if not place.has('+') { return place == "r" or parse_head(place) is not none }
+  place.split('+').all(word => word == "r" or parse_head_and_tie(word) is not none)
 }
 
 // Reads a letter, an optional accidental and an octave from 0 to 9, such as "C4" or "Bb3".

@@ -50,7 +50,9 @@ test "the hint about H is given exactly when following it would mend the word" {
     "pickup _",
     "_",
   )
-  for start in ["H", "Hb", "h", "C", "C4-H", "C5-H", "H3-H", "Suur-H", "3/"] {
+  for start in [
+    "H", "Hb", "h", "C", "C4-H", "C5-H", "H3-H", "Suur-H", "3/", "G4+H", "H4~+D", "H3+H", "B4+H",
+  ] {
     for ending in ["", "m", "ümn", "4", "4/1", "4/11", "4/1=Hümn", "4/1=la~", "4-C5", "4-C4"] {
       word = start + ending
       with_b = word.replace("H", "B")
@@ -140,7 +142,7 @@ fn unusual_spaces() -> List<Char> {
 
 test "a bar is skipped unless every note that a member can see in it is moved" {
   first = "C4/2{each("", "=", "=la", "=ja\u{a0}ma", "=a/b")}"
-  second = "{each("C6/2", "Bbb3/2.~", "F#4/11", "r/2")}{each("", "=la", "=ja\u{a0}ma")}"
+  second = "{each("C6/2", "Bbb3/2.~", "F#4/11", "r/2", "G4+B4/2", "G4~+B4~/2")}{each("", "=la", "=ja\u{a0}ma")}"
   as_seen = sing("alto: {first} {second}")[0]
   for space in unusual_spaces() {
     reply = sing("alto: {first}{space}{second}")[0]
@@ -714,4 +716,40 @@ test "a pitch gets a sign if a tie would otherwise carry another pitch to it" {
   expect sing("alto: F#4/1~\nalto: Gb4+Fn4/1")
     == ["bar 1 alto: G#4/1~ |", "bar 2 alto: Ab4+Gn4/1 |"]
   expect sing("alto: F#4/1\nalto: Gb4+Fn4/1") == ["bar 1 alto: G#4/1 |", "bar 2 alto: Ab4+G4/1 |"]
+}
+
+test "a mistake in a chord costs only its bar" {
+  words = [
+    "G4+G#4/1",
+    "B#4+C5/1",
+    "r+G4/1",
+    "C4+D4+E4+G4+A4/1",
+    "G4~+B4/1~",
+    "G4~/1",
+    "G4+H4/1",
+    "G4/2=la\u{a0}G4+B4/2",
+    "G4/1=a+B4",
+  ]
+  lines = sopranos(["s: {words.join("\ns: ")}", "end"])
+  for number in 1..=8 { expect lines[number - 1].starts_with("skipped {number} s: ") }
+  expect lines[5..7] == [
+    "skipped 6 s: 'G4~/1' isn't a note or a rest",
+    "skipped 7 s: 'G4+H4/1' isn't a note or a rest (write B for H, and Bb for B)",
+  ]
+  expect lines[8..] == [
+    "bar 9 s: A4/1=a+B4 |",
+    "part s: bars:9 skipped:8 wrong-length:0 | unreachable:0 long-high:0 uncomfortable:0",
+    "asked G to A up | unreachable:0 long-high:0 uncomfortable:0",
+    "done",
+  ]
+}
+
+test "a chord's lyric follows the same rules as a note's" {
+  expect sopranos(["s: G4+B4/1=la~"])[0].ends_with("(the ~ goes before the =)")
+  hidden = each("G4/2", "r+G4/2", "G4+G#4/2", "C4+D4+E4+F4+G4/2")
+  expect sopranos(["s: G4+B4/2=la\u{a0}{hidden}"])[0].ends_with("other unusual space)")
+}
+
+test "a lyric that only comes near to hiding a chord is kept" {
+  check_lyric("la\u{a0}{each("G4+B4", "G4~/2", "G4+/2", "+/2", "G4+ja/2")}")
 }
