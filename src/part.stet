@@ -19,6 +19,7 @@ pub type Part {
   pub readonly bar_count: Int = 0,
   pub readonly skipped_count: Int = 0,
   pub readonly wrong_length_count: Int = 0,
+  pub readonly divided_count: Int = 0,  // how many bars were sent back with a chord
   pub readonly last_chord: Chord = [],  // whose ties the next bar has to take up
   pub readonly sounds: ProofOnly<List<Sound>> = proof_only([]),  // all that's been sent back
 }
@@ -64,6 +65,9 @@ pub fn Part.add_bar(edit self, place: Place, notes: [Note], chords: [Chord]) -> 
   }
 
   claim if succeeds { are_added(old @sounds, notes, chords, @sounds) }
+  claim if succeeds {
+    @divided_count == old @divided_count + Int(notes.any(note => note.heads.size > 1))
+  }
 
   // Only a tie that doesn't reach its sound is refused, or a chord that has a sound twice.
   claim succeeds == can_be_sung(start, chords)
@@ -79,6 +83,7 @@ pub fn Part.add_bar(edit self, place: Place, notes: [Note], chords: [Chord]) -> 
 
   if chords.last() is some(last) { @last_chord = last }
   @bar_count += 1
+  if notes.any(note => note.heads.size > 1) { @divided_count += 1 }
 
   var marks = List<Mark>()
   if length_mark(notes, place.length) is some(mark) {

@@ -607,8 +607,13 @@ test "a half's outer range includes its comfortable one, and lies within the voi
 }
 
 test "a chord comes back in the same order, and its length counts once" {
-  expect sopranos(["s: G4/4=Mu G4+B4/4=lau- D5+B4+G4/2=lu", "s: G4+B4/2."])
-    == ["bar 1 s: A4/4=Mu A4+C5/4=lau- E5+C5+A4/2=lu |", "bar 2 s: A4+C5/2. | short:1/4"]
+  expect sopranos(["s: G4/4=Mu G4+B4/4=lau- D5+B4+G4/2=lu", "s: G4+B4/2.", "end"]) == [
+    "bar 1 s: A4/4=Mu A4+C5/4=lau- E5+C5+A4/2=lu |",
+    "bar 2 s: A4+C5/2. | short:1/4",
+    "part s: bars:2 skipped:0 wrong-length:1 divided:2 | unreachable:0 long-high:0 uncomfortable:0",
+    "asked G to A up | unreachable:0 long-high:0 uncomfortable:0",
+    "done",
+  ]
 }
 
 test "a sign in one line holds for the other" {
@@ -620,7 +625,7 @@ test "each pitch of a chord is marked and counted, in every key that's tried" {
   expect sopranos(["s: F3+A5/2 G3+G5/2", "s: A5+B5/1", "end"]) == [
     "bar 1 s: !G3+!B5/2 A3+A5/2 | too-high too-low",
     "bar 2 s: !B5+!C6/1 | too-high high-passage:1-2",
-    "part s: bars:2 skipped:0 wrong-length:0 | unreachable:4 long-high:2 uncomfortable:2",
+    "part s: bars:2 skipped:0 wrong-length:0 divided:2 | unreachable:4 long-high:2 uncomfortable:2",
     "asked G to A up | unreachable:4 long-high:2 uncomfortable:2",
     "kinder G to C down | unreachable:2 long-high:0 uncomfortable:1",
     "kinder G to B down | unreachable:2 long-high:0 uncomfortable:1",
@@ -647,7 +652,7 @@ test "a passage may be high for the lower half alone" {
     "bar 1 s: D5+F5/1 |",
     "bar 2 s: D5/1 | high-passage:1-2",
     "bar 3 s: B4+F5/1 |",
-    "part s: bars:3 skipped:0 wrong-length:0 | unreachable:0 long-high:2 uncomfortable:2",
+    "part s: bars:3 skipped:0 wrong-length:0 divided:2 | unreachable:0 long-high:2 uncomfortable:2",
     "asked G to A up | unreachable:0 long-high:2 uncomfortable:2",
     "kinder G to G | unreachable:0 long-high:0 uncomfortable:0",
     "kinder G to Gb down | unreachable:0 long-high:0 uncomfortable:0",

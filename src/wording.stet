@@ -81,7 +81,8 @@ pub fn summary_lines(piece: Piece) -> Text {
 
 fn part_line(voice: Str, part: Part, shift: Shift) -> Text {
   bars = "bars:{part.bar_count} skipped:{part.skipped_count} wrong-length:{part.wrong_length_count}"
-  "part {voice}: {bars} | {strain_words(part.strain_at(shift))}\n"
+  divided: Text = if part.divided_count > 0 { " divided:{part.divided_count}" } else { "" }
+  "part {voice}: {bars}{divided} | {strain_words(part.strain_at(shift))}\n"
 }
 
 // The words between the label and the "|" are what to send after "transpose" to get that key.
