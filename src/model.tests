@@ -5,7 +5,8 @@ import ./session { Session }
 type Tonic = Int where -8 <= it <= 12   // fifths above C, so Fb to B#
 type Height = Int where 26 <= it <= 38  // letters above C0, so A3 to F5
 type Sign = Int where -2 <= it <= 2
-type Event = note(Height, Sign?) | rest
+data Written { height: Height, sign: Sign?, is_tied: Bool }
+type Event = note(Height, Sign?) | chord(List<Written>) | rest
 
 // The model counts time in units, of which a whole note has this many.
 const whole = 1680
@@ -64,7 +65,7 @@ table Lyric | written: Str {
 
 data Entry { event: Event, length: Length, is_tied: Bool, lyric: Lyric }
 
-type Flaw = stray_ties | bad_word
+type Flaw = stray_ties | stray_chords | bad_word
 type Way = nearest | up | down
 
 type Line =
@@ -124,14 +125,37 @@ fn Request.distance(self) -> (Int, Int) {
 
 fn letter(height: Int) -> Text { copy "CDEFGAB"[height % 7..height % 7 + 1] }
 
-fn event_text(event: Event) -> Text {
-  :note(height, sign) = event else return "r"
-  signs = if sign is some(amount) { ["bb", "b", "n", "#", "##"][amount + 2] } else { "" }
-  "{letter(height)}{signs}{height / 7}"
+fn Written.text(self) -> Text {
+  signs = if @sign is some(amount) { ["bb", "b", "n", "#", "##"][amount + 2] } else { "" }
+  "{letter(@height)}{signs}{@height / 7}{if @is_tied { "~" } else { "" }}"
+}
+
+fn Event.pitches(self) -> List<Written> {
+  match self {
+    :note(height, sign) => [Written { height, sign, is_tied: false }]
+    :chord(pitches) => pitches
+    :rest => []
+  }
 }
 
 fn plain(event: Event, length: Length) -> Entry {
   Entry { event, length, is_tied: false, lyric: :wordless }
+}
+
+fn Entry.text(self) -> Text {
+  pitches = @event.pitches().map(pitch => pitch.text())
+  "{if pitches.is_empty() { "r" } else { pitches.join("+") }}/{@tail()}"
+}
+
+// Returns what's wrong with the word by itself.
+fn Entry.mistake(self) -> Text? {
+  pitches = @event.pitches()
+  reason = "'{@text()}' isn't a note or a rest"
+  if pitches.size > 4 or Set.of(pitches.map(pitch => pitch.height)).size < pitches.size {
+    return "{reason} (a chord has up to four pitches, and no two with the same letter and octave)"
+  }
+
+  if pitches.any(pitch => pitch.is_tied) and (@is_tied or pitches.size < 2) { reason } else { none }
 }
 
 fn Entry.tail(self) -> Text {
@@ -150,11 +174,11 @@ fn by_signature(signature: Int, name: Str) -> Int {
   order.repeat(5)[..signature.abs()].count(name) * signature.sign()
 }
 
-// Sings a bar from its text, as "F#4" or "r" for each note.
-fn sight_read(signature: Int, heads: [Text]) -> List<Heard?> {
+// Sings pitches in a row from their text, such as "F#4".
+fn sight_read(signature: Int, heads: [Text]) -> List<Heard> {
   List.filled_by(heads.size, at => {
     head = heads[at]
-    index = try "CDEFGAB".find(head[0])
+    index = "CDEFGAB".find(head[0]) else panic("no letter")
     octave = head.last_bytes(1)
     signed = heads[..at + 1].last_where(
       other => other.size > 2 and other[0] == head[0] and other.ends_with(octave)
@@ -243,9 +267,6 @@ fn strain_text(strain: (Int, Int, Int)) -> Text {
   "unreachable:{strain.0} long-high:{fraction(strain.1)} uncomfortable:{fraction(strain.2)}"
 }
 
-// A note that's tied to one that hasn't come yet, as it was written and as it sounds.
-data Tie { event: Event, heard: Heard }
-
 data Staff {
   span: Span,
   halves: Map<Side, Span> = Map(),
@@ -253,28 +274,65 @@ data Staff {
   bar_count: Int = 0,
   skipped_count: Int = 0,
   wrong_length_count: Int = 0,
-  tie: Tie? = none,
+  divided_count: Int = 0,
+  held: List<Heard> = [],  // tied to a note that hasn't come yet
 }
 
-fn Staff.assign(self, semitone: Int) -> Assigned {
-  Assigned { semitone, singers: Side.all.map(side => @halves.get(side) else @span) }
+fn Staff.assign(self, chord: [Heard]) -> List<Assigned> {
+  (upper, lower) = (@halves.get(:upper) else @span, @halves.get(:lower) else @span)
+  rising = chord.map(pitch => pitch.semitone).sorted()
+  chord.map(pitch => {
+    var singers = List<Span>()
+    if rising.last() == pitch.semitone { singers.push(upper) }
+    if rising.first() == pitch.semitone { singers.push(lower) }
+    if singers.is_empty() { singers.push(@span) }
+    Assigned { semitone: pitch.semitone, singers }
+  })
 }
 
-// Gives a tied note that has no sign the pitch that it's tied from, if that's at the same height.
-// Returns what's wrong with the first tie that reaches another sound.
-fn Staff.follow_ties(edit self, bar: [Entry], edit heard: [Heard?]) -> Text? {
-  for at, entry in bar {
-    if @tie?.heard is some(from) {
-      if entry.event is :note(height, none) and height == from.height { heard[at] = from }
-      to = heard[at] else return "{from.name()} is tied to a rest"
-      if to.semitone != from.semitone { return "{from.name()} is tied to {to.name()}" }
+// Returns the text of each of a word's pitches, with any "!" or "~" of its own.
+fn pitches_in(word: Str) -> List<Text> {
+  if word.starts_with("r/") { [] } else { word.cut('/').0.split('+').map(pitch => copy pitch) }
+}
+
+// `held` is tied over the next barline, and `mistakes` are in the order that they're met.
+data Reading { chords: List<List<Heard>> = [], held: List<Heard>, mistakes: List<Text> = [] }
+
+// Sings a bar from its words, with the pitches in `held` tied to the first.
+fn read_bar(signature: Int, held: [Heard], words: [Text]) -> Reading {
+  heads = words
+    .flat_map(word => pitches_in(word))
+    .map(pitch => copy pitch.trim_prefix("!").trim_suffix("~"))
+  in_a_row = sight_read(signature, heads)
+  var reading = Reading { held }, at = 0
+  for word in words {
+    var chord = List<Heard>(), tied = List<Heard>()
+    for pitch in pitches_in(word) {
+      carried =
+        reading.held.first_where(from => from.height == in_a_row[at].height and heads[at].size == 2)
+      heard = carried else in_a_row[at]
+      chord.push(heard)
+      if pitch.ends_with("~") or word.cut('=').0.ends_with("~") { tied.push(heard) }
+      at += 1
     }
 
-    @tie = none
-    if entry.is_tied and heard[at] is some(note) { @tie = Tie { event: entry.event, heard: note } }
+    sounds = Set.of(chord.map(pitch => pitch.semitone))
+    name: Text = if chord.is_empty() {
+      "a rest"
+    } else {
+      chord.map(pitch => pitch.name()).join("+")
+    }
+
+    if sounds.size < chord.size { reading.mistakes.push("{name} has the same sound twice") }
+    for from in reading.held {
+      if not sounds.has(from.semitone) { reading.mistakes.push("{from.name()} is tied to {name}") }
+    }
+
+    reading.chords.push(chord)
+    reading.held = tied
   }
 
-  none
+  reading
 }
 
 // A piece as the model knows it, and the session that it's being sent to.
@@ -347,10 +405,14 @@ fn Rehearsal.add_half(edit self, half: Half) {
   }
 }
 
+fn Rehearsal.key_of(self, number: Int) -> Scale {
+  @bar_keys.get(number) else @given_key else @bar_keys.get(number - 1) else @keys[0]
+}
+
 // Returns the key of the bar that `line` is about to send. If the member has given another, they
 // put that right first.
 fn Rehearsal.settle_key(edit self, number: Int, line: Str) -> Scale {
-  fixed = @bar_keys.get(number) else @given_key else @bar_keys.get(number - 1) else @keys[0]
+  fixed = @key_of(number)
   if @given_key is some(given) and given.signature() != fixed.signature() {
     @check_refused(line, "the key of bar {number} is already fixed as {fixed.name()}")
     @change_key(fixed)
@@ -379,50 +441,78 @@ fn Rehearsal.settle_meter(edit self, number: Int, line: Str) -> Meter {
   fixed
 }
 
-// Returns what's written after a tie from `held`. It has that note's sign only if `drawn` has one.
-fn tied_event(held: Event?, drawn: Event) -> Event {
-  :note(height, sign) = (held else return drawn) else panic("a rest is tied")
-  :note(height, if drawn is :note(_, some(_)) { sign } else { none })
+// Puts each pitch that's `held` into the drawn ones, at the same height. It has a sign only if the
+// one whose place it takes has.
+fn take_up_ties(held: [Heard], edit drawn: List<Written>) {
+  for from in held {
+    place = drawn.find_where(pitch => pitch.height == from.height)
+      else drawn.find_last_where(pitch => held.all(other => other.height != pitch.height))
+    if place is some(at) {
+      drawn[at].height = from.height
+      if drawn[at].sign is not none {
+        drawn[at].sign = Sign.of(from.semitone - white_semitone(from.height))
+      }
+    } else {
+      drawn.push(Written { height: from.height, sign: none, is_tied: false })
+    }
+  }
 }
 
-// Without a flaw, every tie reaches a note at the same height.
-fn Rehearsal.add_bar(edit self, voice: Voice, entries: [Entry], flaw: Flaw?) {
-  var bar = List<Entry>(), held = @staves[Int(voice)].tie?.event
-  for entry in entries {
-    event = if flaw == :stray_ties { entry.event } else { tied_event(held, entry.event) }
-    bar.push(if event is :rest { plain(:rest, entry.length) } else { Entry { ..entry, event } })
-    held = if bar[bar.size - 1].is_tied { event } else { none }
+// Mends a drawn entry, apart from the flaw. It may still have one sound twice.
+fn Entry.mended(self, held: [Heard], flaw: Flaw?) -> Entry {
+  var pitches = @event.pitches()
+  if flaw != :stray_chords {
+    pitches = pitches.group_by(pitch => pitch.height).values().first_items(4).map(same => same[0])
   }
 
-  var words = bar.map(entry => "{event_text(entry.event)}/{entry.tail()}")
-  if flaw == :bad_word { words.insert(words.size / 2, "C4/11") }
-  line = "{voice.name}: {words.join(" ")}"
+  if flaw != :stray_ties { take_up_ties(held, edit pitches) }
+  if flaw != :stray_chords and (@is_tied or pitches.size == 1) {
+    for edit pitch in pitches { pitch.is_tied = false }
+  }
+
+  if pitches.is_empty() { plain(:rest, @length) } else { Entry { ..self, event: :chord(pitches) } }
+}
+
+fn Rehearsal.add_bar(edit self, voice: Voice, entries: [Entry], flaw: Flaw?) {
   number = @staves[Int(voice)].bar_count + Int(@pickup is none)
+  held = @staves[Int(voice)].held
+  var bar = List<Entry>(), words = List<Text>(), reading = Reading { held }
+  for drawn in entries {
+    entry = drawn.mended(reading.held, flaw)
+    bar.push(entry)
+    words.push(entry.text())
+    reading = read_bar(@key_of(number).signature(), held, words)
+  }
+
+  var mistakes = bar.map(entry => entry.mistake())
+  if flaw == :bad_word {
+    words.insert(bar.size / 2, "C4/11")
+    mistakes.insert(bar.size / 2, "'C4/11' isn't a note or a rest")
+  }
+
+  line = "{voice.name}: {words.join(" ")}"
   key = @settle_key(number, line)
   proper = @settle_meter(number, line)
   reply = @send(line)
 
-  var heard = sight_read(key.signature(), bar.map(entry => event_text(entry.event)))
   edit staff = @staves[Int(voice)]
   staff.bar_count += 1
-  broken_tie = staff.follow_ties(bar, edit heard)
-  reason: Text? = if flaw == :bad_word { "'C4/11' isn't a note or a rest" } else { broken_tie }
-  if reason is some(words_for_it) {
-    expect reply == "skipped {number} {voice.name}: {words_for_it}\n"
+  if (mistakes.filter_map(mistake => mistake) + reading.mistakes).first() is some(reason) {
+    expect reply == "skipped {number} {voice.name}: {reason}\n"
     staff.skipped_count += 1
-    staff.tie = none
+    staff.held = []
     return
   }
 
+  staff.held = reading.held
   if bar.sum(entry => entry.length.units) != proper.units { staff.wrong_length_count += 1 }
+  if reading.chords.any(chord => chord.size >= 2) { staff.divided_count += 1 }
   for at, entry in bar {
-    pitches: List<Assigned> = if heard[at] is some(note) {
-      [staff.assign(note.semitone)]
-    } else {
-      []
-    }
-
-    staff.notes.push(Sung { pitches, units: entry.length.units, bar: number })
+    staff.notes.push(Sung {
+      pitches: staff.assign(reading.chords[at]),
+      units: entry.length.units,
+      bar: number,
+    })
   }
 
   var start = "bar {number} {voice.name}:"
@@ -433,26 +523,38 @@ fn Rehearsal.add_bar(edit self, voice: Voice, entries: [Entry], flaw: Flaw?) {
 
   expect reply.starts_with(start)
   (music, marks) = reply[start.size..].cut('|')
-  @check_music(voice, bar, heard, music)
+  @check_music(voice, bar, held, reading.chords, music)
   expect marks == "{marks_for(@staves[Int(voice)].notes, number, proper.units, @shift())}\n"
 }
 
-fn Rehearsal.check_music(self, voice: Voice, bar: [Entry], heard: [Heard?], music: Str) {
+fn Rehearsal.moved(self, chord: [Heard]) -> List<Heard> {
   (shift, letters_up) = @request.distance()
-  returned = music.words().list()
-  expect returned.map(word => copy word.cut('/').1 else "") == bar.map(entry => entry.tail())
-  after = sight_read(
-    @announced.up(@fifths()).signature(),
-    returned.map(word => copy word.trim_prefix("!").cut('/').0),
-  )
-  for at, before in heard {
-    expect after[at] == before.map(note => Heard {
-      height: note.height + letters_up,
-      semitone: note.semitone + shift,
-    })
+  chord.map(pitch => Heard { height: pitch.height + letters_up, semitone: pitch.semitone + shift })
+}
 
-    expect returned[at].starts_with("!")
-      == (before is some(note) and @staves[Int(voice)].assign(note.semitone).is_unreachable(shift))
+fn Rehearsal.check_music(
+  self,
+  voice: Voice,
+  bar: [Entry],
+  held: [Heard],
+  chords: [List<Heard>],
+  music: Str,
+) {
+  returned = music.words().map(word => copy word)
+  expect returned.map(word => copy word.cut('/').1 else "") == bar.map(entry => entry.tail())
+
+  // It has to read correctly whether or not the singer follows the ties.
+  signature = @announced.up(@fifths()).signature()
+  moved = chords.map(chord => @moved(chord))
+  expect read_bar(signature, [], returned.map(word => word.replace("~", ""))).chords == moved
+  expect read_bar(signature, @moved(held), returned).chords == moved
+
+  for at, word in returned {
+    pitches = pitches_in(word)
+    expect pitches.map(pitch => pitch.ends_with("~"))
+      == bar[at].event.pitches().map(pitch => pitch.is_tied)
+    expect pitches.map(pitch => pitch.starts_with("!"))
+      == @staves[Int(voice)].assign(chords[at]).map(pitch => pitch.is_unreachable(@shift()))
   }
 }
 
@@ -487,6 +589,7 @@ fn Rehearsal.end(edit self) {
     staff = @staves[Int(voice)]
     summary.add("part {voice.name}: bars:{staff.bar_count} skipped:{staff.skipped_count}")
     summary.add(" wrong-length:{staff.wrong_length_count}")
+    if staff.divided_count != 0 { summary.add(" divided:{staff.divided_count}") }
     summary.add(" | {strain_text(part_strain(staff.notes, asked))}\n")
   }
 
@@ -535,6 +638,21 @@ test "every request that can be written agrees with the model" {
     for to in -8..=12 {
       bar: List<Entry> = [plain(:note(30, none), :whole_note), plain(:note(37, 1), :whole_note)]
       check_piece(Request { from, to, is_minor, way }, none, [], [:bars(:alto, [bar])])
+    }
+  }
+}
+
+test "every tie into a chord of two neighbors agrees with the model" {
+  signs: List<Sign?> = [none, -2, -1, 0, 1, 2]
+  tied = Entry { ..plain(:note(31, each(signs)), :half), is_tied: true }
+  (left, right) = each((31, 32), (32, 31), (31, 30), (30, 31))
+  for left_sign in signs {
+    for right_sign in signs {
+      pitches = Event.note(left, left_sign).pitches() + Event.note(right, right_sign).pitches()
+      chord = plain(:chord(pitches), :half)
+      bars: List<List<Entry>> = [[tied], [chord], [tied, chord]]
+      lines = bars.map(bar => Line.flawed_bar(:alto, bar, :stray_ties))
+      check_piece(Request { from: 1, to: -2, is_minor: false, way: :up }, none, [], lines)
     }
   }
 }
