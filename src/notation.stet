@@ -224,7 +224,8 @@ fn write_heads(heads: [Head], marks: [Bool]) -> Text {
 pub fn Note.written(self, marks: [Bool] = []) -> Text {
   claim result == marked_text(self, marks)
 
-  var word = "{write_heads(@heads, marks)}/{@rhythm.written()}"
+  var word = write_heads(@heads, marks)
+  word.add("/{@rhythm.written()}")
   if @is_tied { word.add("~") }
   if @lyric is some(lyric) { word.add("={lyric}") }
   word

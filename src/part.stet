@@ -24,9 +24,7 @@ pub type Part {
   pub readonly sounds: ProofOnly<List<Sound>> = proof_only([]),  // all that's been sent back
 }
   // Every gauge has heard every note and rest.
-  claim every shift, gauge in @gauges {
-    gauge.shift == shift and gauge.ranges == @ranges and gauge.sounds == @sounds
-  }
+  claim every shift, gauge in @gauges { gauge.shift == shift and gauge.sounds == @sounds }
 
   // There's no music before the first bar, so until then a part can be begun again.
   claim @bar_count > 0 or (@bar_count == 0 and @sounds.is_empty() and @last_chord.is_empty())
@@ -47,7 +45,7 @@ pub fn Part.new(ranges: VoiceRanges, interval: Interval) -> Part {
   claim result.ranges == ranges and result.interval == interval and result.last_chord.is_empty()
   claim result.sounds.is_empty()
 
-  gauges = Map.of(kinder.all_shifts, shift => (shift, Gauge(ranges, shift)))
+  gauges = Map.of(kinder.all_shifts, shift => (shift, Gauge(shift)))
   Part { ranges, interval, gauges }
 }
 
@@ -64,7 +62,7 @@ pub fn Part.add_bar(edit self, place: Place, notes: [Note], chords: [Chord]) -> 
     has_range_marks(result.marks, chords, @ranges, @interval.semitones)
   }
 
-  claim if succeeds { are_added(old @sounds, notes, chords, @sounds) }
+  claim if succeeds { are_added(old @sounds, notes, chords, @ranges, @sounds) }
   claim if succeeds {
     @divided_count == old @divided_count + Int(notes.any(note => note.heads.size > 1))
   }
@@ -91,18 +89,22 @@ pub fn Part.add_bar(edit self, place: Place, notes: [Note], chords: [Chord]) -> 
     @wrong_length_count += 1
   }
 
+  sounds = List.filled_by(notes.size, at => Sound {
+    pitches: @ranges.leeways(chords[at]),
+    length: notes[at].rhythm.ticks(),
+    bar_number: place.number,
+  })
+
   shift = @interval.semitones
-  if chords.any(chord => chord.any(tone => @ranges.fit(chord, tone, shift).is_too_high)) {
+  if sounds.any(sound => sound.pitches.any(pitch => pitch.fit(shift).is_too_high)) {
     marks.push(:too_high)
   }
 
-  if chords.any(chord => chord.any(tone => @ranges.fit(chord, tone, shift).is_too_low)) {
+  if sounds.any(sound => sound.pitches.any(pitch => pitch.fit(shift).is_too_low)) {
     marks.push(:too_low)
   }
 
-  for first_bar in @measure_strain(place.number, notes, chords) {
-    marks.push(:high_passage(first_bar))
-  }
+  for first_bar in @measure_strain(sounds) { marks.push(:high_passage(first_bar)) }
 
   moved = spelling.transpose(context, notes, chords, @interval)
   words =
@@ -111,23 +113,21 @@ pub fn Part.add_bar(edit self, place: Place, notes: [Note], chords: [Chord]) -> 
 }
 
 // Returns the first bar of each long high passage that this bar is part of, in the requested key.
-fn Part.measure_strain(edit self, bar_number: Int, notes: [Note], chords: [Chord]) -> List<Int> {
-  proved require chords.size == notes.size, @bar_count > 0
-  claim are_added(old @sounds, notes, chords, @sounds)
+fn Part.measure_strain(edit self, bar: [Sound]) -> List<Int> {
+  proved require @bar_count > 0, every sound in bar { sound.length >= 0 }
+  claim @sounds == old @sounds + bar
 
   var first_bars = List<Int>()
-  for at, note in notes {
-    sound = Sound { chord: chords[at], length: note.rhythm.ticks(), bar_number }
-    for shift, edit gauge in @gauges {
+  for shift, edit gauge in @gauges {
+    for sound in bar {
       passage = gauge.add(sound)
       if shift == @interval.semitones and passage is some(first_bar) {
         first_bars.push_unique(first_bar)
       }
     }
-
-    @sounds = proof_only(@sounds + [sound])
   }
 
+  @sounds = proof_only(@sounds + bar)
   first_bars
 }
 
@@ -139,7 +139,7 @@ pub fn Part.skip_bar(edit self) {
 }
 
 pub fn Part.strain_at(self, shift: Shift) -> Strain {
-  claim result.amounts() == strain_of(@sounds, @ranges, shift)
+  claim result.amounts() == strain_of(@sounds, shift)
 
   @gauges[shift].strain
 }

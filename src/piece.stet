@@ -240,7 +240,7 @@ pub fn Piece.add_bar(edit self, voice: Str, words: [Text]) -> BarOutcome {
         if spell(words, notes) {
           any chords: List<Chord> {
             are_meant(context, notes, chords)
-              and are_added(was.sounds, notes, chords, now.sounds)
+              and are_added(was.sounds, notes, chords, was.ranges, now.sounds)
               and now.last_chord == chord_before(context, chords, chords.size)
           }
         }
@@ -301,9 +301,9 @@ fn not_a_note(word: Str) -> Refusal {
 // The whole choir's strain if the piece is moved by `shift`. Of two of these, the lower is kinder.
 spec fn Piece.strain_at(self, shift: Int) -> (Int, Int, Int) {
   (
-    @parts.entry_list().sum(each => strain_of(each.value.sounds, each.value.ranges, shift).0),
-    @parts.entry_list().sum(each => strain_of(each.value.sounds, each.value.ranges, shift).1),
-    @parts.entry_list().sum(each => strain_of(each.value.sounds, each.value.ranges, shift).2),
+    @parts.entry_list().sum(each => strain_of(each.value.sounds, shift).0),
+    @parts.entry_list().sum(each => strain_of(each.value.sounds, shift).1),
+    @parts.entry_list().sum(each => strain_of(each.value.sounds, shift).2),
   )
 }
 

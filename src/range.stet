@@ -81,29 +81,61 @@ pub spec fn fit_of(ranges: VoiceRanges, chord: [Tone], tone: Tone, shift: Int) -
   }
 }
 
-// Returns how `tone`, which is one of the chord's, suits its singers when it's moved by `shift`.
-pub fn VoiceRanges.fit(self, chord: [Tone], tone: Tone, shift: Int) -> Fit {
-  claim result == fit_of(self, chord, tone, shift)
+// The shifts, in semitones, that leave a pitch within the ranges of all who sing it. There may be
+// none, and then `lowest` is above `highest`.
+pub data Leeway { comfortable: Range, outer: Range }
+
+pub fn Leeway.fit(self, shift: Int) -> Fit {
+  Fit {
+    is_high: shift > @comfortable.highest,
+    is_low: shift < @comfortable.lowest,
+    is_too_high: shift > @outer.highest,
+    is_too_low: shift < @outer.lowest,
+  }
+}
+
+// Whether `leeways` give the right fit for each of the chord's pitches, in every key.
+pub spec fn are_leeways(leeways: [Leeway], ranges: VoiceRanges, chord: [Tone]) -> Bool {
+  leeways.size == chord.size and every line, tone in chord {
+    every shift: Int {
+      leeways[line].fit(shift) == fit_of(ranges, chord, tone, shift)
+    }
+  }
+}
+
+// Who sings what is the same in every key, so it's worked out once.
+pub fn VoiceRanges.leeways(self, chord: [Tone]) -> List<Leeway> {
+  claim are_leeways(result, self, chord)
+
+  chord.map(tone => @leeway(chord, tone))
+}
+
+fn VoiceRanges.leeway(self, chord: [Tone], tone: Tone) -> Leeway {
+  claim every shift: Int { result.fit(shift) == fit_of(self, chord, tone, shift) }
 
   upper = @upper else @own
   lower = @lower else @own
   has_higher = chord.any(other => other.semitone > tone.semitone)
   has_lower = chord.any(other => other.semitone < tone.semitone)
-  semitone = tone.semitone + shift
-  if has_higher and has_lower { return fit_for_both(@own, @own, semitone) }
-  fit_for_both(
+  if has_higher and has_lower { return leeway_for_both(@own, @own, tone.semitone) }
+  leeway_for_both(
     if has_higher { lower } else { upper },
     if has_lower { upper } else { lower },
-    semitone,
+    tone.semitone,
   )
 }
 
-fn fit_for_both(one: Ranges, other: Ranges, semitone: Int) -> Fit {
-  Fit {
-    is_high: semitone > min(one.comfortable.highest, other.comfortable.highest),
-    is_low: semitone < max(one.comfortable.lowest, other.comfortable.lowest),
-    is_too_high: semitone > min(one.outer.highest, other.outer.highest),
-    is_too_low: semitone < max(one.outer.lowest, other.outer.lowest),
+fn leeway_for_both(one: Ranges, other: Ranges, semitone: Int) -> Leeway {
+  Leeway {
+    comfortable: shifts_within(one.comfortable, other.comfortable, semitone),
+    outer: shifts_within(one.outer, other.outer, semitone),
+  }
+}
+
+fn shifts_within(one: Range, other: Range, semitone: Int) -> Range {
+  Range {
+    lowest: max(one.lowest, other.lowest) - semitone,
+    highest: min(one.highest, other.highest) - semitone,
   }
 }
 
@@ -120,5 +152,5 @@ pub spec fn marked_word(note: Note, chord: [Tone], ranges: VoiceRanges, shift: I
 pub fn mark_unreachable(note: Note, chord: [Tone], ranges: VoiceRanges, shift: Int) -> Text {
   claim result == marked_word(note, chord, ranges, shift)
 
-  note.written(chord.map(tone => ranges.fit(chord, tone, shift).is_unreachable()))
+  note.written(chord.map(tone => ranges.leeway(chord, tone).fit(shift).is_unreachable()))
 }

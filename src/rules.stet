@@ -3,7 +3,7 @@ import ./key { Key }
 import ./notation { Note }
 import ./part { Mark }
 import ./pitch { Chord, Interval, Tone }
-import ./range { VoiceRanges, fit_of, marked_word }
+import ./range { VoiceRanges, are_leeways, fit_of, marked_word }
 import ./rhythm { Ticks }
 import ./spelling { Context, are_moved, chord_before }
 import ./strain { Sound }
@@ -79,12 +79,18 @@ pub spec fn can_be_sung(context: Context, chords: [Chord]) -> Bool {
 
 // For rule 6. `after` is `before`, and then each of the bar's notes, chords and rests at its full
 // length.
-pub spec fn are_added(before: [Sound], notes: [Note], chords: [Chord], after: [Sound]) -> Bool {
+pub spec fn are_added(
+  before: [Sound],
+  notes: [Note],
+  chords: [Chord],
+  ranges: VoiceRanges,
+  after: [Sound],
+) -> Bool {
   chords.size == notes.size
     and after.size == before.size + notes.size
     and before.is_prefix_of(after)
     and every at, note in notes {
-      after[before.size + at].chord == chords[at]
+      are_leeways(after[before.size + at].pitches, ranges, chords[at])
         and after[before.size + at].length == note.rhythm.ticks()
     }
 }

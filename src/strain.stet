@@ -1,6 +1,5 @@
 // How hard a part is on a voice, measured as its notes go by.
-import ./pitch { Chord }
-import ./range { VoiceRanges, fit_of, is_out_of_reach }
+import ./range { Leeway, is_out_of_reach }
 import ./rhythm { Ticks, whole_note }
 
 // A passage is long once it has this much singing above the comfortable range.
@@ -10,7 +9,7 @@ const long_passage = 2 * whole_note
 const enough_relief = whole_note / 4
 
 // A note, a chord or a rest.
-pub data Sound { chord: Chord, length: Ticks, bar_number: Int }
+pub data Sound { pitches: List<Leeway>, length: Ticks, bar_number: Int }
 
 pub data Strain {
   unreachable: Size = 0,     // how many pitches are outside the outer range
@@ -25,51 +24,49 @@ pub fn Strain.add(edit self, other: Strain) {
 }
 
 // The strain of singing `sounds` moved by `shift`, in the order of Strain's fields.
-pub spec fn strain_of(sounds: [Sound], ranges: VoiceRanges, shift: Int) -> (Int, Int, Int) {
+pub spec fn strain_of(sounds: [Sound], shift: Int) -> (Int, Int, Int) {
   (
-    sounds.sum(sound => unreachable_in(sound, ranges, shift)),
-    ended_passages(sounds, ranges, shift) + if_long(open_passage(sounds, ranges, shift)),
-    sounds.sum(sound => if is_uncomfortable(sound, ranges, shift) { sound.length } else { 0 }),
+    sounds.sum(sound => unreachable_in(sound, shift)),
+    ended_passages(sounds, shift) + if_long(open_passage(sounds, shift)),
+    sounds.sum(sound => if is_uncomfortable(sound, shift) { sound.length } else { 0 }),
   )
 }
 
 pub spec fn Strain.amounts(self) -> (Int, Int, Int) { (@unreachable, @long_high, @uncomfortable) }
 
-spec fn unreachable_in(sound: Sound, ranges: VoiceRanges, shift: Int) -> Int {
-  sound.chord.count(tone => is_out_of_reach(fit_of(ranges, sound.chord, tone, shift)))
+spec fn unreachable_in(sound: Sound, shift: Int) -> Int {
+  sound.pitches.count(pitch => is_out_of_reach(pitch.fit(shift)))
 }
 
-spec fn is_uncomfortable(sound: Sound, ranges: VoiceRanges, shift: Int) -> Bool {
-  is_high(sound, ranges, shift)
-    or any tone in sound.chord { fit_of(ranges, sound.chord, tone, shift).is_low }
+spec fn is_uncomfortable(sound: Sound, shift: Int) -> Bool {
+  is_high(sound, shift) or any pitch in sound.pitches { pitch.fit(shift).is_low }
 }
 
-spec fn is_high(sound: Sound, ranges: VoiceRanges, shift: Int) -> Bool {
-  any tone in sound.chord { fit_of(ranges, sound.chord, tone, shift).is_high }
+spec fn is_high(sound: Sound, shift: Int) -> Bool {
+  any pitch in sound.pitches { pitch.fit(shift).is_high }
 }
 
 // The time since the last high note.
-spec fn relief_after(sounds: [Sound], ranges: VoiceRanges, shift: Int) -> Int {
+spec fn relief_after(sounds: [Sound], shift: Int) -> Int {
   last = sounds.last() else return 0
-  if is_high(last, ranges, shift) { return 0 }
-  relief_after(sounds[..sounds.size - 1], ranges, shift) + last.length
+  if is_high(last, shift) { return 0 }
+  relief_after(sounds[..sounds.size - 1], shift) + last.length
 }
 
 // The time in high notes since the last break of a quarter note.
-spec fn open_passage(sounds: [Sound], ranges: VoiceRanges, shift: Int) -> Int {
+spec fn open_passage(sounds: [Sound], shift: Int) -> Int {
   last = sounds.last() else return 0
-  if 4 * relief_after(sounds, ranges, shift) >= whole_note { return 0 }
-  earlier = open_passage(sounds[..sounds.size - 1], ranges, shift)
-  earlier + if is_high(last, ranges, shift) { last.length } else { 0 }
+  if 4 * relief_after(sounds, shift) >= whole_note { return 0 }
+  earlier = open_passage(sounds[..sounds.size - 1], shift)
+  earlier + if is_high(last, shift) { last.length } else { 0 }
 }
 
 // The time in the high notes of the long passages that such a break has ended.
-spec fn ended_passages(sounds: [Sound], ranges: VoiceRanges, shift: Int) -> Int {
+spec fn ended_passages(sounds: [Sound], shift: Int) -> Int {
   if sounds.is_empty() { return 0 }
   earlier = sounds[..sounds.size - 1]
-  is_break = 4 * relief_after(sounds, ranges, shift) >= whole_note
-  ended_passages(earlier, ranges, shift)
-    + if is_break { if_long(open_passage(earlier, ranges, shift)) } else { 0 }
+  is_break = 4 * relief_after(sounds, shift) >= whole_note
+  ended_passages(earlier, shift) + if is_break { if_long(open_passage(earlier, shift)) } else { 0 }
 }
 
 // It takes eight quarter notes.
@@ -81,32 +78,31 @@ type Passage { first_bar: Int, high: Ticks = 0, relief: Ticks = 0 }
 
 // Follows one part, as it would be sung when moved by `shift` semitones.
 pub type Gauge {
-  pub readonly ranges: VoiceRanges,
   pub readonly shift: Int,
   passage: Passage? = none,
   pub readonly strain: Strain = Strain {},
   pub readonly sounds: ProofOnly<List<Sound>> = proof_only([]),
 }
   // The running totals are what the whole part would give.
-  claim @strain.amounts() == strain_of(@sounds, @ranges, @shift)
-  claim is_open(@passage, @sounds, @ranges, @shift)
+  claim @strain.amounts() == strain_of(@sounds, @shift)
+  claim is_open(@passage, @sounds, @shift)
 
-spec fn is_open(passage: Passage?, sounds: [Sound], ranges: VoiceRanges, shift: Int) -> Bool {
-  Passage { high, relief, .. } = passage else return open_passage(sounds, ranges, shift) == 0
-  high == open_passage(sounds, ranges, shift) and relief == relief_after(sounds, ranges, shift)
+spec fn is_open(passage: Passage?, sounds: [Sound], shift: Int) -> Bool {
+  Passage { high, relief, .. } = passage else return open_passage(sounds, shift) == 0
+  high == open_passage(sounds, shift) and relief == relief_after(sounds, shift)
 }
 
-pub fn Gauge.new(ranges: VoiceRanges, shift: Int) -> Gauge { Gauge { ranges, shift } }
+pub fn Gauge.new(shift: Int) -> Gauge { Gauge { shift } }
 
 // If the sound is a high note of a passage that's now long, returns the bar where that began.
 pub fn Gauge.add(edit self, sound: Sound) -> Int? {
   proved require sound.length >= 0
-  claim @sounds == old @sounds + [sound] and @ranges == old @ranges and @shift == old @shift
+  claim @sounds == old @sounds + [sound] and @shift == old @shift
 
   @sounds = proof_only(@sounds + [sound])
   var is_anyone_high = false, is_anyone_low = false
-  for tone in sound.chord {
-    fit = @ranges.fit(sound.chord, tone, @shift)
+  for pitch in sound.pitches {
+    fit = pitch.fit(@shift)
     if fit.is_unreachable() { @strain.unreachable += 1 }
     if fit.is_high { is_anyone_high = true }
     if fit.is_low { is_anyone_low = true }

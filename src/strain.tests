@@ -1,5 +1,5 @@
 import ./pitch { Tone }
-import ./range { Range, Ranges }
+import ./range { Range, Ranges, VoiceRanges }
 
 // The outer range is two semitones wider at each end.
 fn comfortable_in(lowest: Int, highest: Int) -> Ranges {
@@ -18,8 +18,8 @@ fn strain_of_breve(semitones: [Int]) -> (Int, Int, Int) {
   }
 
   chord = semitones.map(semitone => Tone { step: 0, semitone })
-  var gauge = Gauge(ranges, 0)
-  _ = gauge.add(Sound { chord, length: 2 * whole_note, bar_number: 1 })
+  var gauge = Gauge(0)
+  _ = gauge.add(Sound { pitches: ranges.leeways(chord), length: 2 * whole_note, bar_number: 1 })
   Strain { unreachable, long_high, uncomfortable } = gauge.strain
   (unreachable, long_high / whole_note, uncomfortable / whole_note)
 }
