@@ -60,6 +60,27 @@ proof fn comes_apart(note: Note) {
   claim length_text(note).ends_with("~") == note.is_tied
 }
 
+// Heads come apart at each "+".
+proof fn heads_come_apart(place: [u8], heads: [Head]) {
+  spec words = place.parts('+')
+  claim (heads.size > 0 and place == heads_text(heads, []))
+    == (words.size == heads.size and every line, head in heads { words[line] == head_text(head) })
+
+  heads_are_parts(heads)
+  parts_rejoin(place, words, "+")
+  parts_rejoin(heads_text(heads, []), heads_text(heads, []).parts('+'), "+")
+}
+
+proof fn heads_are_parts(heads: [Head]) {
+  claim heads.is_empty() or heads_text(heads, []).parts('+') == heads.map(head => head_text(head))
+
+  if heads.last() is some(last) {
+    earlier = heads[..heads.size - 1]
+    heads_are_parts(earlier)
+    parts_join(heads_text(earlier, []), '+', head_text(last))
+  }
+}
+
 // What a member may send. A reply can have other octaves, and more signs.
 pub spec fn can_be_sent(note: Note) -> Bool {
   if note.heads.is_empty() { return not note.is_tied and note.lyric is none }
@@ -106,13 +127,33 @@ pub fn parse_note(word: Str) -> Note? {
 
 // Reads one head, or several that are joined by "+".
 fn parse_heads(place: Str) -> List<Head>? {
-  claim if result is some(heads) { are_spelled_by(place, heads) }
+  claim if result is some(heads) { are_spelled_by(place, heads) } by {
+    if result is some(heads) { heads_come_apart(place, heads) }
+  }
+
   claim every heads: List<Head> {
     if are_spelled_by(place, heads) { result == heads }
+  } by {
+    heads_come_apart(place, heads)
   }
 
   var heads = List<Head>()
-  for word in place.split('+') { heads.push(try parse_head_and_tie(word)) }
+  for word in place.split('+') {
+    invariant heads.size <= place.parts('+').size
+      and _rest.remaining() == place.parts('+')[heads.size..]
+    invariant every line, head in heads {
+      place.parts('+')[line] == head_text(head) and is_usual(head)
+    }
+
+    invariant every line, head in heads {
+      every other: Head {
+        if place.parts('+')[line] == head_text(other) and is_usual(other) { other == head }
+      }
+    }
+
+    heads.push(try parse_head_and_tie(word))
+  }
+
   heads
 }
 
@@ -213,6 +254,8 @@ fn write_heads(heads: [Head], marks: [Bool]) -> Text {
   if heads.is_empty() { return "r" }
   var text = ""
   for line, head in heads {
+    invariant if line == 0 { text == "" } else { text == heads_text(heads[..line], marks) }
+
     if line > 0 { text.add("+") }
     if marks.get(line) == true { text.add("!") }
     text.add(head.written())

@@ -3,7 +3,7 @@ import ./key { Key }
 import ./kinder { Shift }
 import ./notation { Note }
 import ./pitch { Chord, Interval, Tone }
-import ./range { VoiceRanges }
+import ./range { VoiceRanges, fit_of }
 import ./refusal { Refusal }
 import ./rhythm { Ticks }
 import ./rules {
@@ -96,6 +96,12 @@ pub fn Part.add_bar(edit self, place: Place, notes: [Note], chords: [Chord]) -> 
   })
 
   shift = @interval.semitones
+  prove every at, chord in chords {
+    sounds[at].pitches.size == chord.size and every line, tone in chord {
+      sounds[at].pitches[line].fit(shift) == fit_of(@ranges, chord, tone, shift)
+    }
+  }
+
   if sounds.any(sound => sound.pitches.any(pitch => pitch.fit(shift).is_too_high)) {
     marks.push(:too_high)
   }
@@ -104,6 +110,7 @@ pub fn Part.add_bar(edit self, place: Place, notes: [Note], chords: [Chord]) -> 
     marks.push(:too_low)
   }
 
+  prove has_range_marks(marks, chords, @ranges, shift)
   for first_bar in @measure_strain(sounds) { marks.push(:high_passage(first_bar)) }
 
   moved = spelling.transpose(context, notes, chords, @interval)
@@ -119,12 +126,8 @@ fn Part.measure_strain(edit self, bar: [Sound]) -> List<Int> {
 
   var first_bars = List<Int>()
   for shift, edit gauge in @gauges {
-    for sound in bar {
-      passage = gauge.add(sound)
-      if shift == @interval.semitones and passage is some(first_bar) {
-        first_bars.push_unique(first_bar)
-      }
-    }
+    passages = gauge.add_bar(bar)
+    if shift == @interval.semitones { first_bars = passages }
   }
 
   @sounds = proof_only(@sounds + bar)

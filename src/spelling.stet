@@ -61,6 +61,7 @@ spec fn as_printed(key: Key, earlier: [Head], before: [Tone], head: Head) -> Int
 }
 
 spec fn is_meant(key: Key, earlier: [Head], before: [Tone], note: Note, chord: [Tone]) -> Bool {
+  opaque
   chord.size == note.heads.size and every line, head in note.heads {
     chord[line].step == head.step
       and chord[line].semitone == as_printed(key, earlier + note.heads[..line], before, head)
@@ -75,8 +76,27 @@ pub spec fn are_meant(context: Context, bar: [Note], chords: [Chord]) -> Bool {
   }
 }
 
-// Only the heads of `note`, which means `chord`, have changed. Each is moved on the staff, and as
-// any singer would read it after the `earlier` ones, even one who follows the ties from `before`.
+// Whether `head` is `tone` moved by `interval`, on the staff and as any singer would read it after
+// the `earlier` ones, even one who follows the ties from `before`.
+spec fn reads_as(
+  new_key: Key,
+  earlier: [Head],
+  before: [Tone],
+  head: Head,
+  tone: Tone,
+  interval: Interval,
+) -> Bool {
+  opaque
+  sound = tone.semitone + interval.semitones
+  head.step == tone.step + interval.steps
+    and sung(:by_the_book, new_key, earlier, head) == sound
+    and sung(:across_octaves, new_key, earlier, head) == sound
+    and if head.accidental is none and carried_to(before, tone.step) is some(tied) {
+      tied + interval.semitones == sound
+    }
+}
+
+// Only the pitches of `note`, which means `chord`, have changed, and each has moved by `interval`.
 spec fn is_moved(
   before: [Tone],
   note: Note,
@@ -86,17 +106,12 @@ spec fn is_moved(
   earlier: [Head],
   moved: Note,
 ) -> Bool {
+  opaque
   moved == (Note { ..note, heads: moved.heads })
     and moved.heads.size == note.heads.size == chord.size
     and every line, head in moved.heads {
-      sound = chord[line].semitone + interval.semitones
-      head.step == chord[line].step + interval.steps
-        and head.is_tied == note.heads[line].is_tied
-        and sung(:by_the_book, new_key, earlier + moved.heads[..line], head) == sound
-        and sung(:across_octaves, new_key, earlier + moved.heads[..line], head) == sound
-        and if head.accidental is none and carried_to(before, chord[line].step) is some(tied) {
-          tied + interval.semitones == sound
-        }
+      head.is_tied == note.heads[line].is_tied
+        and reads_as(new_key, earlier + moved.heads[..line], before, head, chord[line], interval)
     }
 }
 
@@ -168,7 +183,18 @@ pub fn read_printed(context: Context, bar: [Note]) -> List<Chord> {
   claim are_meant(context, bar, result)
 
   var chords = List<Chord>(), signs = Signs { key: context.key }
-  for note in bar {
+  for at, note in bar {
+    invariant chords.size == at and signs.key == context.key and signs.heads == in_a_row(bar[..at])
+    invariant every done in 0..at {
+      is_meant(
+        context.key,
+        in_a_row(bar[..done]),
+        chord_before(context, chords, done),
+        bar[done],
+        chords[done],
+      )
+    }
+
     chord = read_chord(edit signs, chords.last() else context.last_chord, note)
     chords.push(chord)
   }
@@ -206,6 +232,21 @@ pub fn transpose(context: Context, bar: [Note], chords: [Chord], interval: Inter
 
   var moved = List<Note>(), signs = Signs { key: context.key.moved(interval) }
   for at, note in bar {
+    invariant moved.size == at
+      and signs.key == context.key.moved(interval)
+      and signs.heads == in_a_row(moved)
+    invariant every done in 0..at {
+      is_moved(
+        chord_before(context, chords, done),
+        bar[done],
+        chords[done],
+        interval,
+        signs.key,
+        in_a_row(moved[..done]),
+        moved[done],
+      )
+    }
+
     before = chords.get(at - 1) else context.last_chord
     moved.push(respell(edit signs, before, note, chords[at], interval))
   }
@@ -227,6 +268,21 @@ fn respell(
 
   var heads = List<Head>()
   for line, tone in chord {
+    invariant heads.size == line
+      and signs.key == old signs.key
+      and signs.heads == old signs.heads + heads
+    invariant every done in 0..line {
+      heads[done].is_tied == note.heads[done].is_tied
+        and reads_as(
+          signs.key,
+          old signs.heads + heads[..done],
+          before,
+          heads[done],
+          chord[done],
+          interval,
+        )
+    }
+
     moved = tone.pitch().moved(interval)
     is_clear =
       signs.imply(moved) and (tied_sound(before, tone.step) else tone.semitone) == tone.semitone

@@ -94,20 +94,43 @@ spec fn is_open(passage: Passage?, sounds: [Sound], shift: Int) -> Bool {
 
 pub fn Gauge.new(shift: Int) -> Gauge { Gauge { shift } }
 
+// Returns the first bar of each long passage that these sounds are part of.
+pub fn Gauge.add_bar(edit self, bar: [Sound]) -> List<Int> {
+  proved require every sound in bar { sound.length >= 0 }
+  claim @sounds == old @sounds + bar and @shift == old @shift
+
+  var first_bars = List<Int>()
+  for at, sound in bar {
+    invariant @sounds == old @sounds + bar[..at] and @shift == old @shift
+
+    if @add(sound) is some(first_bar) { first_bars.push_unique(first_bar) }
+  }
+
+  first_bars
+}
+
 // If the sound is a high note of a passage that's now long, returns the bar where that began.
-pub fn Gauge.add(edit self, sound: Sound) -> Int? {
+fn Gauge.add(edit self, sound: Sound) -> Int? {
   proved require sound.length >= 0
   claim @sounds == old @sounds + [sound] and @shift == old @shift
 
   @sounds = proof_only(@sounds + [sound])
-  var is_anyone_high = false, is_anyone_low = false
-  for pitch in sound.pitches {
+  var unreachable = 0, is_anyone_high = false, is_anyone_low = false
+  for line, pitch in sound.pitches {
+    invariant unreachable == sound.pitches[..line].count(done => is_out_of_reach(done.fit(@shift)))
+    invariant is_anyone_high == any done in 0..line { sound.pitches[done].fit(@shift).is_high }
+    invariant is_anyone_low == any done in 0..line { sound.pitches[done].fit(@shift).is_low }
+
     fit = pitch.fit(@shift)
-    if fit.is_unreachable() { @strain.unreachable += 1 }
+    if fit.is_unreachable() { unreachable += 1 }
     if fit.is_high { is_anyone_high = true }
     if fit.is_low { is_anyone_low = true }
   }
 
+  prove unreachable == unreachable_in(sound, @shift)
+  prove is_anyone_high == is_high(sound, @shift)
+  prove (is_anyone_high or is_anyone_low) == is_uncomfortable(sound, @shift)
+  @strain.unreachable += unreachable
   if is_anyone_high or is_anyone_low { @strain.uncomfortable += sound.length }
   if is_anyone_high { return extend_passage(edit @passage, edit @strain, sound) }
   relieve(edit @passage, sound.length)
