@@ -4,7 +4,7 @@ import ./kinder { KeysUsed, Shift, Trial }
 import ./notation { Note, can_be_sent, note_text }
 import ./part { Bar, Part, Place }
 import ./pitch { Chord, Interval }
-import ./range { Half, Ranges, VoiceRanges }
+import ./range { Half, Ranges, VoiceRanges, halves_lie_within }
 import ./refusal { Refusal }
 import ./rhythm { Ticks, Time }
 import ./rules { are_added, can_be_sung, has_range_marks, is_sent_back, tells_length }
@@ -27,6 +27,8 @@ pub type Piece {
   // Every voice moves by the one interval that was asked for.
   claim every _, part in @parts { part.interval == @interval }
   claim every method { @interval == old @interval }
+
+  claim every _, part in @parts { halves_lie_within(part.ranges) }
 
   // A voice keeps the ranges that it was given.
   claim every method except [add_half] {

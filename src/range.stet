@@ -81,6 +81,26 @@ pub spec fn fit_of(ranges: VoiceRanges, chord: [Tone], tone: Tone, shift: Int) -
   }
 }
 
+pub spec fn halves_lie_within(ranges: VoiceRanges) -> Bool {
+  lies_within(ranges.upper, ranges.own.outer) and lies_within(ranges.lower, ranges.own.outer)
+}
+
+spec fn lies_within(half: Ranges?, outer: Range) -> Bool {
+  given = half else return true
+  outer.lowest <= given.outer.lowest and given.outer.highest <= outer.highest
+}
+
+// No chord or half can hide a pitch that's outside the voice's own outer range. With no halves, no
+// other pitch is out of reach.
+pub proof fn dividing_hides_nothing(ranges: VoiceRanges, chord: [Tone], tone: Tone, shift: Int) {
+  require halves_lie_within(ranges)
+
+  spec is_marked = is_out_of_reach(fit_of(ranges, chord, tone, shift))
+  spec is_inside = ranges.own.outer.lowest <= tone.semitone + shift <= ranges.own.outer.highest
+  claim is_inside or is_marked
+  claim if is_inside and ranges.upper is none and ranges.lower is none { not is_marked }
+}
+
 // The shifts, in semitones, that leave a pitch within the ranges of all who sing it. There may be
 // none, and then `lowest` is above `highest`.
 pub data Leeway { comfortable: Range, outer: Range }

@@ -76,6 +76,20 @@ pub spec fn are_meant(context: Context, bar: [Note], chords: [Chord]) -> Bool {
   }
 }
 
+// So a claim about some chords that a bar means is about the only ones.
+pub proof fn a_bar_has_one_meaning(
+  context: Context,
+  bar: [Note],
+  chords: [Chord],
+  others: [Chord],
+  at: Int,
+) {
+  require are_meant(context, bar, chords), are_meant(context, bar, others), 0 <= at < bar.size
+  claim chords[at] == others[at]
+
+  if at > 0 { a_bar_has_one_meaning(context, bar, chords, others, at - 1) }
+}
+
 // Whether `head` is `tone` moved by `interval`, on the staff and as any singer would read it after
 // the `earlier` ones, even one who follows the ties from `before`.
 spec fn reads_as(
