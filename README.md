@@ -63,7 +63,8 @@ Each is a line of UTF-8. Blank lines, and lines that begin with `#`, get no repl
 | Send | To |
 |-|-|
 | `transpose G to Bb` | Begin a piece. Keys are like `G`, `Bb` and `F#m`, and both must be major or both minor. It moves the nearer way, or down for a tritone. Add `up` or `down` to choose, so that `G to G up` is an octave. The reply gives the new key's signature. |
-| `voice NAME comfortable C4-D5 outer A3-G5` | Add a voice. The ends are part of a range, and no key signature applies to them. Give a divided part a voice for each line. |
+| `voice NAME comfortable C4-D5 outer A3-G5` | Add a voice. The ends are part of a range, and no key signature applies to them. |
+| `upper NAME comfortable E4-F#5 outer C4-G5`, `lower …` | Give the ranges of a voice's upper or lower half, which otherwise has the voice's. Send each at most once, before that voice's first bar. Its outer range must lie within the voice's. |
 | `time 3/4` | Set the length of the bars from the next one on, which is 4/4 at first. Use it for a short last bar too. |
 | `pickup 1/4` | Set the length of each voice's first bar, which is then bar 0. Send it before any bar. |
 | `key Em` | Say that the bars from the next one on are written in another key. They move by the same interval, and the reply gives their new key. |
@@ -91,22 +92,62 @@ an error when the bar arrives. So voices in different keys or bar lengths must g
 - **Length** is how many such notes fill a whole note, with up to three dots: `4` is a quarter, `12`
   a triplet eighth and `20` a quintuplet sixteenth. It goes down to `128`, and `0` is a breve.
 - **A lyric** is all that follows the `=`, up to the next space. A no-break space can join two words
-  of a lyric. If a note or a rest follows one, the bar is skipped. So is a bar with a lyric that ends
-  with `~`, since a tie goes before the `=`.
+  of a lyric. If a note, a chord or a rest follows one, the bar is skipped. So is a bar with a lyric
+  that ends with `~`, since a tie goes before the `=`.
+
+## Divided parts
+`G4+B4/4=la` is a chord: two to four pitches, in any order, that share a length and a lyric. It can't
+have a rest, or two pitches with the same sound or the same letter and octave.
+- **Accidentals** are read from left to right, as if the pitches were notes in a row. So a sign in one
+  line holds for the other.
+- **Ties.** `G4+B4/4~` ties every pitch, and `G4~+B4/4` just the G. A chord can't have both forms. Each
+  tied pitch must have its sound somewhere in the next note or chord.
+- **Who sings what.** The upper half sings a chord's highest sound, and the lower half its lowest. Any
+  between go by the voice's own ranges, and both halves sing a single note. So lines that cross must
+  still go as separate voices.
+
+In examples/divided.txt, the sopranos come together on a note that only the firsts can reach:
+
+```
+transpose G to A
+voice s comfortable C4-E5 outer A3-A5
+upper s comfortable E4-F#5 outer C4-A5
+lower s comfortable C4-C5 outer A3-E5
+s: G4/4=Mu G4~+B4/4=lau- G4+C#5/2=lu-
+s: C5+E5/2=ke- E5/2=ne
+end
+```
+
+```
+moving up 2 semitones
+key A (F# C# G#)
+ok
+ok
+ok
+bar 1 s: A4/4=Mu A4~+C5/4=lau- A4+D#5/2=lu- |
+bar 2 s: D5+F5/2=ke- !F5/2=ne | too-high
+part s: bars:2 skipped:0 wrong-length:0 divided:2 | unreachable:1 long-high:0 uncomfortable:1
+asked G to A up | unreachable:1 long-high:0 uncomfortable:1
+kinder G to Eb down | unreachable:0 long-high:0 uncomfortable:1/4
+kinder G to D down | unreachable:0 long-high:0 uncomfortable:1/4
+kinder G to Db down | unreachable:0 long-high:0 uncomfortable:1/4
+done
+```
 
 ## Replies
-A bar comes back at once, in the same notation, with `!` before each note that's outside the outer
-range. Read it from the last `key …` line before it. If the bar needs another signature, it comes with
-a new such line. Its marks follow the `|`. Amounts of time are in whole notes.
+A bar comes back at once, in the same notation, with `!` before each pitch that's outside the outer
+range of anyone who sings it. Read it from the last `key …` line before it. If the bar needs another
+signature, it comes with a new such line. Its marks follow the `|`. Amounts of time are in whole notes.
 
 | Mark | Meaning |
 |-|-|
 | `short:1/8`, `long:1/8` | The bar's length is out by that much. |
-| `too-high`, `too-low` | It has a note outside the outer range. |
-| `high-passage:1-3` | Bars 1 to 3 are a long high passage: eight quarters or more above the comfortable range, with no break as long as a quarter. The mark appears from the bar in which the passage becomes long. |
+| `too-high`, `too-low` | It has a pitch outside the outer range of someone who sings it. |
+| `high-passage:1-3` | Bars 1 to 3 are a long high passage: eight quarters or more in which anyone in the voice is above their comfortable range, with no break as long as a quarter. The mark appears from the bar in which the passage becomes long. |
 
-After `end`, each `part` line counts a voice's unreachable notes, its time in long high passages, and
-its time outside the comfortable range. `asked` adds those up for the choir. Up to three `kinder`
+After `end`, each `part` line counts a voice's unreachable pitches, its time in long high passages, and
+the time in which anyone is outside their comfortable range. If any of its returned bars have a chord,
+`divided` says how many. `asked` adds up the three kinds of strain for the choir. Up to three `kinder`
 keys follow, best first, from those within an octave of the written key. They're compared by those
 three numbers, in that order. To try one, send `transpose` and the words before its `|`.
 

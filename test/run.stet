@@ -6,6 +6,7 @@ import settings
 import tasks
 
 const example: [u8] = embed "../examples/laul.txt"
+const divided_example: [u8] = embed "../examples/divided.txt"
 const readme: [u8] = embed "../README.md"
 
 fn main() {
@@ -17,7 +18,8 @@ fn main() {
   :started(server) = exec.start(command, start) else panic("the server didn't start")
   if Exec.stream(server, :output)?.next() is none { panic("the server didn't start") }
 
-  check_example(port)
+  check_example(port, example)
+  check_example(port, divided_example)
   check_unfinished_piece(port)
   check_longest_last_line(port)
   check_largest_bars(port)
@@ -45,9 +47,9 @@ fn receive_all(client: net.Conn) -> Text {
   output.into_text() else panic("the reply isn't UTF-8")
 }
 
-// A hundred members send the example at once, without its last line ending.
-fn check_example(port: net.Port) {
-  for reply in tasks.map_index(100, _ => exchange(port, example.trim_end())) {
+// A hundred members send the piece at once, without its last line ending.
+fn check_example(port: net.Port, piece: [u8]) {
+  for reply in tasks.map_index(100, _ => exchange(port, piece.trim_end())) {
     if not readme.contains("```\n{reply}```") { panic("README.md doesn't show this:\n{reply}") }
   }
 }
