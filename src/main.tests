@@ -94,12 +94,15 @@ fn piece_for(member: Int) -> Text {
   """
     transpose G to {["Bb", "E", "G up"][member]}
     voice alto comfortable C4-{["A4", "C5", "E5"][member]} outer A3-{["C5", "E5", "G5"][member]}
+    lower alto comfortable C4-D4 outer A3-{["E4", "G4", "E5"][member]}
     time {member + 3}/4
     pickup {member + 1}/8
     alto: D{["#", "b", "n"][member]}5/4~=õn-
     alto: D#5/0=„ne“
     key {["Em", "F", "Cb"][member]}
     alto: F4/2.=rõõm,
+    alto: D4~+{["F4", "A4", "C5"][member]}/2.
+    alto: G4+D4/2.
     end
 
     """

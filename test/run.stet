@@ -23,6 +23,7 @@ fn main() {
   check_unfinished_piece(port)
   check_longest_last_line(port)
   check_largest_bars(port)
+  check_largest_chords(port)
   check_long_piece(port)
   check_most_changes(port)
 
@@ -81,6 +82,26 @@ fn check_largest_bars(port: net.Port) {
   reply = exchange(port, "{input}end\n")
   if reply.count(" !D5/4") != 250 * 818 { panic("the largest bars lack marks") }
   if not reply.ends_with("done\n") { panic("the largest bars weren't finished") }
+}
+
+// The same, with both halves of every voice and four pitches in every chord.
+fn check_largest_chords(port: net.Port) {
+  var input = "transpose C to D\n"
+  for voice in 0..64 {
+    input.add("voice v{voice} comfortable C4-C5 outer C4-E5\n")
+    input.add("upper v{voice} comfortable E4-C5 outer E4-C5\n")
+    input.add("lower v{voice} comfortable C4-E4 outer C4-E4\n")
+  }
+
+  for bar in 0..250 { input.add("v{bar % 64}:{" G4+C5+C4+E4/4".repeat(292)}\n") }
+  reply = exchange(port, "{input}end\n")
+  if reply.count(" A4+!D5+D4+F4/4") != 250 * 292 {
+    panic("the largest chords have the wrong marks")
+  }
+
+  if not reply.contains("asked C to D up | unreachable:{250 * 292} ") {
+    panic("the largest chords are miscounted")
+  }
 }
 
 fn check_long_piece(port: net.Port) {
