@@ -77,6 +77,8 @@ proof fn heads_are_parts(heads: [Head]) {
   if heads.last() is some(last) {
     earlier = heads[..heads.size - 1]
     heads_are_parts(earlier)
+
+    // The last head has no "+", so it adds one part.
     parts_join(heads_text(earlier, []), '+', head_text(last))
   }
 }
@@ -141,10 +143,8 @@ fn parse_heads(place: Str) -> List<Head>? {
   for word in place.split('+') {
     invariant heads.size <= place.parts('+').size
       and _rest.remaining() == place.parts('+')[heads.size..]
-    invariant every line, head in heads {
-      place.parts('+')[line] == head_text(head) and is_usual(head)
-    }
 
+    // No other heads are spelled by the words so far.
     invariant every line, head in heads {
       every other: Head {
         if place.parts('+')[line] == head_text(other) and is_usual(other) { other == head }

@@ -76,7 +76,7 @@ pub spec fn are_meant(context: Context, bar: [Note], chords: [Chord]) -> Bool {
   }
 }
 
-// So a claim about some chords that a bar means is about the only ones.
+// Claims say that a bar means some chords. This shows that it can't also mean others.
 pub proof fn a_bar_has_one_meaning(
   context: Context,
   bar: [Note],

@@ -100,9 +100,7 @@ pub fn Gauge.add_bar(edit self, bar: [Sound]) -> List<Int> {
   claim @sounds == old @sounds + bar and @shift == old @shift
 
   var first_bars = List<Int>()
-  for at, sound in bar {
-    invariant @sounds == old @sounds + bar[..at] and @shift == old @shift
-
+  for sound in bar {
     if @add(sound) is some(first_bar) { first_bars.push_unique(first_bar) }
   }
 
