@@ -165,32 +165,34 @@ a limit such as `STET_MEMORY=1G`. Anyone else gets `error: the server is full`.
 
 ## What's proved, and what's tested
 **Proved, from the line that holds a bar to the line that's sent back:**
-- Every note moves by exactly the interval, on the staff and in sound. No note or rest is added, lost
-  or reordered, and rhythms, ties and lyrics come back byte for byte.
-- Every note reads correctly from the bar's new key and its earlier notes, even to a singer who carries
-  accidentals into other octaves. Key signatures follow the circle of fifths.
+- Every pitch, alone or in a chord, moves by exactly the interval, on the staff and in sound. No pitch
+  or rest is added, lost or reordered, and rhythms, ties and lyrics come back byte for byte.
+- Every pitch reads correctly from the bar's new key and its earlier pitches, even to a singer who
+  carries accidentals into other octaves or along ties. Key signatures follow the circle of fifths.
 - The key that was last announced has the signature of the bar that comes back. A new one is announced
   just before the bar exactly when that's needed.
 - A tied note with no sign keeps the pitch that it's tied from, if that's on the same letter and octave.
-  No other note is affected, and both ends of a tie that's sent back have the same sound, unless a
-  skipped bar lies between.
-- A note gets a `!` exactly when it's outside that voice's outer range.
+  No other note is affected, and every tied pitch that's sent back has its sound in the next note or
+  chord, unless a skipped bar lies between.
+- A pitch gets a `!` exactly when it's outside the outer range of someone who sings it. So one that's
+  outside the voice's own always does, and with no halves no other does.
 - A bar is read in the key and time of its number, which never change once any voice has sent it. They
   have the signature and length that were last given for it, or else those of the bar before.
 - A bar for a known voice gets an error exactly when what was given for it disagrees with those, or
   would be the 10,001st change.
 - The pickup and the ranges are the ones that were last given. The interval lands on the key that was
   asked for, in the direction asked, within an octave.
-- A bar is skipped exactly when a word isn't a note or a rest, a lyric ends with `~`, or a tie reaches
-  another sound.
+- A bar is skipped exactly when a word isn't a note, a rest or a chord that's allowed, a lyric ends with
+  `~`, or a tied pitch's sound isn't in the next word.
 - A bar is found short or long exactly when its lengths don't add up, and by the right amount. It's
-  found too high or too low exactly when one of its notes is.
+  found too high or too low exactly when one of its pitches is, for someone who sings it.
 
 That starts from a line that has arrived whole and was read as a bar, and from settings that have been
 read. The words for the marks after the `|` are outside it.
 
 **Proved, of a piece's suggestions before they're put into words:**
-- The strain is that of the bars that were sent back, with each note at its full length, tied or not.
+- The strain is that of the bars that were sent back, with each note or chord at its full length, tied
+  or not, and each pitch judged by the ranges of those who sing it.
 - Each suggestion is kinder than the key that was asked for, and has no more unreachable notes. If any
   key within an octave is kinder, one is suggested, and the first is the kindest.
 - The name that's found for a suggestion has the right pitch and mode. It has at most seven signs,
@@ -199,22 +201,23 @@ read. The words for the marks after the `|` are outside it.
 **Only tested:**
 - Reading the keys, ranges and times in commands, how long a time is, and which other lines are refused.
 - Keeping a `time` that came before a pickup until a bar 1 arrives.
-- Spotting a note inside a lyric, after a no-break space. The proofs take such a word as not a note.
+- Spotting a note or a chord inside a lyric, after a no-break space. The proofs take such a word as not
+  a note.
 - Carrying ties, strain and the count of bars from one line to the next. Each step is proved of the
   part or the piece.
 - That a key line spells out the announced key's name and signature, and which name a bar's key has
   when two share a signature.
-- The `high-passage` mark, and the wording of marks, reasons, hints and the summary.
+- The `high-passage` mark, the `divided` total, and the wording of marks, reasons, hints and the summary.
 - The second and third suggestions being the next best, and which of a key's spellings is the easiest.
 - Connections, and that members don't affect each other. The compiler does check that answering a
   line can't reach anything shared, and that a connection's memory limit is within its share.
 
 Generated pieces are compared with a separate, slow model. They have major, minor and remote keys,
-both directions, changes of key and time, pickups, tuplets, ties, lyrics and skipped bars. Every
-request that can be written is tried too, and voices that are sent in any order are compared with each
-one alone. On a simulated network, members send in bits and at the same time, and some misbehave. A
-script sends the built server the longest lines, a piece of 200,000 bars, one with the most changes,
-and a hundred clients at once. Another fills a server that has little memory.
+both directions, changes of key and time, pickups, tuplets, ties, lyrics, chords, halves and skipped
+bars. Every request that can be written is tried too, and voices that are sent in any order are
+compared with each one alone. On a simulated network, members send in bits and at the same time, and
+some misbehave. A script sends the built server the longest lines, a piece of 200,000 bars, one with
+the most changes, and a hundred clients at once. Another fills a server that has little memory.
 
 **Checked at run time:** overflow and indexes. The proofs say nothing of a call that fails such a
 check, which would end only that connection.
