@@ -1,7 +1,9 @@
 # Notes
 
 ## Open questions
-None.
+- What should a tie into `rest` get? Read as written, the ticket drops the tie in silence: the reply is one
+  line, and the voice "comes in afresh". But the tied note has already been sent back, so that would break
+  rule 9. For now the first bar of the rest is skipped, as `r/1` would be, and the others come back as rest.
 
 ## Rules that must always hold
 1. Every note, and every pitch of a chord, moves by exactly the interval that I asked for.
@@ -15,6 +17,9 @@ None.
 9. Every tied pitch that's sent back has its sound in the next note or chord, unless a skipped bar lies
    between.
 10. Chords and halves change nothing in the replies to a piece that has neither.
+11. Bars that I give with `rest` are never short or long, and the bars after them have the numbers that the
+    score gives them.
+12. `rest` changes nothing in the replies to a piece that doesn't use it.
 
 ## Other rules
 - Note names are English, where Estonian scores call B "H", and B flat "B". `B` is always the note a
@@ -41,11 +46,14 @@ None.
   One before a bar with no notes or rests goes on to the bar after.
 - A skipped bar keeps its number. It adds nothing to the summary's strain, and it doesn't end a high
   passage. Keys are still suggested from the other bars, though it may have the highest note.
+- A bar of `rest` that's skipped for a tie is still a break in a high passage, since its length is known.
+- A `rest` that lasts less than a quarter note doesn't end a high passage by itself.
 - Each written pitch counts toward `unreachable`, even if it's tied to the one before.
 - A voice's name can't begin with `#` or a byte order mark, since its bars wouldn't reach it.
 - Voices needn't have as many bars as each other. The summary gives each one's number.
 - When a `time` before a pickup disagrees with bar 1, the next bar 1 that's sent is refused, and not the
-  pickup, since a later `time` may still replace it. If none is sent, nothing is.
+  pickup, since a later `time` may still replace it. If none is sent, nothing is. A `rest` that goes on
+  past the pickup sends bar 1 too.
 - Toward the 10,000 changes, a bar counts once if its signature or length differs from the bar before's.
   The first is compared with the key in `transpose`, and bar 1 with 4/4.
 - A new name for the same signature or length, such as Em after G, isn't a change. Key lines and errors
