@@ -2,7 +2,7 @@
 import ./key { Direction, Key }
 import ./range { Half, Range, Ranges }
 import ./refusal { Refusal, not_a }
-import ./rhythm { Ticks, Time }
+import ./rhythm { RestCount, Ticks, Time }
 
 pub type Command =
   | transpose(from: Key, to: Key, direction: Direction?)
@@ -12,6 +12,7 @@ pub type Command =
   | time(Time)
   | pickup(length: Ticks)
   | bar(voice: Text, words: List<Text>)
+  | rest(voice: Text, count: RestCount)
   | end
 
 const byte_order_mark = "\u{feff}"  // Some editors begin a file with this.
@@ -79,6 +80,8 @@ pub fn parse_command(line: [u8]) -> Command? {
     ["time", ..] => fail expected("time BEATS/UNIT")
     ["pickup", length] => :pickup(read_time(length).length())
     ["pickup", ..] => fail expected("pickup BEATS/UNIT")
+    ["rest", name, count] => :rest(name, read_rest_count(count))
+    ["rest", ..] => fail expected("rest NAME N")
     ["end"] => :end
     ["end", ..] => fail expected("end")
     else => fail not_a("a command", first, _ => false)
@@ -112,6 +115,11 @@ fn read_key(word: Str) -> Key {
 fn read_time(word: Str) -> Time {
   rhythm.parse_time(word)
     else fail not_a("a length, such as 3/4", word, other => rhythm.parse_time(other) is not none)
+}
+
+fn read_rest_count(word: Str) -> RestCount {
+  rhythm.parse_rest_count(word)
+    else fail not_a("a number of bars from 1 to {rhythm.max_rest_bars}", word, _ => false)
 }
 
 fn read_ranges(comfortable_word: Str, outer_word: Str) -> Ranges {

@@ -5,7 +5,7 @@ import ./notation { Note }
 import ./pitch { Chord, Interval, Tone }
 import ./range { VoiceRanges, fit_of }
 import ./refusal { Refusal }
-import ./rhythm { Ticks }
+import ./rhythm { RestCount, Ticks }
 import ./rules {
   are_added, can_be_sung, has_range_marks, is_sent_back, sounds_differ, tells_length, ties_reach,
 }
@@ -138,6 +138,12 @@ fn Part.measure_strain(edit self, bar: [Sound]) -> List<Int> {
 pub fn Part.skip_bar(edit self) {
   @bar_count += 1
   @skipped_count += 1
+  @last_chord = []
+}
+
+// Counts bars of rest, after which the voice comes in afresh.
+pub fn Part.add_rest(edit self, count: RestCount) {
+  @bar_count += count
   @last_chord = []
 }
 

@@ -6,7 +6,7 @@ import ./part { Bar, Part, Place }
 import ./pitch { Chord, Interval }
 import ./range { Half, Ranges, VoiceRanges, halves_lie_within }
 import ./refusal { Refusal }
-import ./rhythm { Ticks, Time }
+import ./rhythm { RestCount, Ticks, Time }
 import ./rules { are_added, can_be_sung, has_range_marks, is_sent_back, tells_length }
 import ./score { Given, Score, Setting }
 import ./spelling { Context, are_meant, chord_before }
@@ -55,6 +55,9 @@ pub type Piece {
   claim every method except [add_bar, change_key, change_time] { @given == old @given }
 
 pub type BarOutcome = transposed(number: Int, bar: Bar) | skipped(number: Int, reason: Text)
+
+// The bars that a voice rests for.
+pub data Silence { first_bar: Int, last_bar: Int }
 
 // The number of the voice's next bar.
 pub spec fn Piece.next_number(self, voice: Str) -> Int {
@@ -254,17 +257,9 @@ pub fn Piece.add_bar(edit self, voice: Str, words: [Text]) -> BarOutcome {
     other == voice or identical(@parts.get(other), (old @parts).get(other))
   }
 
-  edit part = @parts.get(voice) else fail no_such_voice(voice)
-  number = if @pickup is none { part.bar_count + 1 } else { part.bar_count }
-  Setting { key, time } = @score.fix(number, @given)
-  if @given.key is not none {
-    @keys_of_bars.add(key)
-    @keys_used = @keys_of_bars
-  }
-
-  @given = @given.after(number)
-  length = if number == 0 and @pickup is some(pickup) { pickup } else { time.length() }
-  place = Place { number, key, length }
+  place = @fix_bar(@number_for(voice))
+  Place { number, key, .. } = place
+  edit part = @parts[voice]
   bar = {
     notes = read_notes(words)
     chords = spelling.read_printed(Context { key, last_chord: part.last_chord }, notes)
@@ -276,6 +271,32 @@ pub fn Piece.add_bar(edit self, voice: Str, words: [Text]) -> BarOutcome {
 
   if not key.agrees_with(@announced) { @announced = key }
   :transposed(number, bar)
+}
+
+// The voice is silent for its next `count` bars.
+pub fn Piece.add_rest(edit self, voice: Str, count: RestCount) -> Silence {
+  first_bar = @number_for(voice)
+  for number in first_bar..first_bar + count { _ = @fix_bar(number) }
+  @parts[voice].add_rest(count)
+  Silence { first_bar, last_bar: first_bar + count - 1 }
+}
+
+fn Piece.number_for(self, voice: Str) -> Int {
+  part = @parts.get(voice) else fail no_such_voice(voice)
+  if @pickup is none { part.bar_count + 1 } else { part.bar_count }
+}
+
+// A voice has reached this bar, which takes the key and the time that were waiting for it.
+fn Piece.fix_bar(edit self, number: Int) -> Place {
+  Setting { key, time } = @score.fix(number, @given)
+  if @given.key is not none {
+    @keys_of_bars.add(key)
+    @keys_used = @keys_of_bars
+  }
+
+  @given = @given.after(number)
+  length = if number == 0 and @pickup is some(pickup) { pickup } else { time.length() }
+  Place { number, key, length }
 }
 
 fn read_notes(words: [Text]) -> List<Note> {

@@ -88,6 +88,13 @@ pub fn Time.length(self) -> Ticks { @beats * Rhythm { division: @division }.tick
 
 pub fn Time.written(self) -> Text { "{@beats}/{@division}" }
 
+pub const max_rest_bars = 999
+
+// How many bars one line can say are silent.
+pub type RestCount = Int where 1 <= it <= max_rest_bars
+
+pub fn parse_rest_count(word: Str) -> RestCount? { RestCount.of(try parse_number(word)) }
+
 // Writes an amount of time in whole notes, such as "3/8" or "2".
 pub fn as_fraction(ticks: Ticks) -> Text {
   common = ticks.gcd(whole_note)

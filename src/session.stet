@@ -7,7 +7,7 @@ import ./piece { BarOutcome, Piece, spell }
 import ./range { VoiceRanges }
 import ./refusal { Refusal }
 import ./score { Given, Setting }
-import ./wording { bar_line, error_line, key_line, moving_line, ok_line, shows }
+import ./wording { bar_line, error_line, key_line, moving_line, ok_line, rest_lines, shows }
 
 pub type Session { line_number: Int = 0, piece: Piece? = none }
 
@@ -167,6 +167,7 @@ fn Session.run(edit self, parsed: Command) -> Text {
       ok_line
     }
     :bar(voice, words) => answer_bar(edit @open_piece(), voice, words)
+    :rest(voice, count) => rest_lines(voice, @open_piece().add_rest(voice, count))
     :end => {
       summary = wording.summary_lines(@open_piece())
       @piece = none

@@ -2,7 +2,7 @@
 import ./key { Key }
 import ./kinder { Shift, Trial }
 import ./part { Mark, Part }
-import ./piece { BarOutcome, Piece }
+import ./piece { BarOutcome, Piece, Silence }
 import ./pitch { Interval }
 import ./rhythm { as_fraction }
 import ./strain { Strain }
@@ -64,6 +64,10 @@ fn mark_word(mark: Mark, bar_number: Int) -> Text {
     :too_low => "too-low"
     :high_passage(first_bar) => "high-passage:{first_bar}-{bar_number}"
   }
+}
+
+pub fn rest_lines(voice: Str, silence: Silence) -> Text {
+  "bars {silence.first_bar}-{silence.last_bar} {voice}: rest\n"
 }
 
 pub fn summary_lines(piece: Piece) -> Text {
