@@ -141,9 +141,10 @@ pub fn Part.skip_bar(edit self) {
   @last_chord = []
 }
 
-// Counts bars of rest, after which the voice comes in afresh.
-pub fn Part.add_rest(edit self, count: RestCount) {
+// Counts bars of rest that last for `length` in all, after which the voice comes in afresh.
+pub fn Part.add_rest(edit self, first_bar: Int, count: RestCount, length: Ticks) {
   @bar_count += count
+  _ = @measure_strain([Sound { pitches: [], length, bar_number: first_bar }])
   @last_chord = []
 }
 

@@ -276,8 +276,9 @@ pub fn Piece.add_bar(edit self, voice: Str, words: [Text]) -> BarOutcome {
 // The voice is silent for its next `count` bars.
 pub fn Piece.add_rest(edit self, voice: Str, count: RestCount) -> Silence {
   first_bar = @number_for(voice)
-  for number in first_bar..first_bar + count { _ = @fix_bar(number) }
-  @parts[voice].add_rest(count)
+  var length: Ticks = 0
+  for number in first_bar..first_bar + count { length += @fix_bar(number).length }
+  @parts[voice].add_rest(first_bar, count, length)
   Silence { first_bar, last_bar: first_bar + count - 1 }
 }
 

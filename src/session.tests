@@ -863,3 +863,30 @@ test "a voice may be called rest" {
   expect choir(["voice rest comfortable C4-E5 outer A3-A5", "rest rest 2", "rest: G4/1"])
     == ["ok", "bars 1-2 rest: rest", "bar 3 rest: A4/1 |"]
 }
+
+test "a rest is a break in high singing" {
+  expect choir(["s: F5/1", "rest s 1", "s: F5/1", "s: F5/1"]) == [
+    "bar 1 s: G5/1 |",
+    "bars 2-2 s: rest",
+    "bar 3 s: G5/1 |",
+    "bar 4 s: G5/1 | high-passage:3-4",
+  ]
+}
+
+// Whether the sopranos' high passage goes on through `between`, which `;` cuts into lines.
+fn stays_high(between: Str) -> Bool {
+  lines = choir(["s: F5/1", between.replace("; ", "\n"), "time 4/4", "s: F5/1"])
+  last = lines.last() else panic("no reply")
+  if last.starts_with("bar ") { last.contains("high-passage:1-") } else { panic("it was refused") }
+}
+
+// It takes a quarter note, in whatever times the silent bars have.
+test stays_high {
+  "time 1/128; rest s 31"                                       => true
+  "time 1/128; rest s 32"                                       => false
+  "time 1/8; rest s 1; rest s 1"                                => false
+  "time 1/8; rest s 1; s: r/8"                                  => false
+  "rest a 1; time 1/8; rest a 1; time 1/32; rest a 3; rest s 4" => true
+  "rest a 1; time 1/32; rest a 3; time 1/8; rest a 1; rest s 4" => true
+  "rest a 1; time 1/32; rest a 1; time 3/16; a:; time 1/32; rest a 1; rest s 3" => false
+}
