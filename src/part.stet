@@ -141,11 +141,18 @@ pub fn Part.skip_bar(edit self) {
   @last_chord = []
 }
 
-// Counts bars of rest that last for `length` in all, after which the voice comes in afresh.
-pub fn Part.add_rest(edit self, first_bar: Int, count: RestCount, length: Ticks) {
+// Counts bars of rest that last for `length` in all, after which the voice comes in afresh. A tie
+// can't reach its sound in them, so it costs the first bar, and this returns the reason.
+pub fn Part.add_rest(edit self, first_bar: Int, count: RestCount, length: Ticks) -> Text? {
   @bar_count += count
   _ = @measure_strain([Sound { pitches: [], length, bar_number: first_bar }])
-  @last_chord = []
+  before = replace(edit @last_chord, [])
+  check_ties(before, []) catch Refusal { reason } {
+    @skipped_count += 1
+    return reason
+  }
+
+  none
 }
 
 pub fn Part.strain_at(self, shift: Shift) -> Strain {

@@ -56,8 +56,8 @@ pub type Piece {
 
 pub type BarOutcome = transposed(number: Int, bar: Bar) | skipped(number: Int, reason: Text)
 
-// The bars that a voice rests for.
-pub data Silence { first_bar: Int, last_bar: Int }
+// The bars that a voice rests for. If the first of them is skipped, `mistake` says why.
+pub data Silence { first_bar: Int, last_bar: Int, mistake: Text? }
 
 // The number of the voice's next bar.
 pub spec fn Piece.next_number(self, voice: Str) -> Int {
@@ -278,8 +278,8 @@ pub fn Piece.add_rest(edit self, voice: Str, count: RestCount) -> Silence {
   first_bar = @number_for(voice)
   var length: Ticks = 0
   for number in first_bar..first_bar + count { length += @fix_bar(number).length }
-  @parts[voice].add_rest(first_bar, count, length)
-  Silence { first_bar, last_bar: first_bar + count - 1 }
+  mistake = @parts[voice].add_rest(first_bar, count, length)
+  Silence { first_bar, last_bar: first_bar + count - 1, mistake }
 }
 
 fn Piece.number_for(self, voice: Str) -> Int {

@@ -890,3 +890,25 @@ test stays_high {
   "rest a 1; time 1/32; rest a 3; time 1/8; rest a 1; rest s 4" => true
   "rest a 1; time 1/32; rest a 1; time 3/16; a:; time 1/32; rest a 1; rest s 3" => false
 }
+
+test "a tie into a rest skips its first bar, and the voice still comes in afresh" {
+  expect choir(["s: Fn4/1~", "rest s 4", "s: F4/1", "end"])[..5] == [
+    "bar 1 s: Gn4/1~ |",
+    "skipped 2 s: F4 is tied to a rest",
+    "bars 3-5 s: rest",
+    "bar 6 s: G4/1 |",
+    "part s: bars:6 skipped:1 wrong-length:0 | unreachable:0 long-high:0 uncomfortable:0",
+  ]
+}
+
+test "a single bar of rest after a tie is skipped, and is still a break" {
+  expect choir(["s: F5/1~", "rest s 1", "s: F5/1"])
+    == ["bar 1 s: G5/1~ |", "skipped 2 s: F#5 is tied to a rest", "bar 3 s: G5/1 |"]
+}
+
+test "a rest is skipped for just the ties that a written one would be" {
+  before = each("s: G4+B4~/1", "s: G4+B4/1~", "s: G4/1~\ns:")
+  expect choir([before, "rest s 1", "end"]) == choir([before, "s: r/1", "end"])
+  harmless = each("s: G4/2~ G4/2\ns:", "s: G4/1~\ns: X", "a: G4/1~\nrest s 2")
+  expect choir([harmless, "rest s 2"]).last() == "bars 3-4 s: rest"
+}

@@ -67,8 +67,13 @@ fn mark_word(mark: Mark, bar_number: Int) -> Text {
 }
 
 pub fn rest_lines(voice: Str, silence: Silence) -> Text {
-  "bars {silence.first_bar}-{silence.last_bar} {voice}: rest\n"
+  Silence { first_bar, last_bar, mistake } = silence
+  reason = mistake else return rest_line(voice, first_bar, last_bar)
+  skipped = bar_line(voice, :skipped(first_bar, reason))
+  if first_bar == last_bar { skipped } else { skipped + rest_line(voice, first_bar + 1, last_bar) }
 }
+
+fn rest_line(voice: Str, first: Int, last: Int) -> Text { "bars {first}-{last} {voice}: rest\n" }
 
 pub fn summary_lines(piece: Piece) -> Text {
   asked = piece.asked()
