@@ -103,6 +103,8 @@ fn piece_for(member: Int) -> Text {
     alto: F4/2.=rõõm,
     alto: D4~+{["F4", "A4", "C5"][member]}/2.
     alto: G4+D4/2.
+    rest alto {[1, 8, 999][member]}
+    alto: F4/2.
     end
 
     """

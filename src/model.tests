@@ -26,16 +26,17 @@ table Length  | written: Str | units: Int {
   septuplet   | "7."         | 360
 }
 
-table Meter   | written: Str | units: Int {
-  one_eighth  | "1/8"        | 210
-  one_quarter | "1/4"        | 420
-  one_third   | "2/6"        | 560
-  waltz       | "3/4"        | 1260
-  jig         | "6/8"        | 1260
-  five_eight  | "5/8"        | 1050
-  common_time | "4/4"        | 1680
-  cut_time    | "2/2"        | 1680
-  alla_breve  | "4/2"        | 3360
+table Meter     | written: Str | units: Int {
+  one_sixteenth | "1/16"       | 105
+  one_eighth    | "1/8"        | 210
+  one_quarter   | "1/4"        | 420
+  one_third     | "2/6"        | 560
+  waltz         | "3/4"        | 1260
+  jig           | "6/8"        | 1260
+  five_eight    | "5/8"        | 1050
+  common_time   | "4/4"        | 1680
+  cut_time      | "2/2"        | 1680
+  alla_breve    | "4/2"        | 3360
 }
 
 table Span | written: Str                      | comfortable: (Int, Int) | outer: (Int, Int) {
@@ -67,10 +68,12 @@ data Entry { event: Event, length: Length, is_tied: Bool, lyric: Lyric }
 
 type Flaw = stray_ties | stray_chords | bad_word
 type Way = nearest | up | down
+type SilentBars = Int where 1 <= it <= 12
 
 type Line =
   | bars(Voice, List<List<Entry>>)
   | flawed_bar(Voice, List<Entry>, Flaw)
+  | rest(Voice, SilentBars)
   | change_key(Tonic, is_minor: Bool)
   | change_time(Meter)
   | late_half(Half)
@@ -527,6 +530,34 @@ fn Rehearsal.add_bar(edit self, voice: Voice, entries: [Entry], flaw: Flaw?) {
   expect marks == "{marks_for(@staves[Int(voice)].notes, number, proper.units, @shift())}\n"
 }
 
+// Each bar is a rest of its own proper length. A tie into the first is a mistake, as in any bar.
+fn Rehearsal.rest(edit self, voice: Voice, count: SilentBars) {
+  line = "rest {voice.name} {count}"
+  var numbers = List<Int>()
+  for _ in 0..count {
+    number = @staves[Int(voice)].bar_count + Int(@pickup is none)
+    _ = @settle_key(number, line)
+    proper = @settle_meter(number, line)
+    @staves[Int(voice)].bar_count += 1
+    @staves[Int(voice)].notes.push(Sung { pitches: [], units: proper.units, bar: number })
+    numbers.push(number)
+  }
+
+  var expected = ""
+  edit staff = @staves[Int(voice)]
+  if staff.held.first() is some(from) {
+    expected.add("skipped {numbers.remove(0)} {voice.name}: {from.name()} is tied to a rest\n")
+    staff.skipped_count += 1
+    staff.held = []
+  }
+
+  if numbers.last() is some(last) {
+    expected.add("bars {numbers[0]}-{last} {voice.name}: rest\n")
+  }
+
+  expect @send(line) == expected
+}
+
 fn Rehearsal.moved(self, chord: [Heard]) -> List<Heard> {
   (shift, letters_up) = @request.distance()
   chord.map(pitch => Heard { height: pitch.height + letters_up, semitone: pitch.semitone + shift })
@@ -616,6 +647,7 @@ fn check_piece(request: Request, pickup: Meter?, halves: [Half], lines: [Line]) 
       :change_time(meter) => piece.change_time(meter)
       :late_half(half) => piece.add_half(half)
       :bars(voice, bars) => for entries in bars { piece.add_bar(voice, entries, none) }
+      :rest(voice, count) => piece.rest(voice, count)
       :flawed_bar(voice, entries, flaw) => piece.add_bar(voice, entries, flaw)
     }
   }
@@ -655,6 +687,17 @@ test "every tie into a chord of two neighbors agrees with the model" {
       check_piece(Request { from: 1, to: -2, is_minor: false, way: :up }, none, [], lines)
     }
   }
+}
+
+// Few generated pieces have a rest so short that a high passage can go on through it.
+test "every short rest between two high notes agrees with the model" {
+  meters: List<Meter> = [:one_sixteenth, :one_eighth, :one_quarter]
+  high = plain(:note(37, none), :whole_note)
+  var lines: List<Line> = [:bars(:alto, [[Entry { ..high, is_tied: each(false, true) }]])]
+  lines.push(:rest(:soprano, 1))
+  for meter in [each(meters), each(meters)] { lines += [:change_time(meter), :rest(:soprano, 1)] }
+  lines += [:rest(:alto, each(1, 2, 3, 4)), :bars(:alto, [[high]])]
+  check_piece(Request { from: 0, to: 2, is_minor: false, way: :up }, each(none, :waltz), [], lines)
 }
 
 test "any pitch can be an end of the outer range, whatever the key" {
