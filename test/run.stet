@@ -26,6 +26,7 @@ fn main() {
   check_largest_chords(port)
   check_long_piece(port)
   check_most_changes(port)
+  check_longest_rests(port)
 
   if exec.stop(server, :term, 10s) is not :exited(0) { panic("the server didn't stop cleanly") }
 }
@@ -135,5 +136,25 @@ fn check_most_changes(port: net.Port) {
   if reply.count("key G (F#)\nbar ") != 5000 { panic("the second voice lacks key lines") }
   if not reply.ends_with("a piece can change key or time at 10000 bars\n") {
     panic("one change too many wasn't refused")
+  }
+}
+
+// The longest rests, with the most changes between them. A second voice then rests through every
+// change, out of step with them.
+fn check_longest_rests(port: net.Port) {
+  var input = "transpose G to A\nvoice s comfortable C4-C5 outer C4-C5\n"
+  input.add("voice a comfortable C4-C5 outer C4-C5\n")
+  input.add("time 999/1\nrest s 999\nkey F\ntime 3/4\nrest s 999\nkey G\n".repeat(5000))
+  input.add("time 3/4\nkey F\nrest s 1\na: r/1\n" + "rest a 999\n".repeat(10_000))
+  input.add("a: B4/2.\ntime 4/4\nrest a 999\n")
+  client = net.connect("127.0.0.1", port)
+  (_, reply) = tasks.all(() => send_all(client, input), () => receive_all(client))
+  if reply.count(": rest\n") != 20_001 { panic("the resting piece lacks rests") }
+  if not reply.contains("-9990001 a: rest\nkey G (F#)\nbar 9990002 a: C5/2. |\n") {
+    panic("the bar after the longest rests is wrong")
+  }
+
+  if not reply.ends_with("a piece can change key or time at 10000 bars\n") {
+    panic("one change too many wasn't refused before a rest")
   }
 }
