@@ -144,6 +144,13 @@ pub fn Part.skip_bar(edit self) {
 // Counts bars of rest that last for `length` in all, after which the voice comes in afresh. A tie
 // can't reach its sound in them, so it costs the first bar, and this returns the reason.
 pub fn Part.add_rest(edit self, first_bar: Int, count: RestCount, length: Ticks) -> Text? {
+  require length >= 0
+  claim @bar_count == old @bar_count + count and @last_chord.is_empty()
+  claim @wrong_length_count == old @wrong_length_count
+  claim @sounds == old @sounds + [Sound { pitches: [], length, bar_number: first_bar }]
+  claim (result is not none) == (old @last_chord).any(tone => tone.is_tied)
+  claim @skipped_count == old @skipped_count + Int(result is not none)
+
   @bar_count += count
   _ = @measure_strain([Sound { pitches: [], length, bar_number: first_bar }])
   before = replace(edit @last_chord, [])

@@ -35,8 +35,8 @@ pub type Piece {
     every name, part in old @parts { @parts.get(name) is some(now) and now.ranges == part.ranges }
   }
 
-  // Only a bar changes what's known of a voice's music. A half comes before there is any.
-  claim every method except [add_bar, add_half] {
+  // Only a bar or a rest changes what's known of a voice's music. A half comes before there is any.
+  claim every method except [add_bar, add_rest, add_half] {
     every name, part in old @parts { @parts.get(name) is some(now) and identical(now, part) }
   }
 
@@ -49,10 +49,12 @@ pub type Piece {
   claim @keys_of_bars.first == @keys_used.first
   claim every method { @keys_used.first == old @keys_used.first }
 
-  claim every method except [add_bar] { identical(@score, old @score) }
+  claim every method except [add_bar, add_rest, fix_bar] { identical(@score, old @score) }
   claim every method except [set_pickup] { @pickup == old @pickup }
   claim every method except [add_bar, change_key] { @announced == old @announced }
-  claim every method except [add_bar, change_key, change_time] { @given == old @given }
+  claim every method except [add_bar, add_rest, fix_bar, change_key, change_time] {
+    @given == old @given
+  }
 
 pub type BarOutcome = transposed(number: Int, bar: Bar) | skipped(number: Int, reason: Text)
 
@@ -92,6 +94,34 @@ pub spec fn Piece.is_answer(
         outcome is :skipped(_, _)
       }
   }
+}
+
+// How long the bars `first..end` should last in all.
+spec fn length_of_bars(score: Score, pickup: Ticks?, first: Int, end: Int) -> Int {
+  decreases max(end - first, 0)
+
+  if end <= first { return 0 }
+  last = end - 1
+  full = score.setting_of(last).time.length()
+  length_of_bars(score, pickup, first, last) + if last == 0 { pickup else full } else { full }
+}
+
+proof fn later_bars_change_no_length(was: Score, now: Score, pickup: Ticks?, first: Int, end: Int) {
+  require every number in first..end { now.setting_of(number) == was.setting_of(number) }
+  claim length_of_bars(now, pickup, first, end) == length_of_bars(was, pickup, first, end)
+  decreases max(end - first, 0)
+
+  if first < end {
+    later_bars_change_no_length(was, now, pickup, first, end - 1)
+  }
+}
+
+// Whether `silence` is the right answer to a rest. Rule 9: a tie into it always costs a bar.
+pub spec fn Piece.is_silence(self, silence: Silence, voice: Str, count: Int) -> Bool {
+  part = @parts.get(voice) else return false
+  silence.first_bar == @next_number(voice)
+    and silence.last_bar == silence.first_bar + count - 1
+    and (silence.mistake is not none) == part.last_chord.any(tone => tone.is_tied)
 }
 
 // Whether `words` are the text of `notes`, all of which a member may send.
@@ -275,9 +305,49 @@ pub fn Piece.add_bar(edit self, voice: Str, words: [Text]) -> BarOutcome {
 
 // The voice is silent for its next `count` bars.
 pub fn Piece.add_rest(edit self, voice: Str, count: RestCount) -> Silence {
+  spec next = (old self).next_number(voice)
+  spec end = next + count
+  claim succeeds == ((old @parts).has(voice) and (old @score).accepts_rest(next, end, old @given))
+  claim if succeeds { @score.follows_rest(old @score, next, end, old @given) }
+  claim if succeeds { @given == (old @given).within_rest(next, end) }
+  claim if succeeds { (old self).is_silence(result, voice, count) }
+
+  // Rule 11. The voice goes on from the bar after these, with no tie, and none of them is counted
+  // as short or long.
+  claim if succeeds and (old @parts).get(voice) is some(was) {
+    @parts.get(voice) is some(now)
+      and @next_number(voice) == result.last_bar + 1
+      and now.bar_count == was.bar_count + count
+      and now.wrong_length_count == was.wrong_length_count
+      and now.last_chord.is_empty()
+  }
+
+  // For the strain, they're one silence that's as long as they should be.
+  claim if succeeds and (old @parts).get(voice) is some(was) and @parts.get(voice) is some(now) {
+    now.sounds.size == was.sounds.size + 1
+      and was.sounds.is_prefix_of(now.sounds)
+      and now.sounds[was.sounds.size].pitches.is_empty()
+      and now.sounds[was.sounds.size].length == length_of_bars(@score, @pickup, next, end)
+  }
+
+  claim every other: Text {
+    other == voice or identical(@parts.get(other), (old @parts).get(other))
+  }
+
   first_bar = @number_for(voice)
   var length: Ticks = 0
-  for number in first_bar..first_bar + count { length += @fix_bar(number).length }
+  for number in first_bar..first_bar + count {
+    invariant identical(@parts, old @parts) and @pickup == old @pickup
+    invariant (old @score).accepts_rest(first_bar, number, old @given)
+    invariant @score.follows_rest(old @score, first_bar, number, old @given)
+    invariant @given == (old @given).within_rest(first_bar, number)
+    invariant length == length_of_bars(@score, @pickup, first_bar, number)
+
+    spec before = @score
+    length += @fix_bar(number).length
+    proof later_bars_change_no_length(before, @score, @pickup, first_bar, number)
+  }
+
   mistake = @parts[voice].add_rest(first_bar, count, length)
   Silence { first_bar, last_bar: first_bar + count - 1, mistake }
 }
@@ -289,6 +359,19 @@ fn Piece.number_for(self, voice: Str) -> Int {
 
 // A voice has reached this bar, which takes the key and the time that were waiting for it.
 fn Piece.fix_bar(edit self, number: Int) -> Place {
+  claim succeeds == (old @score).accepts(number, old @given)
+  claim if succeeds {
+    @score.follows(old @score, number, old @given) and @given == (old @given).after(number)
+  }
+
+  claim if succeeds {
+    Setting { key, time } = @score.setting_of(number)
+    proper = if number == 0 { @pickup else time.length() } else { time.length() }
+    result == Place { number, key, length: proper }
+  }
+
+  claim identical(@parts, old @parts)
+
   Setting { key, time } = @score.fix(number, @given)
   if @given.key is not none {
     @keys_of_bars.add(key)

@@ -97,6 +97,43 @@ pub spec fn Score.follows(self, before: Score, number: Int, given: Given) -> Boo
     }
 }
 
+// What's waiting for bar `number` of a rest, if `self` was given just before that began.
+pub spec fn Given.within_rest(self, first_bar: Int, number: Int) -> Given {
+  if number == first_bar { return self }
+  if first_bar <= 1 < number { Given {} } else { @after(first_bar) }
+}
+
+// How many of the bars `first..end` of a rest were given something new. Apart from the first, only
+// a bar 1 after the pickup can be.
+spec fn Score.changes_in_rest(self, first: Int, end: Int, given: Given) -> Int {
+  (if first < end and @differs(first, given) { 1 } else { 0 })
+    + (if first == 0 and 1 < end and @differs(1, given.after(0)) { 1 } else { 0 })
+}
+
+pub spec fn Score.accepts_rest(self, first: Int, end: Int, given: Given) -> Bool {
+  @changes_in_rest(first, min(end, @last_bar + 1), given) == 0
+    and @change_count + @changes_in_rest(first, end, given) <= 10_000
+}
+
+// Whether this is what `before` becomes when a voice rests for the bars `first..end`.
+pub spec fn Score.follows_rest(self, before: Score, first: Int, end: Int, given: Given) -> Bool {
+  if end <= first or end <= before.last_bar + 1 { return identical(self, before) }
+  @last_bar == end - 1
+    and @change_count == before.change_count + before.changes_in_rest(first, end, given)
+    and every number: Int {
+      if number < first or number <= before.last_bar {
+        @setting_of(number) == before.setting_of(number)
+      } else if number < end {
+        obeys(
+          @setting_of(number),
+          number,
+          given.within_rest(first, number),
+          @setting_of(number - 1),
+        )
+      }
+    }
+}
+
 fn Score.look_up(self, number: Int) -> Setting {
   claim result == @setting_of(number)
 

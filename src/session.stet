@@ -3,11 +3,13 @@
 import ./command { Command }
 import ./key { Direction, Key, fifths_up }
 import ./notation { Note }
-import ./piece { BarOutcome, Piece, spell }
+import ./piece { BarOutcome, Piece, Silence, spell }
 import ./range { VoiceRanges }
 import ./refusal { Refusal }
 import ./score { Given, Setting }
-import ./wording { bar_line, error_line, key_line, moving_line, ok_line, rest_lines, shows }
+import ./wording {
+  bar_line, error_line, key_line, moving_line, ok_line, rest_lines, shows, shows_rest,
+}
 
 pub type Session { line_number: Int = 0, piece: Piece? = none }
 
@@ -68,11 +70,18 @@ spec fn obeys(before: Piece?, parsed: Command, after: Piece?) -> Bool {
     }
 }
 
-// A key or a time waits for the next bar, and only a bar changes the score.
+// A key or a time waits for the next bar, and only a bar or a rest changes the score.
 spec fn obeys_key_and_time(was: Piece, parsed: Command, now: Piece) -> Bool {
   if parsed is :bar(voice, _) {
     number = was.next_number(voice)
     return now.score.follows(was.score, number, was.given) and now.given == was.given.after(number)
+  }
+
+  if parsed is :rest(voice, count) {
+    first = was.next_number(voice)
+    return now.score.follows_rest(was.score, first, first + count, was.given)
+      and now.given == was.given.within_rest(first, first + count)
+      and now.announced == was.announced
   }
 
   identical(now.score, was.score)
@@ -105,6 +114,25 @@ pub fn Session.answer(edit self, line: [u8]) -> Reply uses nothing {
     heading: Text = if now.announced == was.announced { "" } else { key_line(now.new_key()) }
     result.text.starts_with(heading)
       and is_reply(result.text.bytes[heading.size..], was, now, voice, words, new_key)
+  }
+
+  // A rest is refused only for an unknown voice, or as one of its bars would be.
+  claim if command.parse_command(line) returns some(:rest(voice, count))
+      and old @piece is some(was) {
+    first = was.next_number(voice)
+    result.is_last
+      == not (was.parts.has(voice) and was.score.accepts_rest(first, first + count, was.given))
+  }
+
+  // Rule 11. Its reply has its bars' numbers and no marks, and the voice goes on from there.
+  claim if command.parse_command(line) returns some(:rest(voice, count))
+      and not result.is_last
+      and old @piece is some(was) {
+    @piece is some(now)
+      and now.next_number(voice) == was.next_number(voice) + count
+      and any silence: Silence {
+        was.is_silence(silence, voice, count) and shows_rest(result.text, voice, silence)
+      }
   }
 
   // The other key lines are these two, so `announced` is always that of the last.

@@ -66,7 +66,30 @@ fn mark_word(mark: Mark, bar_number: Int) -> Text {
   }
 }
 
+// Whether `lines` name each of the silent bars once, as skipped or as rest.
+pub spec fn shows_rest(lines: [u8], voice: Str, silence: Silence) -> Bool {
+  Silence { first_bar, last_bar, mistake } = silence
+  reason = mistake else return lines == rest_text(voice, first_bar, last_bar)
+  lines
+    == "skipped "
+      + signed_decimal(first_bar)
+      + " "
+      + voice
+      + ": "
+      + reason
+      + "\n"
+      + rest_text(voice, first_bar + 1, last_bar)
+}
+
+spec fn rest_text(voice: Str, first: Int, last: Int) -> [u8] {
+  if first > last { return [] }
+  "bars " + signed_decimal(first) + "-" + signed_decimal(last) + " " + voice + ": rest\n"
+}
+
 pub fn rest_lines(voice: Str, silence: Silence) -> Text {
+  proved require silence.first_bar <= silence.last_bar
+  claim shows_rest(result, voice, silence)
+
   Silence { first_bar, last_bar, mistake } = silence
   reason = mistake else return rest_line(voice, first_bar, last_bar)
   skipped = bar_line(voice, :skipped(first_bar, reason))
