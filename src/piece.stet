@@ -106,16 +106,6 @@ spec fn length_of_bars(score: Score, pickup: Ticks?, first: Int, end: Int) -> In
   length_of_bars(score, pickup, first, last) + if last == 0 { pickup else full } else { full }
 }
 
-proof fn later_bars_change_no_length(was: Score, now: Score, pickup: Ticks?, first: Int, end: Int) {
-  require every number in first..end { now.setting_of(number) == was.setting_of(number) }
-  claim length_of_bars(now, pickup, first, end) == length_of_bars(was, pickup, first, end)
-  decreases max(end - first, 0)
-
-  if first < end {
-    later_bars_change_no_length(was, now, pickup, first, end - 1)
-  }
-}
-
 // Whether `silence` is the right answer to a rest. Rule 9: a tie into it always costs a bar.
 pub spec fn Piece.is_silence(self, silence: Silence, voice: Str, count: Int) -> Bool {
   part = @parts.get(voice) else return false
@@ -337,15 +327,12 @@ pub fn Piece.add_rest(edit self, voice: Str, count: RestCount) -> Silence {
   first_bar = @number_for(voice)
   var length: Ticks = 0
   for number in first_bar..first_bar + count {
-    invariant identical(@parts, old @parts) and @pickup == old @pickup
     invariant (old @score).accepts_rest(first_bar, number, old @given)
     invariant @score.follows_rest(old @score, first_bar, number, old @given)
     invariant @given == (old @given).within_rest(first_bar, number)
     invariant length == length_of_bars(@score, @pickup, first_bar, number)
 
-    spec before = @score
     length += @fix_bar(number).length
-    proof later_bars_change_no_length(before, @score, @pickup, first_bar, number)
   }
 
   mistake = @parts[voice].add_rest(first_bar, count, length)
