@@ -171,6 +171,21 @@ pub fn Session.last_words(self) -> Text {
 }
 
 fn Session.run(edit self, parsed: Command) -> Text {
+  // These are two of `answer`'s claims, which are quicker to prove without the parsing.
+  claim if succeeds and parsed is :key(_) | :transpose(_, _, _) and @piece is some(now) {
+    result.ends_with(key_line(now.announced.moved(now.interval)))
+  }
+
+  claim if succeeds
+      and parsed is :bar(voice, words)
+      and old @piece is some(was)
+      and @piece is some(now) {
+    new_key = now.score.setting_of(was.next_number(voice)).key.moved(was.interval)
+    heading: Text = if now.announced == was.announced { "" } else { key_line(now.new_key()) }
+    result.starts_with(heading)
+      and is_reply(result.bytes[heading.size..], was, now, voice, words, new_key)
+  }
+
   match parsed {
     :transpose(from, to, direction) => @begin_piece(from, to, direction)
     :voice(name, ranges) => {
