@@ -69,6 +69,7 @@ Each is a line of UTF-8. Blank lines, and lines that begin with `#`, get no repl
 | `pickup 1/4` | Set the length of each voice's first bar, which is then bar 0. Send it before any bar. |
 | `key Em` | Say that the bars from the next one on are written in another key. They move by the same interval, and the reply gives their new key. |
 | `NAME: NOTE NOTE …` | Send a voice's next bar. |
+| `rest NAME 8` | Say that a voice is silent for its next 8 bars. The number goes from 1 to 999, with no sign or leading zero. The reply is like `bars 2-9 NAME: rest`. |
 | `end` | Get the summary and the suggestions. Another piece may follow. |
 
 Voices can take turns, or go one after another. A `key` or `time` belongs to the number of the next
@@ -134,6 +135,53 @@ kinder G to Db down | unreachable:0 long-high:0 uncomfortable:1/4
 done
 ```
 
+## Bars of rest
+Each bar of a `rest` is silent for as long as it should last, so it's never short or long. The reply has
+no marks and no key line, and a single bar is `bars 5-5 NAME: rest`.
+- **They count as bars that the voice has sent,** for its numbers, for the summary, and for what has to
+  come before a first bar. If the voice begins this way in a piece with a pickup, the first is bar 0.
+- **A `key` or `time`** just before the line belongs to the first of them, and they fix their numbers' key
+  and time as other bars do. So the first voice to reach a change must split its rest there, as a printed
+  part does. The others may rest straight through it.
+- **The voice then comes in afresh,** in its bar's own key. For a high passage, the rest is a break of its
+  whole length.
+- **A tie can't lead into a rest.** The first bar then gets `skipped 2 NAME: G4 is tied to a rest`, and any
+  others get `bars 3-9 NAME: rest`.
+
+In examples/rests.txt, the key changes at bar 5 of an introduction:
+
+```
+transpose G to A
+voice s comfortable C4-E5 outer A3-A5
+voice a comfortable A3-B4 outer G3-D5
+time 3/4
+rest s 4
+key F
+rest s 4
+s: B4/2.
+rest a 8
+a: F4/2.
+end
+```
+
+```
+moving up 2 semitones
+key A (F# C# G#)
+ok
+ok
+ok
+bars 1-4 s: rest
+key G (F#)
+bars 5-8 s: rest
+bar 9 s: C5/2. |
+bars 1-8 a: rest
+bar 9 a: G4/2. |
+part s: bars:9 skipped:0 wrong-length:0 | unreachable:0 long-high:0 uncomfortable:0
+part a: bars:9 skipped:0 wrong-length:0 | unreachable:0 long-high:0 uncomfortable:0
+asked G to A up | unreachable:0 long-high:0 uncomfortable:0
+done
+```
+
 ## Replies
 A bar comes back at once, in the same notation, with `!` before each pitch that's outside the outer
 range of anyone who sings it. Read it from the last `key …` line before it. If the bar needs another
@@ -190,16 +238,25 @@ a limit such as `STET_MEMORY=1G`. Anyone else gets `error: the server is full`.
 That starts from a line that has arrived whole and was read as a bar, and from settings that have been
 read. The words for the marks after the `|` are outside it.
 
+**Proved, from a line that was read as a `rest` to its reply:**
+- The reply has the numbers of the voice's next bars, as many as were asked for, and no marks or key line.
+  The voice goes on from the number after them, with no tie, and its count of wrong lengths is unchanged.
+- Its first bar is skipped exactly when a tie leads into it.
+- Its bars take and fix their key and time as other bars do. It gets an error exactly when the voice is
+  unknown, or what was given for one of them disagrees or would be the 10,001st change.
+
 **Proved, of a piece's suggestions before they're put into words:**
 - The strain is that of the bars that were sent back, with each note or chord at its full length, tied
-  or not, and each pitch judged by the ranges of those who sing it.
+  or not, and each pitch judged by the ranges of those who sing it. A `rest` is a silence as long as all
+  of its bars should be.
 - Each suggestion is kinder than the key that was asked for, and has no more unreachable notes. If any
   key within an octave is kinder, one is suggested, and the first is the kindest.
 - The name that's found for a suggestion has the right pitch and mode. It has at most seven signs,
   unless it's the written key.
 
 **Only tested:**
-- Reading the keys, ranges and times in commands, how long a time is, and which other lines are refused.
+- Reading the keys, ranges, times and numbers of bars in commands, how long a time is, and which other
+  lines are refused.
 - Keeping a `time` that came before a pickup until a bar 1 arrives.
 - Spotting a note or a chord inside a lyric, after a no-break space. The proofs take such a word as not
   a note.
@@ -213,11 +270,12 @@ read. The words for the marks after the `|` are outside it.
   line can't reach anything shared, and that a connection's memory limit is within its share.
 
 Generated pieces are compared with a separate, slow model. They have major, minor and remote keys,
-both directions, changes of key and time, pickups, tuplets, ties, lyrics, chords, halves and skipped
-bars. Every request that can be written is tried too, and voices that are sent in any order are
+both directions, changes of key and time, pickups, tuplets, ties, lyrics, chords, halves, bars of rest
+and skipped bars. Every request that can be written is tried too, and voices that are sent in any order are
 compared with each one alone. On a simulated network, members send in bits and at the same time, and
 some misbehave. A script sends the built server the longest lines, a piece of 200,000 bars, one with
-the most changes, and a hundred clients at once. Another fills a server that has little memory.
+the most changes, one with the longest rests, and a hundred clients at once. Another fills a server
+that has little memory.
 
 **Checked at run time:** overflow and indexes. The proofs say nothing of a call that fails such a
 check, which would end only that connection.

@@ -7,6 +7,7 @@ import tasks
 
 const example: [u8] = embed "../examples/laul.txt"
 const divided_example: [u8] = embed "../examples/divided.txt"
+const rests_example: [u8] = embed "../examples/rests.txt"
 const readme: [u8] = embed "../README.md"
 
 fn main() {
@@ -20,6 +21,7 @@ fn main() {
 
   check_example(port, example)
   check_example(port, divided_example)
+  check_example(port, rests_example)
   check_unfinished_piece(port)
   check_longest_last_line(port)
   check_largest_bars(port)
