@@ -212,60 +212,65 @@ The server takes one connection for every 16 MB of its memory, which is the mach
 a limit such as `STET_MEMORY=1G`. Anyone else gets `error: the server is full`.
 
 ## What's proved, and what's tested
-**Proved, from the line that holds a bar to the line that's sent back:**
+The proofs begin once a line has been read as a command, and are about one line at a time. The jobs
+around them are under "Only tested".
+
+**Proved of a bar and its reply:**
 - Every pitch, alone or in a chord, moves by exactly the interval, on the staff and in sound. No pitch
   or rest is added, lost or reordered, and rhythms, ties and lyrics come back byte for byte.
 - Every pitch reads correctly from the bar's new key and its earlier pitches, even to a singer who
   carries accidentals into other octaves or along ties. Key signatures follow the circle of fifths.
-- The key that was last announced has the signature of the bar that comes back. A new one is announced
-  just before the bar exactly when that's needed.
-- A tied note with no sign keeps the pitch that it's tied from, if that's on the same letter and octave.
-  No other note is affected, and every tied pitch that's sent back has its sound in the next note or
-  chord, unless a skipped bar lies between.
-- A pitch gets a `!` exactly when it's outside the outer range of someone who sings it. So one that's
-  outside the voice's own always does, and with no halves no other does.
-- A bar is read in the key and time of its number, which never change once any voice has sent it. They
-  have the signature and length that were last given for it, or else those of the bar before.
-- A bar for a known voice gets an error exactly when what was given for it disagrees with those, or
-  would be the 10,001st change.
-- The pickup and the ranges are the ones that were last given. The interval lands on the key that was
-  asked for, in the direction asked, within an octave.
-- A bar is skipped exactly when a word isn't a note, a rest or a chord that's allowed, a lyric ends with
-  `~`, or a tied pitch's sound isn't in the next word.
-- A bar is found short or long exactly when its lengths don't add up, and by the right amount. It's
-  found too high or too low exactly when one of its pitches is, for someone who sings it.
+- A bar comes back in the signature of the last key line. It gets a new key line exactly when it needs one.
+- A tie carries its pitch to a note with no sign on the same letter and octave, and to no other.
+- A tied pitch that's sent back has its sound in the next note or chord, unless a skipped bar or `end`
+  comes first.
+- A pitch gets a `!` exactly when it's outside the outer range of someone who sings it. Dividing a voice
+  never hides a pitch that's outside the voice's own outer range.
+- A bar is found too high or too low exactly when one of its pitches is. It's found short or long exactly
+  when its lengths don't add up, and by the right amount.
+- A bar is skipped exactly when it has a note, rest, chord or lyric that isn't allowed, or a tie doesn't
+  reach its sound there.
 
-That starts from a line that has arrived whole and was read as a bar, and from settings that have been
-read. The words for the marks after the `|` are outside it.
-
-**Proved, from a line that was read as a `rest` to its reply:**
+**Proved of a `rest` and its reply:**
 - The reply has the numbers of the voice's next bars, as many as were asked for, and no marks or key line.
-  The voice goes on from the number after them, with no tie, and its count of wrong lengths is unchanged.
-- Its first bar is skipped exactly when a tie leads into it.
-- Its bars take and fix their key and time as other bars do. It gets an error exactly when the voice is
-  unknown, or what was given for one of them disagrees or would be the 10,001st change.
+- None of them is counted as short or long. The voice goes on from the number after them, with no tie.
+- The first is skipped exactly when a tie leads into it.
 
-**Proved, of a piece's suggestions before they're put into words:**
-- The strain is that of the bars that were sent back, with each note or chord at its full length, tied
-  or not, and each pitch judged by the ranges of those who sing it. A `rest` is a silence as long as all
-  of its bars should be.
-- Each suggestion is kinder than the key that was asked for, and has no more unreachable notes. If any
-  key within an octave is kinder, one is suggested, and the first is the kindest.
-- The name that's found for a suggestion has the right pitch and mode. It has at most seven signs,
-  unless it's the written key.
+**Proved of a piece's settings:**
+- The interval lands on the key that was asked for, in the direction asked, within an octave.
+- The pickup and the ranges are the ones that were last given.
+- Each bar, sung or silent, has the signature and length that were last given for its number, or else
+  those of the bar before. They never change once any voice has sent that bar.
+- A bar or a `rest` for a known voice gets an error exactly when a `key` or `time` disagrees with a bar
+  that's been sent, or would be the 10,001st change.
+
+**Proved of the strain and the suggestions, before they're put into words:**
+- The strain counts each note or chord that was sent back at its full length, and judges each pitch by
+  the ranges of those who sing it. A `rest` is a silence as long as all of its bars should be.
+- Each suggestion is kinder than the key that was asked for, and has no more unreachable notes. That's
+  for the choir as a whole, so one voice may be worse off.
+- If any key within an octave of the written one is kinder, the kindest of them is suggested first.
+- A suggested key's name has the right pitch and mode. It has at most seven signs, unless it's the
+  written key.
+
+**What these rules leave out:**
+- A skipped bar's notes aren't marked or counted in the strain, so a suggested key may put them out of
+  reach. A tie from that bar carries nothing, so the next note may lose its accidental. Mend the bar and
+  send the piece again.
+- Music that's typed inside a lyric, such as the B5 in `G4/1=la+B5`, isn't moved or marked.
 
 **Only tested:**
-- Reading the keys, ranges, times and numbers of bars in commands, how long a time is, and which other
+- Reading the commands other than a bar, working out how long a `time` or `pickup` is, and which other
   lines are refused.
+- That each voice's ties, strain and count of bars are carried from one line to the next.
 - Keeping a `time` that came before a pickup until a bar 1 arrives.
-- Spotting a note or a chord inside a lyric, after a no-break space. The proofs take such a word as not
-  a note.
-- Carrying ties, strain and the count of bars from one line to the next. Each step is proved of the
-  part or the piece.
-- That a key line spells out the announced key's name and signature, and which name a bar's key has
-  when two share a signature.
-- The `high-passage` mark, the `divided` total, and the wording of marks, reasons, hints and the summary.
-- The second and third suggestions being the next best, and which of a key's spellings is the easiest.
+- Spotting a note, a chord or a rest after a no-break space in a lyric, which skips the bar.
+- That a key line spells out the right name and signs, and which name it has when two keys share a
+  signature.
+- The `high-passage` mark, and the summary's `skipped`, `wrong-length` and `divided` totals.
+- The wording of the marks after the `|`, of reasons and hints, and of the summary. That includes the
+  amounts that are printed, and a suggestion's `up` or `down`.
+- That the second and third suggestions are the next best, and which of a key's spellings is the easiest.
 - Connections, and that members don't affect each other. The compiler does check that answering a
   line can't reach anything shared, and that a connection's memory limit is within its share.
 
@@ -277,5 +282,6 @@ some misbehave. A script sends the built server the longest lines, a piece of 20
 the most changes, one with the longest rests, and a hundred clients at once. Another fills a server
 that has little memory.
 
-**Checked at run time:** overflow and indexes. The proofs say nothing of a call that fails such a
-check, which would end only that connection.
+**Checked at run time:** overflow, indexes, and that a name with at most seven signs is found for a
+suggested key. The proofs say nothing of a call that fails such a check, which would end only that
+connection.
