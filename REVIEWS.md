@@ -53,3 +53,43 @@ You have settled these already, and they still hold:
 README.md doesn't give one limit of the server library: a client that leaves its replies backed up for a
 minute is cut off, even if it sent under a megabyte. I sent 120,000 bars, waited 150 seconds, and got 7,345
 and a reset.
+
+## 2027-01-08, a second look at the same code (a6c107f)
+No new bug was found. The cases below begin with the same three lines as those above.
+
+The bug above is still there. It also happens when a zero-width space (U+200B), a word joiner, a soft hyphen
+or a byte order mark follows the `~`. None of those counts as a space, so try them with the fix.
+
+### What I tried on the built server
+- All 2,646 `transpose` requests, each with all 42 `key` lines, against a model of my own. Every distance,
+  direction, key name and signature agreed.
+- The order and spelling of all three suggestions, in 44,100 pieces with a change of key. All agreed.
+- The three examples cut short at every byte, and 30,000 damaged copies. None crashed, and no cut file got a
+  wrong summary. A piece inside another, a voice called `end`, `s:` or `:`, and first lines that have a path
+  or a URL.
+- Every place of a 32 MB to 1 GB server taken by a member who sends nearly a megabyte before reading, through
+  4 KB socket buffers. I did that with plain bars, the largest piece, and a mistake halfway. Each got just what
+  they'd get alone, and 3,000 reset connections cost the server no place.
+- 15 MB from a slow reader, 30 million comments, and 300 million bars of rest (15 s). Either of the last two
+  delayed the others by under 0.05 s. Thirty who each sent 20 million bars of rest delayed a newcomer by 5 s.
+
+### For the owner to decide
+Nothing in README.md or NOTES.md rules these out, but a member could be hurt.
+1. **A rest that isn't split makes another voice wrong, with no warning.** Say that the score changes to F at
+   bar 2, and the sopranos come in at bar 3. After `rest s 2`, `key F`, `s: B4/1` and `a: D4/1`, the altos'
+   `a: B4/1` comes back as `C5/1` in A, which is C sharp. It should be C natural, as it is when the rest is
+   split. The ticket asks for the split, but README.md doesn't say what leaving it out costs. If the member
+   repeats `key F` for the altos, as they may, that disagrees with the fixed bar and is an error.
+2. **README.md's own command gets no summary for a file without a last line ending,** which many editors
+   save. With examples/laul.txt less its last byte, the bars come back, and a minute later
+   `error: nothing arrived for too long`. Only NOTES.md says why.
+3. **A no-break space hides a note that's written with H.** `s: G4/2=la<NBSP>H5/2` gets
+   `A4/2=la<NBSP>H5/2 | short:1/2`. The second note isn't moved or marked, though it would be `!C6`, and
+   `short` is the only sign. With B for H, or with an ordinary space, the bar is skipped with a reason.
+4. **An empty bar isn't a break.** `s: F5/1`, `s:` and `s: F5/1` get `high-passage:1-3`, and `long-high:2`
+   then counts against that key. The empty bar does get `short:1`. With `r/1` there's no passage.
+5. **A line that looks harmless can end the piece.** One with only a no-break space, as from a web page, gets
+   an error and closes the connection. So does the comment `# Õhtu` in Windows-1257.
+
+NOTES.md says that a line which stays unfinished for a minute gets an error. It's really a minute of silence
+within a line: one that I sent in three parts over 80 seconds was answered. That hurts no member.
