@@ -912,3 +912,48 @@ test "a rest is skipped for just the ties that a written one would be" {
   harmless = each("s: G4/2~ G4/2\ns:", "s: G4/1~\ns: X", "a: G4/1~\nrest s 2")
   expect choir([harmless, "rest s 2"]).last() == "bars 3-4 s: rest"
 }
+
+test "a lyric doesn't swallow part of a chord" {
+  expect choir(["s: G4/1=la+B5/1=la", "s: G4/1=la+B5", "s: G4/1=la~+B5", "s: G4+B5/1=la"]) == [
+    "skipped 1 s: 'G4/1=la+B5/1=la' isn't a note or a rest (a lyric can't have + or /)",
+    "skipped 2 s: 'G4/1=la+B5' isn't a note or a rest (a lyric can't have + or /)",
+    "skipped 3 s: 'G4/1=la~+B5' isn't a note or a rest (a lyric can't have + or /)",
+    "bar 4 s: A4+!C6/1=la | too-high",
+  ]
+}
+
+test "a lyric doesn't swallow a second note, and can't have the sign of one" {
+  words = ["G4/2=lau-B5/2=lu", "G4/2=la\u{a0}H5/2", "G4/2=la\u{200b}B5/2", "G4/1=Mu/Su"]
+  expect choir(["s: {words.join("\ns: ")}", "end"]) == [
+    "skipped 1 s: '{words[0]}' isn't a note or a rest (a lyric can't have + or /)",
+    "skipped 2 s: '{words[1]}' isn't a note or a rest (it has a no-break or other unusual space)",
+    "skipped 3 s: '{words[2]}' isn't a note or a rest (a lyric can't have + or /)",
+    "skipped 4 s: '{words[3]}' isn't a note or a rest (a lyric can't have + or /)",
+    "part s: bars:4 skipped:4 wrong-length:0 | unreachable:0 long-high:0 uncomfortable:0",
+    "part a: bars:0 skipped:0 wrong-length:0 | unreachable:0 long-high:0 uncomfortable:0",
+    "asked G to A up | unreachable:0 long-high:0 uncomfortable:0",
+    "done",
+  ]
+}
+
+test "a lyric doesn't swallow a tie" {
+  words = ["G#5/1=lau~-", "G#5/1=la~\u{a0}", "G#5/1=la~\u{200b}", "G#5/1=~la"]
+  expect choir(["s: {words.join("\ns: ")}", "s: G#5/1~=lau-", "s: G5/1"]) == [
+    "skipped 1 s: '{words[0]}' isn't a note or a rest (the ~ goes before the =)",
+    "skipped 2 s: '{words[1]}' isn't a note or a rest (the ~ goes before the =)",
+    "skipped 3 s: '{words[2]}' isn't a note or a rest (the ~ goes before the =)",
+    "skipped 4 s: '{words[3]}' isn't a note or a rest (the ~ goes before the =)",
+    "bar 5 s: !A#5/1~=lau- | too-high",
+    "bar 6 s: !A#5/1 | too-high high-passage:5-6",
+  ]
+}
+
+test "text with no ~, + or / is a lyric, even if it looks like a pitch" {
+  bars = ["G4/2=Õh- A4/2=tu,", "G4/1=ma\u{a0}ei", "G4/2=te‿a A4/2=laB5", "G4/2=a=b! A4/2="]
+  expect choir(["s: {bars.join("\ns: ")}"]) == [
+    "bar 1 s: A4/2=Õh- B4/2=tu, |",
+    "bar 2 s: A4/1=ma\u{a0}ei |",
+    "bar 3 s: A4/2=te‿a B4/2=laB5 |",
+    "bar 4 s: A4/2=a=b! B4/2= |",
+  ]
+}
