@@ -56,17 +56,22 @@ table Voice | span: Span {
 type Side = upper | lower
 data Half { voice: Voice, side: Side, span: Span }
 
-table Lyric | written: Str {
-  wordless  | ""
-  empty     | "="
-  hyphen    | "=Õn-"
-  comma     | "=ne,"
-  notation  | "=!C4/4~=r"
+// A lyric that has a hint is refused.
+table Lyric | written: Str     | hint: Str? {
+  wordless  | ""               | none
+  empty     | "="              | none
+  hyphen    | "=Õn-"           | none
+  comma     | "=ne,"           | none
+  pitch     | "=!C4=r\u{a0}B5" | none
+  tie       | "=la~\u{a0}"     | "the ~ goes before the ="
+  joined    | "=la\u{a0}H5/2"  | "it has a no-break or other unusual space"
+  chord     | "=la+B5"         | "a lyric can't have + or /"
+  notation  | "=!C4/4~=r"      | "a lyric can't have + or /"
 }
 
 data Entry { event: Event, length: Length, is_tied: Bool, lyric: Lyric }
 
-type Flaw = stray_ties | stray_chords | bad_word
+type Flaw = stray_ties | stray_chords | stray_lyrics | bad_word
 type Way = nearest | up | down
 type SilentBars = Int where 1 <= it <= 12
 
@@ -154,6 +159,7 @@ fn Entry.text(self) -> Text {
 fn Entry.mistake(self) -> Text? {
   pitches = @event.pitches()
   reason = "'{@text()}' isn't a note or a rest"
+  if @lyric.hint is some(hint) { return "{reason} ({hint})" }
   if pitches.size > 4 or Set.of(pitches.map(pitch => pitch.height)).size < pitches.size {
     return "{reason} (a chord has up to four pitches, and no two with the same letter and octave)"
   }
@@ -473,7 +479,9 @@ fn Entry.mended(self, held: [Heard], flaw: Flaw?) -> Entry {
     for edit pitch in pitches { pitch.is_tied = false }
   }
 
-  if pitches.is_empty() { plain(:rest, @length) } else { Entry { ..self, event: :chord(pitches) } }
+  if pitches.is_empty() { return plain(:rest, @length) }
+  lyric: Lyric = if flaw == :stray_lyrics or @lyric.hint is none { @lyric } else { :wordless }
+  Entry { ..self, event: :chord(pitches), lyric }
 }
 
 fn Rehearsal.add_bar(edit self, voice: Voice, entries: [Entry], flaw: Flaw?) {

@@ -89,7 +89,7 @@ pub spec fn can_be_sent(note: Note) -> Bool {
   fit_one_stem(note.heads)
     and note.heads.all(head => is_usual(head))
     and (if note.heads.any(head => head.is_tied) { note.heads.size > 1 and not note.is_tied })
-    and not (note.lyric is some(lyric) and (hides_note(lyric) or lyric.ends_with("~")))
+    and not (note.lyric is some(lyric) and (lyric.has('~') or lyric.has('+') or lyric.has('/')))
 }
 
 spec fn fit_one_stem(heads: [Head]) -> Bool {
@@ -101,8 +101,12 @@ spec fn fit_one_stem(heads: [Head]) -> Bool {
 spec fn is_usual(head: Head) -> Bool { 0 <= head.step < 70 and -3 <= (head.accidental else 0) <= 3 }
 
 pub fn parse_note(word: Str) -> Note? {
-  // A word that ends as a tied note does is never taken for one that isn't tied.
-  claim if result is some(note) and word.ends_with("~") { note.is_tied }
+  // No music is swallowed. The note has every length, pitch and tie that the word has a sign for.
+  claim if result is some(note) {
+    word.bytes.count_of('/') == 1
+      and word.bytes.count_of('+') == max(note.heads.size - 1, 0)
+      and word.bytes.count_of('~') == note.heads.count(head => head.is_tied) + Int(note.is_tied)
+  }
 
   // Every byte of the word is in the note, and no note that may be sent is refused or misread.
   claim if result is some(note) { word == note_text(note) and can_be_sent(note) }

@@ -957,3 +957,51 @@ test "text with no ~, + or / is a lyric, even if it looks like a pitch" {
     "bar 4 s: A4/2=a=b! B4/2= |",
   ]
 }
+
+// Words, punctuation, music, and what can't be seen.
+const lyric_scraps = [
+  "",
+  "la",
+  "-",
+  ",",
+  "=",
+  "~",
+  "+",
+  "/",
+  "H5",
+  "B5/2",
+  "\u{a0}",
+  "\u{200b}",
+  "\u{2060}",
+  "\u{ad}",
+  "\u{feff}",
+]
+
+fn hint_for(lyric: Str) -> Str? {
+  if not lyric.has('+') and not lyric.has('/') {
+    return if lyric.has('~') { "the ~ goes before the =" } else { none }
+  }
+
+  if lyric.contains("\u{a0}") {
+    "it has a no-break or other unusual space"
+  } else {
+    "a lyric can't have + or /"
+  }
+}
+
+test "a lyric skips its bar if it has a ~, a + or a / anywhere, and is otherwise kept" {
+  (music, moved) = each(("G4/2", "A4/2"), ("G4+B4/2~", "A4+C5/2~"))
+  start = each(lyric_scraps)
+  for middle in lyric_scraps {
+    for ending in lyric_scraps {
+      lyric = "{start}{middle}{ending}"
+      expected = if hint_for(lyric) is some(hint) {
+        "skipped 1 s: '{music}={lyric}' isn't a note or a rest ({hint})"
+      } else {
+        "bar 1 s: r/2 {moved}={lyric} |"
+      }
+
+      expect sopranos(["s: r/2 {music}={lyric}"]) == [expected]
+    }
+  }
+}
