@@ -20,6 +20,7 @@
 11. Bars that I give with `rest` are never short or long, and the bars after them have the numbers that the
     score gives them.
 12. `rest` changes nothing in the replies to a piece that doesn't use it.
+13. No lyric that comes back has a `~`, a `+` or a `/`, and I'm told of every bar that had one.
 
 ## Other rules
 - Note names are English, where Estonian scores call B "H", and B flat "B". `B` is always the note a
@@ -28,8 +29,9 @@
   it's given even if the bar would then be skipped for a tie, or for one sound twice in a chord.
 - A chord's highest and lowest pitches, and whether two sound alike, are found after the key, the bar's
   signs and any ties have been applied.
-- What's shaped like a chord after a no-break space in a lyric skips the bar, even if it has a rest or too
-  many pitches.
+- The hint for a lyric with a `~`, a `+` or a `/` is the first of these that fits: `the ~ goes before the =`
+  if it has neither `+` nor `/`, `it has a no-break or other unusual space` if it does have such a space, and
+  `a lyric can't have + or /`. If the word has another mistake too, the lyric's hint is the one that's given.
 - A half's comfortable range needn't lie within its voice's, and the halves' ranges needn't overlap. So one
   note can make a bar both `too-high` and `too-low`.
 - A long high passage is counted in quarter notes, whatever the tempo. Rests and lower notes both

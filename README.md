@@ -93,8 +93,9 @@ an error when the bar arrives. So voices in different keys or bar lengths must g
 - **Length** is how many such notes fill a whole note, with up to three dots: `4` is a quarter, `12`
   a triplet eighth and `20` a quintuplet sixteenth. It goes down to `128`, and `0` is a breve.
 - **A lyric** is all that follows the `=`, up to the next space. A no-break space can join two words
-  of a lyric. If a note, a chord or a rest follows one, the bar is skipped. So is a bar with a lyric
-  that ends with `~`, since a tie goes before the `=`.
+  of a lyric. A lyric can't have `~`, `+` or `/` anywhere in it, since that could be a tie or a note in the
+  wrong place. A bar with such a lyric is skipped, even for `Mu/Su`. Every other lyric comes back unchanged.
+  So text with none of the three, such as `laB5`, is a lyric, and its `B5` isn't moved or marked.
 
 ## Divided parts
 `G4+B4/4=la` is a chord: two to four pitches, in any order, that share a length and a lyric. It can't
@@ -230,6 +231,9 @@ around them are under "Only tested".
   when its lengths don't add up, and by the right amount.
 - A bar is skipped exactly when it has a note, rest, chord or lyric that isn't allowed, or a tie doesn't
   reach its sound there.
+- No lyric that comes back has a `~`, a `+` or a `/`, and every bar with such a lyric gets `skipped`, unless
+  its line gets an error. In a bar that comes back, each of those signs was read as a tie, a chord's next
+  pitch or a length.
 
 **Proved of a `rest` and its reply:**
 - The reply has the numbers of the voice's next bars, as many as were asked for, and no marks or key line.
@@ -257,14 +261,13 @@ around them are under "Only tested".
 - A skipped bar's notes aren't marked or counted in the strain, so a suggested key may put them out of
   reach. A tie from that bar carries nothing, so the next note may lose its accidental. Mend the bar and
   send the piece again.
-- Music that's typed inside a lyric, such as the B5 in `G4/1=la+B5`, isn't moved or marked.
+- A pitch that's typed inside a lyric with no `~`, `+` or `/`, as in `G4/1=laB5`, isn't moved or marked.
 
 **Only tested:**
 - Reading the commands other than a bar, working out how long a `time` or `pickup` is, and which other
   lines are refused.
 - That each voice's ties, strain and count of bars are carried from one line to the next.
 - Keeping a `time` that came before a pickup until a bar 1 arrives.
-- Spotting a note, a chord or a rest after a no-break space in a lyric, which skips the bar.
 - That a key line spells out the right name and signs, and which name it has when two keys share a
   signature.
 - The `high-passage` mark, and the summary's `skipped`, `wrong-length` and `divided` totals.

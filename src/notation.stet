@@ -1,5 +1,4 @@
 // Notes as they're written, such as `F#4/8.~=ma`, the chord `G4+B4/4` and the rest `r/4`.
-import unicode
 import ./pitch { Alteration, Step }
 import ./rhythm { Rhythm, rhythm_text }
 
@@ -100,12 +99,37 @@ spec fn fit_one_stem(heads: [Head]) -> Bool {
 
 spec fn is_usual(head: Head) -> Bool { 0 <= head.step < 70 and -3 <= (head.accidental else 0) <= 3 }
 
+// Whether the note has every length, pitch and tie that there's a sign for anywhere in the word.
+spec fn has_all_music_of(word: [u8], note: Note) -> Bool {
+  word.count_of('/') == 1
+    and word.count_of('+') == max(note.heads.size - 1, 0)
+    and word.count_of('~') == note.heads.count(head => head.is_tied) + Int(note.is_tied)
+}
+
+proof fn signs_are_music(note: Note) {
+  claim if can_be_sent(note) { has_all_music_of(note_text(note), note) }
+
+  signs_of_heads(note.heads)
+}
+
+proof fn signs_of_heads(heads: [Head]) {
+  spec text = heads_text(heads, [])
+  claim text.count_of('/') == 0
+  claim text.count_of('+') == max(heads.size - 1, 0)
+  claim text.count_of('~') == heads.count(head => head.is_tied)
+
+  if heads.last() is some(last) {
+    signs_of_heads(heads[..heads.size - 1])
+    prove pitch_text(last).count_of('/') == 0
+    prove pitch_text(last).count_of('+') == 0
+    prove pitch_text(last).count_of('~') == 0
+  }
+}
+
 pub fn parse_note(word: Str) -> Note? {
-  // No music is swallowed. The note has every length, pitch and tie that the word has a sign for.
-  claim if result is some(note) {
-    word.bytes.count_of('/') == 1
-      and word.bytes.count_of('+') == max(note.heads.size - 1, 0)
-      and word.bytes.count_of('~') == note.heads.count(head => head.is_tied) + Int(note.is_tied)
+  // No music is swallowed.
+  claim if result is some(note) { has_all_music_of(word, note) } by {
+    if result is some(note) { signs_are_music(note) }
   }
 
   // Every byte of the word is in the note, and no note that may be sent is refused or misread.
@@ -121,7 +145,7 @@ pub fn parse_note(word: Str) -> Note? {
   length = try after_place
   is_tied = length.ends_with("~")
   rhythm = try rhythm.parse_rhythm(length.trim_suffix("~"))
-  if lyric is some(sung) and (hides_note(sung) or sung.ends_with("~")) { return none }
+  if lyric is some(sung) and has_sign_of_music(sung) { return none }
   if place == "r" {
     return if is_tied or lyric is not none { none } else { Note { heads: [], rhythm } }
   }
@@ -191,26 +215,10 @@ pub fn has_impossible_chord(word: Str) -> Bool {
   parse_heads(word.cut('/').0) is some(heads) and not can_share_stem(heads)
 }
 
-// Whether the word has a "~" after its lyric, and not after a note that's hidden there.
-pub fn has_misplaced_tie(word: Str) -> Bool {
-  word.cut('=').1 is some(lyric) and lyric.ends_with("~") and not hides_note(lyric)
-}
+// Nobody can always tell which text was meant as music, so a lyric may have none of its signs.
+pub fn has_sign_of_music(lyric: Str) -> Bool { lyric.has('~') or has_sign_of_note(lyric) }
 
-// Whether a note, a chord or a rest begins after a space in the lyric, such as a no-break one. The
-// member would take it for part of the music, but it wouldn't be moved or counted.
-fn hides_note(lyric: Str) -> Bool {
-  // With its "=", the lyric has a first word even if it begins with a space.
-  unicode.words("={lyric}")[1..].any(word => {
-    (place, length) = word.cut('/')
-    length is not none and looks_like_music(place)
-  })
-}
-
-// This includes a chord that would be refused, since the member would still see it as one.
-fn looks_like_music(place: Str) -> Bool {
-  if not place.has('+') { return place == "r" or parse_head(place) is not none }
-  place.split('+').all(word => word == "r" or parse_head_and_tie(word) is not none)
-}
+pub fn has_sign_of_note(lyric: Str) -> Bool { lyric.has('+') or lyric.has('/') }
 
 // Reads a letter, an optional accidental and an octave from 0 to 9, such as "C4" or "Bb3".
 pub fn parse_head(word: Str) -> Head? {

@@ -19,7 +19,7 @@ test parse_head {
 
 test "a note is written just as it was read" {
   head = each("C4", "Fn5", "Bbb0", "Ebbb2", "G###9", "G4+B4", "D5+Bb3+F#4+C0")
-  word = "{head}/{each("4", "12..", "0~")}{each("", "=", "=rõõm!", "=a=b/4~.", "=|")}"
+  word = "{head}/{each("4", "12..", "0~")}{each("", "=", "=rõõm!", "=a=b4.", "=|")}"
   expect parse_note(word)?.written() == word
 }
 
@@ -27,6 +27,7 @@ test "other words aren't notes" {
   expect parse_note(each("", "C", "4", "C4", "C/4", "C4/", "c4/4", "H4/4", "C#b4/4")) is none
   expect parse_note(each("C10/4", "C4/4~~", "C4/~4", "r/4~", "r/4=la", "Cõ/4", "!C4/4")) is none
   expect parse_note(each("+/4", "C4+/4", "+C4/4", "C4++E4/4", "C4/4+E4/4", "C4+r/4")) is none
+  expect parse_note(each("C4/4=a=b/4~.", "C4/4=~a", "C4/4=a+", "C4/4=/")) is none
 }
 
 test "only a chord's pitches have ties of their own, and only if its length has none" {

@@ -380,8 +380,8 @@ fn read_notes(words: [Text]) -> List<Note> {
 }
 
 fn not_a_note(word: Str) -> Refusal {
-  if notation.has_misplaced_tie(word) {
-    return Refusal { reason: "'{word}' isn't a note or a rest (the ~ goes before the =)" }
+  if word.cut('=').1 is some(lyric) and notation.has_sign_of_music(lyric) {
+    return Refusal { reason: "'{word}' isn't a note or a rest ({lyric_hint(lyric)})" }
   }
 
   if notation.has_impossible_chord(word) {
@@ -390,6 +390,11 @@ fn not_a_note(word: Str) -> Refusal {
   }
 
   refusal.not_a("a note or a rest", word, other => notation.parse_note(other) is not none)
+}
+
+fn lyric_hint(lyric: Str) -> Text {
+  if not notation.has_sign_of_note(lyric) { return "the ~ goes before the =" }
+  refusal.space_hint(lyric) else "a lyric can't have + or /"
 }
 
 // The whole choir's strain if the piece is moved by `shift`. Of two of these, the lower is kinder.

@@ -113,12 +113,17 @@ fn check_lyric(lyric: Str) {
     == ["bar 1 alto: D4/2={lyric} !D6/2~={lyric} | too-high"]
 }
 
-test "a lyric keeps its punctuation, wherever that stands, except for a ~ at its end" {
-  check_lyric("~õn~~ne")
-  for byte in u8('!')..'~' {
+fn check_lyric_is_refused(lyric: Str) {
+  expect sing("alto: C4/1={lyric}")[0].starts_with("skipped 1 alto: 'C4/1={lyric}' isn't a note")
+}
+
+test "a lyric keeps its punctuation, wherever that stands, except for ~, + and /" {
+  check_lyric_is_refused("~õn~~ne")
+  for byte in u8('!')..='~' {
     mark = Char(byte)
-    check_lyric("{mark}")
-    check_lyric("{mark}õn{mark}{mark}ne{mark}")
+    for lyric in ["{mark}", "{mark}õn{mark}{mark}ne{mark}"] {
+      if mark is '~' | '+' | '/' { check_lyric_is_refused(lyric) } else { check_lyric(lyric) }
+    }
   }
 }
 
@@ -152,7 +157,9 @@ test "a bar is skipped unless every note that a member can see in it is moved" {
 
 test "any space may join the words of a lyric" {
   for space in unusual_spaces() {
-    check_lyric("mu{space}isa{space}/{space}su/Su{space}Ema/A{space}C4")
+    check_lyric("mu{space}isa{space}{space}Ema{space}C4")
+    expect sing("alto: C4/1=mu{space}isa{space}/{space}su/Su{space}Ema/A{space}C4")[0]
+      .ends_with("(it has a no-break or other unusual space)")
   }
 }
 
@@ -537,7 +544,7 @@ test "a tie carries nothing to another octave, another voice, or past a skipped 
 test "a tie that's put after the lyric isn't taken for part of the word" {
   expect duet(["s: Fn4/1=la~", "s: G4/1=la~ja"]) == [
     "skipped 1 s: 'Fn4/1=la~' isn't a note or a rest (the ~ goes before the =)",
-    "bar 2 s: A4/1=la~ja |",
+    "skipped 2 s: 'G4/1=la~ja' isn't a note or a rest (the ~ goes before the =)",
   ]
 }
 
@@ -734,16 +741,17 @@ test "a mistake in a chord costs only its bar" {
     "G4+H4/1",
     "G4/2=la\u{a0}G4+B4/2",
     "G4/1=a+B4",
+    "G4/1=a",
   ]
   lines = sopranos(["s: {words.join("\ns: ")}", "end"])
-  for number in 1..=8 { expect lines[number - 1].starts_with("skipped {number} s: ") }
+  for number in 1..=9 { expect lines[number - 1].starts_with("skipped {number} s: ") }
   expect lines[5..7] == [
     "skipped 6 s: 'G4~/1' isn't a note or a rest",
     "skipped 7 s: 'G4+H4/1' isn't a note or a rest (write B for H, and Bb for B)",
   ]
-  expect lines[8..] == [
-    "bar 9 s: A4/1=a+B4 |",
-    "part s: bars:9 skipped:8 wrong-length:0 | unreachable:0 long-high:0 uncomfortable:0",
+  expect lines[9..] == [
+    "bar 10 s: A4/1=a |",
+    "part s: bars:10 skipped:9 wrong-length:0 | unreachable:0 long-high:0 uncomfortable:0",
     "asked G to A up | unreachable:0 long-high:0 uncomfortable:0",
     "done",
   ]
@@ -755,8 +763,8 @@ test "a chord's lyric follows the same rules as a note's" {
   expect sopranos(["s: G4+B4/2=la\u{a0}{hidden}"])[0].ends_with("other unusual space)")
 }
 
-test "a lyric that only comes near to hiding a chord is kept" {
-  check_lyric("la\u{a0}{each("G4+B4", "G4~/2", "G4+/2", "+/2", "G4+ja/2")}")
+test "a lyric that only comes near to hiding a chord is refused too" {
+  check_lyric_is_refused("la\u{a0}{each("G4+B4", "G4~/2", "G4+/2", "+/2", "G4+ja/2")}")
 }
 
 const choir_voices = """
