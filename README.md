@@ -144,6 +144,10 @@ no marks and no key line, and a single bar is `bars 5-5 NAME: rest`.
 - **A `key` or `time`** just before the line belongs to the first of them, and they fix their numbers' key
   and time as other bars do. So the first voice to reach a change must split its rest there, as a printed
   part does. The others may rest straight through it.
+- **Leaving out that split can put other voices a semitone out, with no warning.** If the score changes to F
+  at bar 2, `rest s 2` and then `key F` put the change at bar 3. The altos' bar 2 is then read in the old key,
+  so their `B4` isn't taken for a B flat. Repeating the `key` line for each voice, at the bar where the score
+  changes, turns this slip into an error such as `the key of bar 2 is already fixed as G`.
 - **The voice then comes in afresh,** in its bar's own key. For a high passage, the rest is a break of its
   whole length.
 - **A tie can't lead into a rest.** The first bar then gets `skipped 2 NAME: G4 is tied to a rest`, and any

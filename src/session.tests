@@ -1013,3 +1013,17 @@ test "a lyric skips its bar if it has a ~, a + or a / anywhere, and is otherwise
     }
   }
 }
+
+test "a rest that wasn't split at a change of key shows up only if the key line is repeated" {
+  start = ["rest s 2", "key F", "s: B4/1", "a: D4/1"]
+  expect choir(start + ["a: B4/1"]).last() == "bar 2 a: C5/1 |"
+  expect choir(start + ["key F", "a: B4/1"]) == [
+    "bars 1-2 s: rest",
+    "key G (F#)",
+    "bar 3 s: C5/1 |",
+    "key A (F# C# G#)",
+    "bar 1 a: E4/1 |",
+    "key G (F#)",
+    "error line 9: the key of bar 2 is already fixed as G",
+  ]
+}
