@@ -1,10 +1,5 @@
 # Notes
 
-## Open questions
-- What should a tie into `rest` get? Read as written, the ticket drops the tie in silence: the reply is one
-  line, and the voice "comes in afresh". But the tied note has already been sent back, so that would break
-  rule 9. For now the first bar of the rest is skipped, as `r/1` would be, and the others come back as rest.
-
 ## Rules that must always hold
 1. Every note, and every pitch of a chord, moves by exactly the interval that I asked for.
 2. No note, rest or pitch of a chord is added, lost or reordered, and each keeps its rhythm and its lyric.
