@@ -1,6 +1,7 @@
 // A check of the built server, for what a simulation can't show: real sockets, speed and memory.
 // It runs in an empty folder, with the program's path in PROGRAM and a free port in PORT.
 import exec
+import io
 import net
 import settings
 import tasks
@@ -22,6 +23,7 @@ fn main() {
   check_example(port, example)
   check_example(port, divided_example)
   check_example(port, rests_example)
+  check_readme_command(port, example.trim_end())
   check_unfinished_piece(port)
   check_longest_last_line(port)
   check_largest_bars(port)
@@ -56,6 +58,17 @@ fn check_example(port: net.Port, piece: [u8]) {
   for reply in tasks.map_index(100, _ => exchange(port, piece.trim_end())) {
     if not readme.contains("```\n{reply}```") { panic("README.md doesn't show this:\n{reply}") }
   }
+}
+
+// Runs the command that README.md gives, with `saved` as its example's file.
+fn check_readme_command(port: net.Port, saved: [u8]) {
+  io.make_folders("examples")
+  io.save("examples/laul.txt", saved)
+  page = readme.utf8_lossy()
+  line = page.lines().first_where(line => line.contains("/dev/tcp/"))
+    else panic("README.md has no command")
+  reply = exec.output(exec.any_shell("bash", line.replace("8080", "{port}")), timeout: 20s)
+  if reply != exchange(port, example) { panic("README.md's command printed this:\n{reply}") }
 }
 
 fn check_unfinished_piece(port: net.Port) {
