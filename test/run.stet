@@ -23,7 +23,7 @@ fn main() {
   check_example(port, example)
   check_example(port, divided_example)
   check_example(port, rests_example)
-  check_readme_command(port, example.trim_end())
+  check_readme_command(port)
   check_unfinished_piece(port)
   check_longest_last_line(port)
   check_largest_bars(port)
@@ -60,15 +60,21 @@ fn check_example(port: net.Port, piece: [u8]) {
   }
 }
 
-// Runs the command that README.md gives, with `saved` as its example's file.
-fn check_readme_command(port: net.Port, saved: [u8]) {
-  io.make_folders("examples")
-  io.save("examples/laul.txt", saved)
+// README.md's command prints the whole reply, however an editor ends the file's lines. Its time
+// limit is well under the minute for which the server waits within a line.
+fn check_readme_command(port: net.Port) {
   page = readme.utf8_lossy()
-  line = page.lines().first_where(line => line.contains("/dev/tcp/"))
+  shown = page.lines().first_where(line => line.contains("/dev/tcp/"))
     else panic("README.md has no command")
-  reply = exec.output(exec.any_shell("bash", line.replace("8080", "{port}")), timeout: 20s)
-  if reply != exchange(port, example) { panic("README.md's command printed this:\n{reply}") }
+  command = exec.any_shell("bash", shown.replace("8080", "{port}"))
+  io.make_folders("examples")
+  for ending in ["\n", "\r\n"] {
+    for count in 0..=2 {
+      io.save("examples/laul.txt", example.utf8_lossy().lines().join(ending) + ending.repeat(count))
+      reply = exec.output(command, timeout: 20s)
+      if reply != exchange(port, example) { panic("README.md's command printed this:\n{reply}") }
+    }
+  }
 }
 
 fn check_unfinished_piece(port: net.Port) {
