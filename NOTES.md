@@ -64,5 +64,5 @@
 - A line with a control character or a change of text direction is refused, unless it's a comment.
 - A line with a line break inside it, such as a CR by itself, is refused even if it's a comment.
 - A byte order mark is ignored, and lines may end with CR LF. The last needs no ending if the client
-  then closes its sending side. Otherwise, a line that stays unfinished for a minute gets an error.
+  then closes its sending side. Otherwise, a minute of silence within a line gets an error.
 - A client that stops sending before `end` gets an error and no summary.

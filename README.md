@@ -9,9 +9,9 @@ sign-in or encryption.
 
 Any TCP client will do. In bash, from another terminal:
 
-    exec 3<>/dev/tcp/127.0.0.1/8080; cat examples/laul.txt >&3; sed '/^done$/q' <&3
+    exec 3<>/dev/tcp/127.0.0.1/8080; { cat examples/laul.txt; echo; } >&3; sed '/^done$/q' <&3
 
-That sends this:
+The `echo` ends the file's last line, in case your editor didn't. The command sends this:
 
 ```
 # A made-up tune for two voices of a children's choir.
