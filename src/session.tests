@@ -1027,3 +1027,8 @@ test "a rest that wasn't split at a change of key shows up only if the key line 
     "error line 9: the key of bar 2 is already fixed as G",
   ]
 }
+
+test "a line of unusual spaces gets no reply, is counted, and lets a tie go past" {
+  expect choir(["s: G#4/1~", "\u{a0}", "\u{202f} \u{3000}", "s: G4/1", "rest t 2"])
+    == ["bar 1 s: A#4/1~ |", "bar 2 s: A#4/1 |", "error line 8: there's no voice called 't'"]
+}
