@@ -1,3 +1,5 @@
+import unicode
+
 // Returns all that a new session replies to `lines`, up to where it would close the connection.
 fn replies(lines: Str) -> List<Text> {
   var conversation = Session(), text = ""
@@ -1031,4 +1033,36 @@ test "a rest that wasn't split at a change of key shows up only if the key line 
 test "a line of unusual spaces gets no reply, is counted, and lets a tie go past" {
   expect choir(["s: G#4/1~", "\u{a0}", "\u{202f} \u{3000}", "s: G4/1", "rest t 2"])
     == ["bar 1 s: A#4/1~ |", "bar 2 s: A#4/1 |", "error line 8: there's no voice called 't'"]
+}
+
+test "a line is blank exactly when it would be with ordinary spaces" {
+  space = each(unusual_spaces())
+  scraps = ["", "_", " ", "\t", "\r", "\u{c}", "\u{b}", "\u{2028}", "\u{200b}", "\u{feff}", "end"]
+  for start in scraps {
+    for middle in scraps {
+      for ending in scraps {
+        form = "{start}{middle}{ending}"
+        expect replies(form.replace("_", "{space}")).is_empty()
+          == replies(form.replace("_", " ")).is_empty()
+      }
+    }
+  }
+}
+
+test "a character makes a blank line only if it's a space, by Unicode or ASCII" {
+  for code in 0..0x10000 {
+    char = Char.of(u32(code)) else continue
+    is_blank = unicode.category(char) is :space_separator
+      or char is '\t' | '\n' | '\u{c}' | '\r' | '\u{feff}'
+    expect replies("{char}").is_empty() == (is_blank or char == '#')
+  }
+}
+
+test "an unusual space doesn't split or trim the words of a line" {
+  space = each(unusual_spaces())
+  word = each("{space}end", "end{space}", "key{space}F", "{space}#")
+  hint = "(it has a no-break or other unusual space)"
+  expect refusal_of(word) == "'{word}' isn't a command {hint}"
+  expect refusal_of("{space} alto: C4/1") == "'{space}' isn't a command {hint}"
+  expect sing("alto: C4/1 {space}") == ["skipped 1 alto: '{space}' isn't a note or a rest {hint}"]
 }
