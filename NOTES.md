@@ -63,6 +63,8 @@
 - A length's number has to divide 40,320, so 11 and 13 are refused. A bar has at most 999 beats.
 - A line with a control character or a change of text direction is refused, unless it's a comment.
 - A line with a line break inside it, such as a CR by itself, is refused even if it's a comment.
+- A zero-width space isn't in Zs, so a line with one isn't blank. A blank line has the same 4096 bytes as any
+  other, counted as they were sent.
 - A byte order mark is ignored, and lines may end with CR LF. The last needs no ending if the client
   then closes its sending side. Otherwise, a minute of silence within a line gets an error.
 - A client that stops sending before `end` gets an error and no summary.

@@ -58,7 +58,9 @@ done
 ```
 
 ## Commands
-Each is a line of UTF-8. Blank lines, and lines that begin with `#`, get no reply.
+Each is a line of UTF-8. Blank lines, and lines that begin with `#`, get no reply. A line is blank if it
+would be with ordinary spaces in place of its no-break and other unusual ones (Unicode's category Zs). In any
+other line, an unusual space is part of a word. Every line counts toward the line numbers in errors.
 
 | Send | To |
 |-|-|
@@ -270,6 +272,7 @@ around them are under "Only tested".
 **Only tested:**
 - Reading the commands other than a bar, working out how long a `time` or `pickup` is, and which other
   lines are refused.
+- Just which unusual spaces make a line blank. It's proved that a bar is never taken for a blank line.
 - That each voice's ties, strain and count of bars are carried from one line to the next.
 - Keeping a `time` that came before a pickup until a bar 1 arrives.
 - That a key line spells out the right name and signs, and which name it has when two keys share a

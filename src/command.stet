@@ -17,20 +17,22 @@ pub type Command =
 
 const byte_order_mark = "\u{feff}"  // Some editors begin a file with this.
 
-spec fn words_of(line: [u8]) -> List<List<u8>> {
-  if line.starts_with(byte_order_mark) {
-    line[byte_order_mark.size..].word_list()
-  } else {
-    line.word_list()
-  }
+spec fn content_of(line: [u8]) -> [u8] {
+  if line.starts_with(byte_order_mark) { line[byte_order_mark.size..] } else { line }
 }
 
 // Returns none for a blank line or a comment.
 pub fn parse_command(line: [u8]) -> Command? {
   // A bar has all of the words after its voice's name, and is never taken for anything else.
-  spec sent = words_of(line)
+  spec sent = content_of(line).word_list()
   claim if succeeds {
-    (result is none) == (sent.is_empty() or sent[0].starts_with("#"))
+    is_blank = sent.is_empty() or (content_of(line).utf8() is some(typed) and looks_blank(typed))
+    (result is none) == (is_blank or sent[0].starts_with("#"))
+  }
+
+  // No bar is dropped as a blank line.
+  claim if succeeds and result is none and sent.size > 0 and sent[0].ends_with(":") {
+    sent[0].starts_with("#")
   }
 
   claim if succeeds and result is some(parsed) {
@@ -42,6 +44,7 @@ pub fn parse_command(line: [u8]) -> Command? {
 
   text = line.utf8() else fail Refusal { reason: "the line isn't UTF-8" }
   content = text.trim_prefix(byte_order_mark)
+  if looks_blank(content) { return none }
 
   // The member sees two lines here, and a comment would silently swallow the second.
   if content.trim().chars.any(char => is_line_break(char)) {
@@ -86,6 +89,20 @@ pub fn parse_command(line: [u8]) -> Command? {
     ["end", ..] => fail expected("end")
     else => fail not_a("a command", first, _ => false)
   }
+}
+
+fn looks_blank(text: Str) -> Bool {
+  // Nothing that a member can see is dropped.
+  claim if result { text.is_blank() }
+  claim if result { not text.has(':') }
+
+  prove text.char_list().map(char => Int(u32(char))) == utf8_chars(text)
+  text.chars.all(char => char is ' ' | '\t' | '\n' | '\u{c}' | '\r' or is_unusual_space(char))
+}
+
+// Unicode's category Zs, apart from the ordinary space.
+fn is_unusual_space(char: Char) -> Bool {
+  char is '\u{a0}' | '\u{1680}' | '\u{2000}'..='\u{200a}' | '\u{202f}' | '\u{205f}' | '\u{3000}'
 }
 
 fn is_line_break(char: Char) -> Bool {
