@@ -28,6 +28,7 @@ fn main() {
   check_longest_last_line(port)
   check_largest_bars(port)
   check_largest_chords(port)
+  check_longest_lyrics_and_blanks(port)
   check_long_piece(port)
   check_most_changes(port)
   check_longest_rests(port)
@@ -124,6 +125,17 @@ fn check_largest_chords(port: net.Port) {
   if not reply.contains("asked C to D up | unreachable:{250 * 292} ") {
     panic("the largest chords are miscounted")
   }
+}
+
+// Nearly a megabyte of the longest blank lines and lyrics. Every other lyric ends with a sign.
+fn check_longest_lyrics_and_blanks(port: net.Port) {
+  blank = "\u{a0}".repeat(2048)
+  word = "C4/1=".pad_end(4092, 'a')
+  start = "{blank}\ntranspose C to C\nvoice s comfortable C4-C5 outer C4-C5\n"
+  reply = exchange(port, start + "{blank}\ns: {word}a\ns: {word}+\n".repeat(80) + "end\n{blank}")
+  if reply.count(" {word}a |\n") != 80 { panic("the longest lyrics didn't come back") }
+  if reply.count("(a lyric can't have + or /)\n") != 80 { panic("a lyric's last sign was missed") }
+  if not reply.ends_with("done\n") { panic("the longest blank lines got a reply") }
 }
 
 fn check_long_piece(port: net.Port) {
