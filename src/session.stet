@@ -231,7 +231,7 @@ fn answer_bar(edit piece: Piece, voice: Str, words: [Text]) -> Text {
   line = bar_line(voice, piece.add_bar(voice, words))
   heading = key_line_since(announced, piece)
   reply = heading + line
-  prove reply.bytes[heading.size..] == line
+  prove reply.bytes[heading.size..] == line  // So what holds of the line holds of the reply.
   reply
 }
 

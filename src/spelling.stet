@@ -199,6 +199,8 @@ pub fn read_printed(context: Context, bar: [Note]) -> List<Chord> {
   var chords = List<Chord>(), signs = Signs { key: context.key }
   for at, note in bar {
     invariant chords.size == at and signs.key == context.key and signs.heads == in_a_row(bar[..at])
+
+    // Each note so far has been read as a singer would read it.
     invariant every done in 0..at {
       is_meant(
         context.key,
