@@ -164,7 +164,12 @@ fn Entry.mistake(self) -> Text? {
     return "{reason} (a chord has up to four pitches, and no two with the same letter and octave)"
   }
 
-  if pitches.any(pitch => pitch.is_tied) and (@is_tied or pitches.size < 2) { reason } else { none }
+  if pitches.any(pitch => pitch.is_tied) and (@is_tied or pitches.size < 2) {
+    has_space = @text().contains("\u{a0}")
+    return if has_space { "{reason} (it has a no-break or other unusual space)" } else { reason }
+  }
+
+  none
 }
 
 fn Entry.tail(self) -> Text {

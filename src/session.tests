@@ -968,6 +968,15 @@ test "text with no ~, + or / is a lyric, even if it looks like a pitch" {
   ]
 }
 
+test "a word with a mistake outside its lyric still gets the lyric's hint" {
+  (word, hint) = each(
+    ("A3~/20=!C4=r\u{a0}B5", "it has a no-break or other unusual space"),
+    ("H4/1=la~", "the ~ goes before the ="),
+    ("G4+G4/1=Mu/Su", "a lyric can't have + or /"),
+  )
+  expect sopranos(["s: {word}"]) == ["skipped 1 s: '{word}' isn't a note or a rest ({hint})"]
+}
+
 // Words, punctuation, music, and what can't be seen.
 const lyric_scraps = [
   "",
