@@ -238,8 +238,8 @@ around them are under "Only tested".
 - A bar is skipped exactly when it has a note, rest, chord or lyric that isn't allowed, or a tie doesn't
   reach its sound there.
 - No lyric that comes back has a `~`, a `+` or a `/`, and every bar with such a lyric gets `skipped`, unless
-  its line gets an error. In a bar that comes back, each of those signs was read as a tie, a chord's next
-  pitch or a length.
+  its line gets an error. If a bar comes back, each of those signs after its voice's name was read as a tie,
+  a chord's next pitch or a length.
 
 **Proved of a `rest` and its reply:**
 - The reply has the numbers of the voice's next bars, as many as were asked for, and no marks or key line.
