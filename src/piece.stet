@@ -302,7 +302,7 @@ pub fn Piece.add_rest(edit self, voice: Str, count: RestCount) -> Silence {
   claim if succeeds { @given == (old @given).within_rest(next, end) }
   claim if succeeds { (old self).is_silence(result, voice, count) }
 
-  // Rule 11. The voice goes on from the bar after these, with no tie, and none of them is counted
+  // Rule 10. The voice goes on from the bar after these, with no tie, and none of them is counted
   // as short or long.
   claim if succeeds and (old @parts).get(voice) is some(was) {
     @parts.get(voice) is some(now)

@@ -124,7 +124,7 @@ pub fn Session.answer(edit self, line: [u8]) -> Reply uses nothing {
       == not (was.parts.has(voice) and was.score.accepts_rest(first, first + count, was.given))
   }
 
-  // Rule 11. Its reply has its bars' numbers and no marks, and the voice goes on from there.
+  // Rule 10. Its reply has its bars' numbers and no marks, and the voice goes on from there.
   claim if command.parse_command(line) returns some(:rest(voice, count))
       and not result.is_last
       and old @piece is some(was) {
