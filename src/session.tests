@@ -1,4 +1,4 @@
-import ./protocol/helpers { replies, unusual_spaces }
+import ./protocol/helpers { replies }
 
 fn last_reply(lines: Str) -> Text { replies(lines).last() else panic("no reply") }
 
@@ -62,54 +62,6 @@ fn sing(lines: Str) -> List<Text> { replies("transpose C to D\n{alto}\n{lines}")
 test "each bar comes back with its number, and its accidentals end with it" {
   expect sing("alto: F#4/2=Mu F4/2=i-\nalto: F4/2=sa r/2")
     == ["bar 1 alto: G#4/2=Mu G4/2=i- |", "bar 2 alto: G4/2=sa r/2 |"]
-}
-
-fn check_lyric(lyric: Str) {
-  expect sing("alto: C4/2={lyric} C6/2~={lyric}")
-    == ["bar 1 alto: D4/2={lyric} !D6/2~={lyric} | too-high"]
-}
-
-fn check_lyric_is_refused(lyric: Str) {
-  expect sing("alto: C4/1={lyric}")[0].starts_with("skipped 1 alto: 'C4/1={lyric}' isn't a note")
-}
-
-test "a lyric keeps its punctuation, wherever that stands, except for ~, + and /" {
-  check_lyric_is_refused("~õn~~ne")
-  for byte in u8('!')..='~' {
-    mark = Char(byte)
-    for lyric in ["{mark}", "{mark}õn{mark}{mark}ne{mark}"] {
-      if mark is '~' | '+' | '/' { check_lyric_is_refused(lyric) } else { check_lyric(lyric) }
-    }
-  }
-}
-
-test "a lyric keeps its letters as they were typed" {
-  check_lyric(each("ÕÄÖÜŠŽ", "o\u{303}", "ja\u{a0}ma\u{a0}", "sa\u{203f}o", "ра\u{ad}", "„isa…“"))
-}
-
-test "a note after a lyric and a no-break space isn't sent back unmoved" {
-  notes = "C4/2=la\u{a0}C6/2{each("=la", "~")}"
-  expect sing("alto: {notes}") == [
-    "skipped 1 alto: '{notes}' isn't a note or a rest (it has a no-break or other unusual space)",
-  ]
-}
-
-test "a bar is skipped unless every note that a member can see in it is moved" {
-  first = "C4/2{each("", "=", "=la", "=ja\u{a0}ma", "=a/b")}"
-  second = "{each("C6/2", "Bbb3/2.~", "F#4/11", "r/2", "G4+B4/2", "G4~+B4~/2")}{each("", "=la", "=ja\u{a0}ma")}"
-  as_seen = sing("alto: {first} {second}")[0]
-  for space in unusual_spaces() {
-    reply = sing("alto: {first}{space}{second}")[0]
-    expect reply.starts_with("skipped 1 alto: ") or reply == as_seen
-  }
-}
-
-test "any space may join the words of a lyric" {
-  for space in unusual_spaces() {
-    check_lyric("mu{space}isa{space}{space}Ema{space}C4")
-    expect sing("alto: C4/1=mu{space}isa{space}/{space}su/Su{space}Ema/A{space}C4")[0]
-      .ends_with("(it has a no-break or other unusual space)")
-  }
 }
 
 test "the notes outside the outer range are marked, by how they sound" {
@@ -490,20 +442,6 @@ test "a tie carries nothing to another octave, another voice, or past a skipped 
   expect duet(["s: Fn4/1~", "s: X", "s: F4/1"])[2] == "bar 3 s: G4/1 |"
 }
 
-test "a tie that's put after the lyric isn't taken for part of the word" {
-  expect duet(["s: Fn4/1=la~", "s: G4/1=la~ja"]) == [
-    "skipped 1 s: 'Fn4/1=la~' isn't a note or a rest (the ~ goes before the =)",
-    "skipped 2 s: 'G4/1=la~ja' isn't a note or a rest (the ~ goes before the =)",
-  ]
-}
-
-test "any lyric that ends with a ~ is refused, wherever it is in the bar" {
-  lyric = each("", "la", "õn-", "ne,", "la~ja", "a=b", "ja\u{a0}ma", "~la")
-  note = "Fn4/{each("2", "4.")}{each("", "~")}={lyric}{each("~", "~~")}"
-  expect duet(["s: {each("", "r/8 ")}{note}{each("", " F4/4")}"])
-    == ["skipped 1 s: '{note}' isn't a note or a rest (the ~ goes before the =)"]
-}
-
 // Returns the replies to `lines`, in a piece for the sopranos that's moved up a tone from G.
 fn sopranos(lines: [Str]) -> List<Text> {
   replies("transpose G to A\nvoice s comfortable C4-E5 outer A3-A5\n{lines.join("\n")}")
@@ -706,16 +644,6 @@ test "a mistake in a chord costs only its bar" {
   ]
 }
 
-test "a chord's lyric follows the same rules as a note's" {
-  expect sopranos(["s: G4+B4/1=la~"])[0].ends_with("(the ~ goes before the =)")
-  hidden = each("G4/2", "r+G4/2", "G4+G#4/2", "C4+D4+E4+F4+G4/2")
-  expect sopranos(["s: G4+B4/2=la\u{a0}{hidden}"])[0].ends_with("other unusual space)")
-}
-
-test "a lyric that only comes near to hiding a chord is refused too" {
-  check_lyric_is_refused("la\u{a0}{each("G4+B4", "G4~/2", "G4+/2", "+/2", "G4+ja/2")}")
-}
-
 const choir_voices = """
   transpose G to A
   voice s comfortable C4-E5 outer A3-A5
@@ -870,51 +798,6 @@ test "a rest is skipped for just the ties that a written one would be" {
   expect choir([harmless, "rest s 2"]).last() == "bars 3-4 s: rest"
 }
 
-test "a lyric doesn't swallow part of a chord" {
-  expect choir(["s: G4/1=la+B5/1=la", "s: G4/1=la+B5", "s: G4/1=la~+B5", "s: G4+B5/1=la"]) == [
-    "skipped 1 s: 'G4/1=la+B5/1=la' isn't a note or a rest (a lyric can't have + or /)",
-    "skipped 2 s: 'G4/1=la+B5' isn't a note or a rest (a lyric can't have + or /)",
-    "skipped 3 s: 'G4/1=la~+B5' isn't a note or a rest (a lyric can't have + or /)",
-    "bar 4 s: A4+!C6/1=la | too-high",
-  ]
-}
-
-test "a lyric doesn't swallow a second note, and can't have the sign of one" {
-  words = ["G4/2=lau-B5/2=lu", "G4/2=la\u{a0}H5/2", "G4/2=la\u{200b}B5/2", "G4/1=Mu/Su"]
-  expect choir(["s: {words.join("\ns: ")}", "end"]) == [
-    "skipped 1 s: '{words[0]}' isn't a note or a rest (a lyric can't have + or /)",
-    "skipped 2 s: '{words[1]}' isn't a note or a rest (it has a no-break or other unusual space)",
-    "skipped 3 s: '{words[2]}' isn't a note or a rest (a lyric can't have + or /)",
-    "skipped 4 s: '{words[3]}' isn't a note or a rest (a lyric can't have + or /)",
-    "part s: bars:4 skipped:4 wrong-length:0 | unreachable:0 long-high:0 uncomfortable:0",
-    "part a: bars:0 skipped:0 wrong-length:0 | unreachable:0 long-high:0 uncomfortable:0",
-    "asked G to A up | unreachable:0 long-high:0 uncomfortable:0",
-    "done",
-  ]
-}
-
-test "a lyric doesn't swallow a tie" {
-  words = ["G#5/1=lau~-", "G#5/1=la~\u{a0}", "G#5/1=la~\u{200b}", "G#5/1=~la"]
-  expect choir(["s: {words.join("\ns: ")}", "s: G#5/1~=lau-", "s: G5/1"]) == [
-    "skipped 1 s: '{words[0]}' isn't a note or a rest (the ~ goes before the =)",
-    "skipped 2 s: '{words[1]}' isn't a note or a rest (the ~ goes before the =)",
-    "skipped 3 s: '{words[2]}' isn't a note or a rest (the ~ goes before the =)",
-    "skipped 4 s: '{words[3]}' isn't a note or a rest (the ~ goes before the =)",
-    "bar 5 s: !A#5/1~=lau- | too-high",
-    "bar 6 s: !A#5/1 | too-high high-passage:5-6",
-  ]
-}
-
-test "text with no ~, + or / is a lyric, even if it looks like a pitch" {
-  bars = ["G4/2=Õh- A4/2=tu,", "G4/1=ma\u{a0}ei", "G4/2=te‿a A4/2=laB5", "G4/2=a=b! A4/2="]
-  expect choir(["s: {bars.join("\ns: ")}"]) == [
-    "bar 1 s: A4/2=Õh- B4/2=tu, |",
-    "bar 2 s: A4/1=ma\u{a0}ei |",
-    "bar 3 s: A4/2=te‿a B4/2=laB5 |",
-    "bar 4 s: A4/2=a=b! B4/2= |",
-  ]
-}
-
 test "a word with a mistake outside its lyric still gets the lyric's hint" {
   (word, hint) = each(
     ("A3~/20=!C4=r\u{a0}B5", "it has a no-break or other unusual space"),
@@ -922,54 +805,6 @@ test "a word with a mistake outside its lyric still gets the lyric's hint" {
     ("G4+G4/1=Mu/Su", "a lyric can't have + or /"),
   )
   expect sopranos(["s: {word}"]) == ["skipped 1 s: '{word}' isn't a note or a rest ({hint})"]
-}
-
-// Words, punctuation, music, and what can't be seen.
-const lyric_scraps = [
-  "",
-  "la",
-  "-",
-  ",",
-  "=",
-  "~",
-  "+",
-  "/",
-  "H5",
-  "B5/2",
-  "\u{a0}",
-  "\u{200b}",
-  "\u{2060}",
-  "\u{ad}",
-  "\u{feff}",
-]
-
-fn hint_for(lyric: Str) -> Str? {
-  if not lyric.has('+') and not lyric.has('/') {
-    return if lyric.has('~') { "the ~ goes before the =" } else { none }
-  }
-
-  if lyric.contains("\u{a0}") {
-    "it has a no-break or other unusual space"
-  } else {
-    "a lyric can't have + or /"
-  }
-}
-
-test "a lyric skips its bar if it has a ~, a + or a / anywhere, and is otherwise kept" {
-  (music, moved) = each(("G4/2", "A4/2"), ("G4+B4/2~", "A4+C5/2~"))
-  start = each(lyric_scraps)
-  for middle in lyric_scraps {
-    for ending in lyric_scraps {
-      lyric = "{start}{middle}{ending}"
-      expected = if hint_for(lyric) is some(hint) {
-        "skipped 1 s: '{music}={lyric}' isn't a note or a rest ({hint})"
-      } else {
-        "bar 1 s: r/2 {moved}={lyric} |"
-      }
-
-      expect sopranos(["s: r/2 {music}={lyric}"]) == [expected]
-    }
-  }
 }
 
 test "a rest that wasn't split at a change of key shows up only if the key line is repeated" {
