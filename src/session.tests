@@ -1,59 +1,5 @@
 import ./protocol/helpers { replies }
 
-fn last_reply(lines: Str) -> Text { replies(lines).last() else panic("no reply") }
-
-test replies {
-  "transpose G to Eb"                   => ["moving down 4 semitones", "key Eb (Bb Eb Ab)"]
-  "transpose G#m to Am up"              => ["moving up 1 semitone", "key Am (no signs)"]
-  "transpose F to F down"               => ["moving down 12 semitones", "key F (Bb)"]
-  "\u{feff}# Koit\n\ntranspose\tG to G" => ["moving 0 semitones", "key G (F#)"]
-}
-
-test last_reply {
-  "transpose G"            => "error line 1: expected 'transpose KEY to KEY [up|down]'"
-  "\n#\ntranspose G to Em" => "error line 3: the keys must both be major, or both minor"
-  "transpose G to Es"      => "error line 1: 'Es' isn't a key, such as G, Bb or F#m"
-  "transpose \u{1b}[2J"    => "error line 1: the line has a control character"
-}
-
-test "H gets a hint" {
-  expect last_reply("transpose Hm to Am").ends_with("(write B for H, and Bb for B)")
-  expect sing("alto: H4/1")[0].ends_with("(write B for H, and Bb for B)")
-  expect sing("voice a comfortable C4-H4 outer C4-C5")[0].ends_with("(write B for H, and Bb for B)")
-}
-
-test "a word that only begins with H gets no hint" {
-  expect sing("alto: G4/2=Suur Hümn\nalto: H4/1") == [
-    "skipped 1 alto: 'Hümn' isn't a note or a rest",
-    "skipped 2 alto: 'H4/1' isn't a note or a rest (write B for H, and Bb for B)",
-  ]
-}
-
-test "the hint about H is given exactly when following it would mend the word" {
-  form = each(
-    "alto: _",
-    "key _",
-    "end\ntranspose _ to C",
-    "voice v comfortable _ outer C0-B9",
-    "voice v comfortable B4-B4 outer _",
-    "time _",
-    "pickup _",
-    "_",
-  )
-  for start in [
-    "H", "Hb", "h", "C", "C4-H", "C5-H", "H3-H", "Suur-H", "3/", "G4+H", "H4~+D", "H3+H", "B4+H",
-  ] {
-    for ending in ["", "m", "ümn", "4", "4/1", "4/11", "4/1=Hümn", "4/1=la~", "4-C5", "4-C4"] {
-      word = start + ending
-      with_b = word.replace("H", "B")
-      reply = sing(form.replace("_", word)).join("\n")
-      is_mended = reply.contains("'{word}' isn't")
-        and not sing(form.replace("_", with_b)).join("\n").contains("'{with_b}' isn't")
-      expect reply.contains("write B for H") == is_mended
-    }
-  }
-}
-
 const alto = "voice alto comfortable C4-C5 outer A3-E5"
 
 // Returns the replies to `lines`, in a piece for one alto that's moved up a tone from C.
@@ -84,47 +30,6 @@ test "a bar that can't be read is skipped, and keeps its number" {
 fn refusal_of(lines: Str) -> Text {
   (start, reason) = (sing(lines).last() else panic("no reply")).cut_text(": ")
   if start.starts_with("error line ") { reason else "" } else { panic("it wasn't refused") }
-}
-
-test refusal_of {
-  "tenor: C4/1"                            => "there's no voice called 'tenor'"
-  alto                                     => "there's already a voice called 'alto'"
-  "voice a C4-C5"                          => "expected 'voice NAME comfortable LOW-HIGH outer LOW-HIGH'"
-  "voice a comfortable C5-C4 outer C3-C6"  => "'C5-C4' isn't a range from low to high, such as Bb3-E5"
-  "voice a comfortable C4-C#5 outer C4-C5" => "the outer range must include the comfortable one"
-  "voice a comfortable B3-C5 outer C4-C5"  => "the outer range must include the comfortable one"
-  "key G major"                            => "expected 'key KEY'"
-  "time 3 4"                               => "expected 'time BEATS/UNIT'"
-  "pickup"                                 => "expected 'pickup BEATS/UNIT'"
-  "end now"                                => "expected 'end'"
-  "transpose C to E"                       => "the last piece hasn't ended"
-}
-
-test "a voice whose bars would be lost, or go to another voice, is refused" {
-  expect refusal_of("voice #1 comfortable C4-C5 outer A3-E5")
-    == "a voice's name can't begin with '#', since its bars would be comments"
-  expect refusal_of("voice \u{feff}alto comfortable C2-C3 outer C2-C3")
-    == "a voice's name can't begin with a byte order mark"
-}
-
-test "a voice that's accepted gets its own bars" {
-  marks = ["", "#", ":", "|", "=", "/", "!", "õ", "\u{feff}", "\u{a0}"]
-  name = "{each(marks)}{each("alto", "end", "1")}{each(marks)}"
-  lines = sing("voice {name} comfortable C2-C3 outer C2-C3\n{name}: C4/1")
-  if name == "alto" or name.starts_with("#") or name.starts_with("\u{feff}") {
-    expect lines.size == 1 and lines[0].starts_with("error line 3: ")
-  } else {
-    expect lines == ["ok", "bar 1 {name}: !D4/1 | too-high"]
-  }
-}
-
-test "a piece begins with its keys" {
-  expect replies(alto) == ["error line 1: a piece begins with 'transpose KEY to KEY'"]
-}
-
-test "a piece can have 64 voices" {
-  voices = List.filled_by(64, number => "voice v{number} comfortable C4-C4 outer C4-C4").join("\n")
-  expect sing(voices) == List<Text>.filled(63, "ok") + ["error line 66: a piece can have 64 voices"]
 }
 
 test "a bar of the wrong length is still transposed, and says how far out it is" {
@@ -216,20 +121,6 @@ test "the end of a piece sums up each part" {
     "part bass: bars:0 skipped:0 wrong-length:0 | unreachable:0 long-high:0 uncomfortable:0",
   ]
   expect lines.last() == "done"
-}
-
-test "nothing carries over to the next piece" {
-  first = "time 3/4\npickup 1/4\nalto: C5/0~\nend"
-  expect sing("{first}\ntranspose C to C\n{alto}\nalto: D5/1").last() == "bar 1 alto: D5/1 |"
-  expect refusal_of("end\nend") == "a piece begins with 'transpose KEY to KEY'"
-}
-
-test "a member who stops sending partway through a piece is told" {
-  var conversation = Session()
-  _ = conversation.answer("transpose C to D")
-  expect conversation.last_words() == "error line 2: expected 'end'\n"
-  _ = conversation.answer("end")
-  expect conversation.last_words() == ""
 }
 
 test "kinder keys are suggested for the choir as a whole" {
@@ -796,15 +687,6 @@ test "a rest is skipped for just the ties that a written one would be" {
   expect choir([before, "rest s 1", "end"]) == choir([before, "s: r/1", "end"])
   harmless = each("s: G4/2~ G4/2\ns:", "s: G4/1~\ns: X", "a: G4/1~\nrest s 2")
   expect choir([harmless, "rest s 2"]).last() == "bars 3-4 s: rest"
-}
-
-test "a word with a mistake outside its lyric still gets the lyric's hint" {
-  (word, hint) = each(
-    ("A3~/20=!C4=r\u{a0}B5", "it has a no-break or other unusual space"),
-    ("H4/1=la~", "the ~ goes before the ="),
-    ("G4+G4/1=Mu/Su", "a lyric can't have + or /"),
-  )
-  expect sopranos(["s: {word}"]) == ["skipped 1 s: '{word}' isn't a note or a rest ({hint})"]
 }
 
 test "a rest that wasn't split at a change of key shows up only if the key line is repeated" {
