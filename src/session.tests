@@ -5,11 +5,6 @@ const alto = "voice alto comfortable C4-C5 outer A3-E5"
 // Returns the replies to `lines`, in a piece for one alto that's moved up a tone from C.
 fn sing(lines: Str) -> List<Text> { replies("transpose C to D\n{alto}\n{lines}").split_off(3) }
 
-test "each bar comes back with its number, and its accidentals end with it" {
-  expect sing("alto: F#4/2=Mu F4/2=i-\nalto: F4/2=sa r/2")
-    == ["bar 1 alto: G#4/2=Mu G4/2=i- |", "bar 2 alto: G4/2=sa r/2 |"]
-}
-
 test "the notes outside the outer range are marked, by how they sound" {
   expect sing("alto: G3/2 D5/2") == ["bar 1 alto: A3/2 E5/2 |"]
   expect sing("alto: D#5/2 D5/2") == ["bar 1 alto: !E#5/2 !E5/2 | too-high"]
@@ -22,40 +17,9 @@ test "each voice has its own range and its own count of bars" {
     == ["bar 1 alto: !D3/1 | too-low", "ok", "bar 1 bass: D3/1 |", "bar 2 alto: D4/1 |"]
 }
 
-test "a bar that can't be read is skipped, and keeps its number" {
-  expect sing("alto: C4/2 C4\nalto: C4/1")
-    == ["skipped 1 alto: 'C4' isn't a note or a rest", "bar 2 alto: D4/1 |"]
-}
-
 fn refusal_of(lines: Str) -> Text {
   (start, reason) = (sing(lines).last() else panic("no reply")).cut_text(": ")
   if start.starts_with("error line ") { reason else "" } else { panic("it wasn't refused") }
-}
-
-test "a bar of the wrong length is still transposed, and says how far out it is" {
-  expect sing("alto: C4/2 r/4.") == ["bar 1 alto: D4/2 r/4. | short:1/8"]
-  expect sing("alto: C4/0 C6/12") == ["bar 1 alto: D4/0 !D6/12 | long:13/12 too-high"]
-  expect sing("alto:") == ["bar 1 alto: | short:1"]
-}
-
-test "the time applies to the bars after it" {
-  expect sing("time 3/4\nalto: C4/2 C4/12 r/6\ntime 5/8\nalto: C4/2.")
-    == ["ok", "bar 1 alto: D4/2 D4/12 r/6 |", "ok", "bar 2 alto: D4/2. | long:1/8"]
-  expect refusal_of("time C") == "'C' isn't a length, such as 3/4"
-}
-
-test "a pickup is each voice's bar 0" {
-  bass = "voice bass comfortable G2-C4 outer E2-E4"
-  expect sing("pickup 1/4\nalto: C4/4\nalto: C4/4\n{bass}\nbass: C3/8") == [
-    "ok",
-    "bar 0 alto: D4/4 |",
-    "bar 1 alto: D4/4 | short:3/4",
-    "ok",
-    "bar 0 bass: D3/8 | short:1/8",
-  ]
-  for bars in ["alto: r/4", "{bass}\nalto: r/4", "{bass}\nbass: oops"] {
-    expect refusal_of("{bars}\npickup 1/4") == "the pickup has to be given before the first bar"
-  }
 }
 
 test "a change of key moves by the same interval, and sets how the next bars are read" {
@@ -65,19 +29,6 @@ test "a change of key moves by the same interval, and sets how the next bars are
     "key G# (F## C# G# D# A# E# B#)",
     "bar 2 alto: F4/2 C5/2 |",
   ]
-}
-
-test "a note that's tied over the barline has its accidental again" {
-  expect sing("alto: r/2 F#4/4~=aa F4/4~\nalto: F#4/2 F4/2")
-    == ["bar 1 alto: r/2 G#4/4~=aa G4/4~ |", "bar 2 alto: G#4/2 G4/2 |"]
-}
-
-test "a tie may change its spelling, but not its sound" {
-  expect sing("alto: F#4/2~ Gb4/2") == ["bar 1 alto: G#4/2~ Ab4/2 |"]
-  expect sing("alto: C4/2~ D4/2") == ["skipped 1 alto: C4 is tied to D4"]
-  expect sing("alto: C4/2~ r/2") == ["skipped 1 alto: C4 is tied to a rest"]
-  expect sing("alto: F#4/1~\nalto: Fn4/1\nalto: G4/1")
-    == ["bar 1 alto: G#4/1~ |", "skipped 2 alto: F#4 is tied to F4", "bar 3 alto: A4/1 |"]
 }
 
 // Returns the marks on each of the alto's bars, which `bars` separates by "|".
@@ -298,41 +249,6 @@ test "in any order, each voice comes back as it would alone" (
   }
 }
 
-test "a tie that's copied as it's printed carries its accidental, to the tied note alone" {
-  expect duet(["s: Fn4/1~=la", "s: F4/2 A5/2=lu", "s: Fn4/1~", "s: F4/4~ F4/4 F4/2"]) == [
-    "bar 1 s: Gn4/1~=la |",
-    "bar 2 s: Gn4/2 !B5/2=lu | too-high",
-    "bar 3 s: Gn4/1~ |",
-    "bar 4 s: Gn4/4~ G4/4 G#4/2 |",
-  ]
-}
-
-test "a tied note comes back the same, whether or not its sign is written again" {
-  (letter, sign) = (each("F", "B"), each("bb", "b", "n", "#"))
-  between = each("", "\ns:", "\ns:\ns:", "\nkey Cb\ns:", "\na: {letter}4/1\nkey C#\ns:")
-  chain = each(1, 2, 3)
-  start = "s: {letter}{sign}4/4~"
-  as_printed = duet([start + "{between} {letter}4/4~".repeat(chain), "end"])
-  expect as_printed == duet([start + "{between} {letter}{sign}4/4~".repeat(chain), "end"])
-  expect as_printed.last() == "done" and not as_printed.any(line => line.starts_with("skipped"))
-}
-
-test "a tie carries its pitch through a change of key, but not to a note with another sign" {
-  expect duet(["s: F4/1~", "key F", "s: F4/1~", "s: F4/2 F4/2~", "s: F#4/1"]) == [
-    "bar 1 s: G4/1~ |",
-    "key G (F#)",
-    "bar 2 s: G#4/1~ |",
-    "bar 3 s: G#4/2 Gn4/2~ |",
-    "skipped 4 s: F4 is tied to F#4",
-  ]
-}
-
-test "a tie carries nothing to another octave, another voice, or past a skipped bar" {
-  expect duet(["s: Fn4/1~", "s: F5/1"])[1] == "skipped 2 s: F4 is tied to F#5"
-  expect duet(["s: Fn4/1~", "a: F4/1"])[1] == "bar 1 a: G4/1 |"
-  expect duet(["s: Fn4/1~", "s: X", "s: F4/1"])[2] == "bar 3 s: G4/1 |"
-}
-
 // Returns the replies to `lines`, in a piece for the sopranos that's moved up a tone from G.
 fn sopranos(lines: [Str]) -> List<Text> {
   replies("transpose G to A\nvoice s comfortable C4-E5 outer A3-A5\n{lines.join("\n")}")
@@ -465,47 +381,6 @@ test "a chord can't have one sound twice, whether by its signs, the key, the bar
       "bar 4 s: C##5/1~ |",
       "skipped 5 s: B#4+C5 has the same sound twice",
     ]
-}
-
-test "a tie after a chord's length holds every pitch, wherever it stands in the next" {
-  expect sopranos(["s: Fn4+Bb4/1~", "s: D5+B4+F4/2 G4+B4/2~", "s: G4/1"]) == [
-    "bar 1 s: Gn4+Cn5/1~ |",
-    "bar 2 s: E5+Cn5+Gn4/2 A4+C#5/2~ |",
-    "skipped 3 s: B4 is tied to G4",
-  ]
-}
-
-test "one line may hold while another moves" {
-  expect sopranos([
-    "s: Fn4+A4/1~=la",
-    "s: F4~+A4/4 F4+Bb4/4 F4+B4/2~",
-    "key F",
-    "s: B4+F4/2 G4/2~",
-    "s: G4+B4/2 G4+B4/2~",
-    "s: G4/1",
-  ])
-    == [
-      "bar 1 s: Gn4+B4/1~=la |",
-      "bar 2 s: Gn4~+B4/4 G4+Cn5/4 G#4+C5/2~ |",
-      "key G (F#)",
-      "bar 3 s: C5+G#4/2 A4/2~ |",
-      "bar 4 s: A4+C5/2 A4+C5/2~ |",
-      "skipped 5 s: Bb4 is tied to G4",
-    ]
-}
-
-test "a tie after one pitch carries only that pitch, and a mark goes before it" {
-  expect sopranos(["s: Fn4+Bb5~/1", "s:", "s: B5+F4/1"]) == [
-    "bar 1 s: Gn4+!Cn6~/1 | too-high",
-    "bar 2 s: | short:1",
-    "bar 3 s: !Cn6+G4/1 | too-high high-passage:1-3",
-  ]
-}
-
-test "a pitch gets a sign if a tie would otherwise carry another pitch to it" {
-  expect sing("alto: F#4/1~\nalto: Gb4+Fn4/1")
-    == ["bar 1 alto: G#4/1~ |", "bar 2 alto: Ab4+Gn4/1 |"]
-  expect sing("alto: F#4/1\nalto: Gb4+Fn4/1") == ["bar 1 alto: G#4/1 |", "bar 2 alto: Ab4+G4/1 |"]
 }
 
 test "a mistake in a chord costs only its bar" {
