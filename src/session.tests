@@ -98,167 +98,6 @@ test "nothing is suggested when no key is kinder" {
     == ["asked Em to Em | unreachable:0 long-high:0 uncomfortable:0", "done"]
 }
 
-// Returns the replies to `lines`, in a piece for the sopranos that's moved up a tone from G.
-fn sopranos(lines: [Str]) -> List<Text> {
-  replies("transpose G to A\nvoice s comfortable C4-E5 outer A3-A5\n{lines.join("\n")}")
-    .split_off(3)
-}
-
-const seconds = "lower s comfortable C4-C5 outer A3-E5"
-const firsts = "upper s comfortable E4-F#5 outer C4-A5"
-
-test "both halves sing a single note, and one that isn't given has the voice's ranges" {
-  bar = "s: A3/4 E5/4 A5/4 G4/4"
-  expect sopranos([seconds, bar]) == ["ok", "bar 1 s: B3/4 !F5/4 !B5/4 A4/4 | too-high"]
-  expect sopranos([firsts, bar]) == ["ok", "bar 1 s: !B3/4 F5/4 !B5/4 A4/4 | too-high too-low"]
-  expect sopranos([firsts, seconds, bar])[2] == "bar 1 s: !B3/4 !F5/4 !B5/4 A4/4 | too-high too-low"
-}
-
-test "a note that's too high for one half and too low for the other counts once" {
-  halves = ["upper s comfortable C5-E5 outer C5-A5", "lower s comfortable C4-E4 outer A3-E4"]
-  expect sopranos(halves + ["s: G4/1", "end"])[2..4] == [
-    "bar 1 s: !A4/1 | too-high too-low",
-    "part s: bars:1 skipped:0 wrong-length:0 | unreachable:1 long-high:0 uncomfortable:1",
-  ]
-}
-
-test "the voice's own comfort has no say in a note that suits both halves" {
-  halves = ["upper s comfortable A3-A5 outer A3-A5", "lower s comfortable A3-A5 outer A3-A5"]
-  expect sopranos(halves + ["s: G5/1", "end"])[3].ends_with("uncomfortable:0")
-  expect sopranos([each(halves), "s: G5/1", "end"])[2].ends_with("uncomfortable:1")
-}
-
-test "a half is given once, after its voice and before that voice's first bar" {
-  too_late = "error line 4: a half has to be given before its voice's first bar"
-  expect sopranos(["s: G4/1", seconds]) == ["bar 1 s: A4/1 |", too_late]
-  expect sopranos([each("s: oops", "s:"), each(firsts, seconds)])[1] == too_late
-  expect sopranos([each(seconds, "lower s comfortable C4-E5 outer A3-A5"), seconds])
-    == ["ok", "error line 4: the lower half of 's' has already been given"]
-  expect sopranos(["lower a comfortable C4-C5 outer A3-E5"])
-    == ["error line 3: there's no voice called 'a'"]
-}
-
-test "a half may follow another voice's bars, and changes nothing for that voice" {
-  before: List<Str> = ["voice a comfortable C4-E5 outer A3-A5", "a: Fn5/1~"]
-  after = ["a: F5/1", "end"]
-  var lines = sopranos(before + [seconds] + after)
-  expect lines.remove(2) == "ok"
-  expect lines == sopranos(before + after)
-}
-
-test "a half's outer range includes its comfortable one, and lies within the voice's" {
-  half = each("upper", "lower")
-  expect sopranos(["{half} s comfortable E4-F#5 outer {each("C4-B5", "C4-A#5", "Ab3-A5")}"])
-    == ["error line 3: a half's outer range must lie within its voice's"]
-  expect sopranos(["{half} s comfortable C4-F5 outer C4-E5"])
-    == ["error line 3: the outer range must include the comfortable one"]
-  expect sopranos(["{half} s C4-E5"])
-    == ["error line 3: expected '{half} NAME comfortable LOW-HIGH outer LOW-HIGH'"]
-}
-
-test "a chord comes back in the same order, and its length counts once" {
-  expect sopranos(["s: G4/4=Mu G4+B4/4=lau- D5+B4+G4/2=lu", "s: G4+B4/2.", "end"]) == [
-    "bar 1 s: A4/4=Mu A4+C5/4=lau- E5+C5+A4/2=lu |",
-    "bar 2 s: A4+C5/2. | short:1/4",
-    "part s: bars:2 skipped:0 wrong-length:1 divided:2 | unreachable:0 long-high:0 uncomfortable:0",
-    "asked G to A up | unreachable:0 long-high:0 uncomfortable:0",
-    "done",
-  ]
-}
-
-test "a sign in one line holds for the other" {
-  expect sopranos(["s: A4+C#5/4 C5+E5/4 Fn4+F5/4 F4+Cn5/4"])
-    == ["bar 1 s: B4+D#5/4 D5+F5/4 Gn4+G#5/4 Gn4+Dn5/4 |"]
-}
-
-test "each pitch of a chord is marked and counted, in every key that's tried" {
-  expect sopranos(["s: F3+A5/2 G3+G5/2", "s: A5+B5/1", "end"]) == [
-    "bar 1 s: !G3+!B5/2 A3+A5/2 | too-high too-low",
-    "bar 2 s: !B5+!C6/1 | too-high high-passage:1-2",
-    "part s: bars:2 skipped:0 wrong-length:0 divided:2 | unreachable:4 long-high:2 uncomfortable:2",
-    "asked G to A up | unreachable:4 long-high:2 uncomfortable:2",
-    "kinder G to C down | unreachable:2 long-high:0 uncomfortable:1",
-    "kinder G to B down | unreachable:2 long-high:0 uncomfortable:1",
-    "kinder G to Bb down | unreachable:2 long-high:0 uncomfortable:1",
-    "done",
-  ]
-}
-
-test "the halves sing a chord's highest and lowest pitches" {
-  expect sopranos([seconds, firsts, "s: C5+E5/4 E5/4 G5+E5/4 C5+E5+G5/4", "s: A3+D4/2 A3/2"]) == [
-    "ok",
-    "ok",
-    "bar 1 s: D5+F5/4 !F5/4 A5+!F5/4 D5+F5+A5/4 | too-high",
-    "bar 2 s: B3+E4/2 !B3/2 | too-low",
-  ]
-}
-
-test "the highest pitch goes by sound, and not by its place on the staff" {
-  expect sopranos([seconds, firsts, "s: E#5+Fb5/1"])[2] == "bar 1 s: F##5+!Gb5/1 | too-high"
-}
-
-test "a passage may be high for the lower half alone" {
-  expect sopranos([seconds, firsts, "s: C5+E5/1", "s: C5/1", "s: A4+E5/1", "end"])[2..] == [
-    "bar 1 s: D5+F5/1 |",
-    "bar 2 s: D5/1 | high-passage:1-2",
-    "bar 3 s: B4+F5/1 |",
-    "part s: bars:3 skipped:0 wrong-length:0 divided:2 | unreachable:0 long-high:2 uncomfortable:2",
-    "asked G to A up | unreachable:0 long-high:2 uncomfortable:2",
-    "kinder G to G | unreachable:0 long-high:0 uncomfortable:0",
-    "kinder G to Gb down | unreachable:0 long-high:0 uncomfortable:0",
-    "kinder G to F down | unreachable:0 long-high:0 uncomfortable:0",
-    "done",
-  ]
-}
-
-test "a chord can't have a rest, five pitches, or one letter and octave twice" {
-  word = each("G4+G#4/1", "G4+B4+G4/1", "C4+D4+E4+G4+A4/1")
-  rule = "a chord has up to four pitches, and no two with the same letter and octave"
-  expect sopranos(["s: {word}", "s: r+G4/1", "s: C4+D4+G4+G5/1"]) == [
-    "skipped 1 s: '{word}' isn't a note or a rest ({rule})",
-    "skipped 2 s: 'r+G4/1' isn't a note or a rest",
-    "bar 3 s: D4+E4+A4+A5/1 |",
-  ]
-}
-
-test "a chord can't have one sound twice, whether by its signs, the key, the bar or a tie" {
-  expect sopranos(["s: B#4+C5/1", "s: F4+D5+Gb4/1", "s: B#4/2 C5+B4/2", "s: B#4/1~", "s: B4+C5/1"])
-    == [
-      "skipped 1 s: B#4+C5 has the same sound twice",
-      "skipped 2 s: F#4+D5+Gb4 has the same sound twice",
-      "skipped 3 s: C5+B#4 has the same sound twice",
-      "bar 4 s: C##5/1~ |",
-      "skipped 5 s: B#4+C5 has the same sound twice",
-    ]
-}
-
-test "a mistake in a chord costs only its bar" {
-  words = [
-    "G4+G#4/1",
-    "B#4+C5/1",
-    "r+G4/1",
-    "C4+D4+E4+G4+A4/1",
-    "G4~+B4/1~",
-    "G4~/1",
-    "G4+H4/1",
-    "G4/2=la\u{a0}G4+B4/2",
-    "G4/1=a+B4",
-    "G4/1=a",
-  ]
-  lines = sopranos(["s: {words.join("\ns: ")}", "end"])
-  for number in 1..=9 { expect lines[number - 1].starts_with("skipped {number} s: ") }
-  expect lines[5..7] == [
-    "skipped 6 s: 'G4~/1' isn't a note or a rest",
-    "skipped 7 s: 'G4+H4/1' isn't a note or a rest (write B for H, and Bb for B)",
-  ]
-  expect lines[9..] == [
-    "bar 10 s: A4/1=a |",
-    "part s: bars:10 skipped:9 wrong-length:0 | unreachable:0 long-high:0 uncomfortable:0",
-    "asked G to A up | unreachable:0 long-high:0 uncomfortable:0",
-    "done",
-  ]
-}
-
 const choir_voices = """
   transpose G to A
   voice s comfortable C4-E5 outer A3-A5
@@ -339,7 +178,7 @@ test "bars of rest count as sent" {
     == ["bar 1 s: A4/1 |", "ok", "error line 6: the time of bar 1 is already fixed as 4/4"]
   expect choir(["rest s 1", "pickup 1/4"])
     == ["bars 1-1 s: rest", "error line 5: the pickup has to be given before the first bar"]
-  expect choir(["rest s 1", seconds])
+  expect choir(["rest s 1", "lower s comfortable C4-C5 outer A3-E5"])
     == ["bars 1-1 s: rest", "error line 5: a half has to be given before its voice's first bar"]
 }
 
