@@ -1,5 +1,5 @@
 // These tests run the real main on a simulated network and clock. They're about connections, and
-// session.tests is about what's said on one.
+// those in protocol/ are about what's said on one.
 import tasks
 import server/scenarios { checkpoint, close, send_sigterm, wait, write_bytes }
 import ./session { Session }

@@ -1,34 +1,33 @@
-import ./protocol/helpers { replies }
+// What strains a voice: the marks on its bars, the summary, and the keys that are suggested.
+import ./helpers { replies, sing }
 
-const alto = "voice alto comfortable C4-C5 outer A3-E5"
-
-// Returns the replies to `lines`, in a piece for one alto that's moved up a tone from C.
-fn sing(lines: Str) -> List<Text> { replies("transpose C to D\n{alto}\n{lines}").split_off(3) }
+// The opening of the tests that name it. Once it's moved, B4 is high and Bb4 isn't.
+const alto_in_c = """
+  transpose C to D
+  voice alto comfortable C4-C5 outer A3-E5
+  """
 
 test "the notes outside the outer range are marked, by how they sound" {
-  expect sing("alto: G3/2 D5/2") == ["bar 1 alto: A3/2 E5/2 |"]
-  expect sing("alto: D#5/2 D5/2") == ["bar 1 alto: !E#5/2 !E5/2 | too-high"]
-  expect sing("alto: Ebb5/2 F##3/2") == ["bar 1 alto: Fb5/2 G##3/2 |"]
-  expect sing("alto: Gb3/2=la E5/2") == ["bar 1 alto: !Ab3/2=la !F5/2 | too-high too-low"]
+  expect sing(["alto: G3/2 D5/2"], alto_in_c) == ["bar 1 alto: A3/2 E5/2 |"]
+  expect sing(["alto: D#5/2 D5/2"], alto_in_c) == ["bar 1 alto: !E#5/2 !E5/2 | too-high"]
+  expect sing(["alto: Ebb5/2 F##3/2"], alto_in_c) == ["bar 1 alto: Fb5/2 G##3/2 |"]
+  expect sing(["alto: Gb3/2=la E5/2"], alto_in_c)
+    == ["bar 1 alto: !Ab3/2=la !F5/2 | too-high too-low"]
 }
 
 test "each voice has its own range and its own count of bars" {
-  expect sing("alto: C3/1\nvoice bass comfortable G2-C4 outer E2-E4\nbass: C3/1\nalto: C4/1")
-    == ["bar 1 alto: !D3/1 | too-low", "ok", "bar 1 bass: D3/1 |", "bar 2 alto: D4/1 |"]
-}
-
-fn refusal_of(lines: Str) -> Text {
-  (start, reason) = (sing(lines).last() else panic("no reply")).cut_text(": ")
-  if start.starts_with("error line ") { reason else "" } else { panic("it wasn't refused") }
+  expect sing(
+    ["alto: C3/1", "voice bass comfortable G2-C4 outer E2-E4", "bass: C3/1", "alto: C4/1"],
+    alto_in_c,
+  ) == ["bar 1 alto: !D3/1 | too-low", "ok", "bar 1 bass: D3/1 |", "bar 2 alto: D4/1 |"]
 }
 
 // Returns the marks on each of the alto's bars, which `bars` separates by "|".
 fn marks(bars: Str) -> List<Text> {
   lines = bars.split('|').map(bar => "alto: {bar}")
-  sing(lines.join("\n")).map(reply => copy (reply.cut_last('|').1 else panic("no bar")).trim())
+  sing(lines, alto_in_c).map(reply => copy (reply.cut_last('|').1 else panic("no bar")).trim())
 }
 
-// In this piece B4 is high and Bb4 isn't.
 test marks {
   "Bb4/1 | Bb4/1 | Bb4/1"                  => ["", "", ""]
   "C4/1 | B4/1 | B4/1 | B4/4 C4/2. | B4/1" => ["", "", "high-passage:2-3", "high-passage:2-4", ""]
@@ -43,7 +42,7 @@ test marks {
 }
 
 test "tied notes count in full toward the strain" {
-  expect sing("alto: E5/1~\nalto: E5/2~ E5/2\nend")[1..3] == [
+  expect sing(["alto: E5/1~", "alto: E5/2~ E5/2", "end"], alto_in_c)[1..3] == [
     "bar 2 alto: !F5/2~ !F5/2 | too-high high-passage:1-2",
     "part alto: bars:2 skipped:0 wrong-length:0 | unreachable:3 long-high:2 uncomfortable:2",
   ]
@@ -51,13 +50,14 @@ test "tied notes count in full toward the strain" {
 
 test "a passage is followed through other voices' bars" {
   soprano = "voice soprano comfortable C4-F5 outer A3-A5"
-  expect sing("{soprano}\nalto: C5/1\nsoprano: C5/1\nsoprano: C5/1\nalto: C5/1").last_items(2)
+  expect sing([soprano, "alto: C5/1", "soprano: C5/1", "soprano: C5/1", "alto: C5/1"], alto_in_c)
+      .last_items(2)
     == ["bar 2 soprano: D5/1 |", "bar 2 alto: D5/1 | high-passage:1-2"]
 }
 
 test "the end of a piece sums up each part" {
-  bars = "alto: B4/1\nalto: B4/1\nalto: E5/4 C3/8\nalto: oops\nalto: B4/1"
-  lines = sing("{bars}\nvoice bass comfortable G2-C4 outer E2-E4\nend")
+  bars: List<Str> = ["alto: B4/1", "alto: B4/1", "alto: E5/4 C3/8", "alto: oops", "alto: B4/1"]
+  lines = sing(bars + ["voice bass comfortable G2-C4 outer E2-E4", "end"], alto_in_c)
   expect lines.filter(line => line.starts_with("part ")) == [
     "part alto: bars:5 skipped:1 wrong-length:1 | unreachable:2 long-high:13/4 uncomfortable:27/8",
     "part bass: bars:0 skipped:0 wrong-length:0 | unreachable:0 long-high:0 uncomfortable:0",
@@ -67,7 +67,7 @@ test "the end of a piece sums up each part" {
 
 test "kinder keys are suggested for the choir as a whole" {
   bass = "voice bass comfortable G2-C4 outer F2-E4"
-  expect sing("{bass}\nalto: E5/2 C5/2\nbass: G2/4 C3/2.\nend").last_items(5) == [
+  expect sing([bass, "alto: E5/2 C5/2", "bass: G2/4 C3/2.", "end"], alto_in_c).last_items(5) == [
     "asked C to D up | unreachable:1 long-high:0 uncomfortable:1",
     "kinder C to C | unreachable:0 long-high:0 uncomfortable:1/2",
     "kinder C to B down | unreachable:0 long-high:0 uncomfortable:3/4",
@@ -80,19 +80,20 @@ test "a suggested key is spelled to suit all of the piece's keys" {
   // Db has fewer signs than C#, but it would take Ab to Bbb.
   bar = "alto: B3/2 B4/2"
   strain = "unreachable:0 long-high:0 uncomfortable:0"
-  expect sing("{bar}\nend").has("kinder C to Db up | {strain}")
-  expect sing("{bar}\nkey Ab\nkey C\nend").has("kinder C to C# up | {strain}")
+  expect sing([bar, "end"], alto_in_c).has("kinder C to Db up | {strain}")
+  expect sing([bar, "key Ab", "key C", "end"], alto_in_c).has("kinder C to C# up | {strain}")
 }
 
 test "a key that's replaced before its bar has no say in how a suggestion is spelled" {
   bar = "alto: B3/2 B4/2"
   strain = "unreachable:0 long-high:0 uncomfortable:0"
-  expect sing("key Ab\nkey C\n{bar}\nend").has("kinder C to Db up | {strain}")
-  expect sing("key Ab\nalto: r/1\nkey C\n{bar}\nend").has("kinder C to C# up | {strain}")
+  expect sing(["key Ab", "key C", bar, "end"], alto_in_c).has("kinder C to Db up | {strain}")
+  expect sing(["key Ab", "alto: r/1", "key C", bar, "end"], alto_in_c)
+    .has("kinder C to C# up | {strain}")
 }
 
 test "nothing is suggested when no key is kinder" {
-  expect sing("alto: G4/1\nend").last_items(2)
+  expect sing(["alto: G4/1", "end"], alto_in_c).last_items(2)
     == ["asked C to D up | unreachable:0 long-high:0 uncomfortable:0", "done"]
   expect replies("transpose Em to Em\nend").last_items(2)
     == ["asked Em to Em | unreachable:0 long-high:0 uncomfortable:0", "done"]
