@@ -42,6 +42,19 @@ test "a line may have 4096 bytes and no more" with scenarios {
   })
 }
 
+test "even a comment or a blank line may close the connection" with scenarios {
+  (line, answer) = each(
+    (concat(["# x HTTP/1.1"]), ""),
+    (concat(["# ", [0xd5], "htu"]), "error line 1: the line isn't UTF-8\n"),
+    (concat(["\u{a0}".repeat(2048), " "]), "error line 1: over 4096 bytes\n"),
+  )
+  with_server(() => {
+    reply = write_bytes("a", concat([line, "\n"]), 1s)
+    expect reply.bytes() == answer
+    expect reply.is_closed()
+  })
+}
+
 test "a member may pause for ten minutes" with scenarios {
   with_server(() => {
     expect send("a", c_to_d) == now_in_d

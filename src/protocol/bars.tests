@@ -11,6 +11,29 @@ test "a bar that can't be read is skipped, and keeps its number" {
     == ["skipped 1 s: 'C4' isn't a note or a rest", "bar 2 s: D4/1 |"]
 }
 
+test "a bar with two mistakes is skipped for a bad word, or else for the first that's reached" {
+  expect sing([
+    "s: G4/2~ A4/4 X",
+    "s: G4/2~ B#4+C5/2",
+    "s: G4/2~ A4/4 B#4+C5/4",
+    "s: B4+G4/2~ D5/2",
+  ])
+    == [
+      "skipped 1 s: 'X' isn't a note or a rest",
+      "skipped 2 s: B#4+C5 has the same sound twice",
+      "skipped 3 s: G4 is tied to A4",
+      "skipped 4 s: B4 is tied to D5",
+    ]
+}
+
+test "a reply may have what a member couldn't send" {
+  expect sing(["s: B###9/2 Cbbb0/2", "key B#", "s: B4/1"]) == [
+    "bar 1 s: !C####10/2 !Dbbb0/2 | too-high too-low",
+    "key C## (F## C## G## D## A## E## B##)",
+    "bar 2 s: C5/1 |",
+  ]
+}
+
 test "a bar of the wrong length is still transposed, and says how far out it is" {
   expect sing(["s: C4/2 r/4."]) == ["bar 1 s: D4/2 r/4. | short:1/8"]
   expect sing(["s: C4/0 C6/12"]) == ["bar 1 s: D4/0 !D6/12 | long:13/12 too-high"]

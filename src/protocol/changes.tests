@@ -92,6 +92,14 @@ test "a piece can change key or time at 10,000 bars" {
   ]
 }
 
+test "a new name for the same signature is kept at 10,000 bars" {
+  (count, number, name) = each((8, 9999, "Em"), (9, 10_000, "G"), (10, 10_001, "G"))
+  renames = "key Em\ns: r/1\nkey G\ns: r/1\n".repeat(5000) + "key Em\ns: r/1"
+  rests = "rest a 999\n".repeat(10) + "rest a {count}"
+  expect sing([renames, rests, "key F", "a: r/1"]).last()
+    == "error line 20018: the key of bar {number} is already fixed as {name}"
+}
+
 const key_names = ["G", "Em", "F", "Dm", "A"]
 
 type KeyIndex = Int where 0 <= it < 5

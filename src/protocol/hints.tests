@@ -48,3 +48,22 @@ test "a word with a mistake outside its lyric still gets the lyric's hint" {
   )
   expect sing(["s: {word}"]) == ["skipped 1 s: '{word}' isn't a note or a rest ({hint})"]
 }
+
+// Returns the hint, with its parentheses, for a word that skips its bar.
+fn hint_of(word: Str) -> Text {
+  reply = sing(["s: {word}"])[0]
+  (reply.strip_prefix("skipped 1 s: '{word}' isn't a note or a rest")
+    else panic("wrong reply")).trim()
+}
+
+const chord_hint = "(a chord has up to four pitches, and no two with the same letter and octave)"
+
+// More than one hint might fit each of these.
+test hint_of {
+  "H4/1=ma\u{a0}ei"    => "(write B for H, and Bb for B)"
+  "G4+G4/1=ma\u{a0}ei" => chord_hint
+  "G4+G4"              => chord_hint
+  "H4+H4/1"            => ""
+  "r/1=la~"            => "(the ~ goes before the =)"
+  "G4/11=ma\u{a0}ei"   => "(it has a no-break or other unusual space)"
+}

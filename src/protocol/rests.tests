@@ -41,6 +41,20 @@ test "a rest may begin with the pickup, and takes a time from before it to bar 1
   ]
 }
 
+test "the last pickup and the last time count, and another voice's rest may be what reaches bar 1" {
+  settings: List<Str> = ["pickup 1/4", "pickup 3/8", "time 3/4", "time 2/4"]
+  expect sing(settings + ["s: G4/4", "rest a 2", "a: D4/2.", "s: G4/2"]) == [
+    "ok",
+    "ok",
+    "ok",
+    "ok",
+    "bar 0 s: A4/4 | short:1/8",
+    "bars 0-1 a: rest",
+    "bar 2 a: E4/2. | long:1/4",
+    "bar 1 s: A4/2 |",
+  ]
+}
+
 test "a time before a pickup is refused by a rest only if that reaches bar 1" {
   start = ["pickup 1/4", "rest s 2", "time 3/4"]
   refused = "the time of bar 1 is already fixed as 4/4"

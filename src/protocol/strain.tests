@@ -41,6 +41,14 @@ test marks {
   "C6/1 | C6/1"                            => ["too-high", "too-high high-passage:1-2"]
 }
 
+test "one bar may be in two long high passages" {
+  expect sing(["s: F5/1", "s: F5/0 r/4 F5/0", "s: F5/4 r/2."]) == [
+    "bar 1 s: G5/1 |",
+    "bar 2 s: G5/0 r/4 G5/0 | long:13/4 high-passage:1-2 high-passage:2-2",
+    "bar 3 s: G5/4 r/2. | high-passage:2-3",
+  ]
+}
+
 test "tied notes count in full toward the strain" {
   expect sing(["alto: E5/1~", "alto: E5/2~ E5/2", "end"], alto_in_c)[1..3] == [
     "bar 2 alto: !F5/2~ !F5/2 | too-high high-passage:1-2",
@@ -72,6 +80,20 @@ test "kinder keys are suggested for the choir as a whole" {
     "kinder C to C | unreachable:0 long-high:0 uncomfortable:1/2",
     "kinder C to B down | unreachable:0 long-high:0 uncomfortable:3/4",
     "kinder C to Bb down | unreachable:0 long-high:0 uncomfortable:3/4",
+    "done",
+  ]
+}
+
+test "a key that's kinder for the choir may be worse for one voice" {
+  expect sing(["s: A5/2 A5/2", "a: F3/1", "end"]) == [
+    "bar 1 s: !B5/2 !B5/2 | too-high",
+    "bar 1 a: G3/1 |",
+    "part s: bars:1 skipped:0 wrong-length:0 | unreachable:2 long-high:0 uncomfortable:1",
+    "part a: bars:1 skipped:0 wrong-length:0 | unreachable:0 long-high:0 uncomfortable:1",
+    "asked G to A up | unreachable:2 long-high:0 uncomfortable:2",
+    "kinder G to D down | unreachable:1 long-high:0 uncomfortable:1",
+    "kinder G to Db down | unreachable:1 long-high:0 uncomfortable:1",
+    "kinder G to C down | unreachable:1 long-high:0 uncomfortable:1",
     "done",
   ]
 }
