@@ -1,7 +1,7 @@
 // Reads the lines that a member sends. README.md describes them.
 import ./key { Direction, Key }
 import ./range { Half, Range, Ranges }
-import ./refusal { Refusal, not_a }
+import ./refusal { Refusal, h_hint, not_a, space_hint }
 import ./rhythm { RestCount, Ticks, Time }
 
 pub type Command =
@@ -87,7 +87,7 @@ pub fn parse_command(line: [u8]) -> Command? {
     ["rest", ..] => fail expected("rest NAME N")
     ["end"] => :end
     ["end", ..] => fail expected("end")
-    else => fail not_a("a command", first, _ => false)
+    else => fail not_a("a command", first, space_hint(first))
   }
 }
 
@@ -125,18 +125,19 @@ fn read_voice_name(word: Str) -> Text {
 }
 
 fn read_key(word: Str) -> Key {
-  key.parse_key(word)
-    else fail not_a("a key, such as G, Bb or F#m", word, other => key.parse_key(other) is not none)
+  key.parse_key(word) else {
+    hint = h_hint(word, other => key.parse_key(other) is not none) else space_hint(word)
+    fail not_a("a key, such as G, Bb or F#m", word, hint)
+  }
 }
 
 fn read_time(word: Str) -> Time {
-  rhythm.parse_time(word)
-    else fail not_a("a length, such as 3/4", word, other => rhythm.parse_time(other) is not none)
+  rhythm.parse_time(word) else fail not_a("a length, such as 3/4", word, space_hint(word))
 }
 
 fn read_rest_count(word: Str) -> RestCount {
   rhythm.parse_rest_count(word)
-    else fail not_a("a number of bars from 1 to {rhythm.max_rest_bars}", word, _ => false)
+    else fail not_a("a number of bars from 1 to {rhythm.max_rest_bars}", word, space_hint(word))
 }
 
 fn read_ranges(comfortable_word: Str, outer_word: Str) -> Ranges {
@@ -150,9 +151,8 @@ fn read_ranges(comfortable_word: Str, outer_word: Str) -> Ranges {
 }
 
 fn read_range(word: Str) -> Range {
-  range.parse_range(word) else fail not_a(
-    "a range from low to high, such as Bb3-E5",
-    word,
-    other => range.parse_range(other) is not none,
-  )
+  range.parse_range(word) else {
+    hint = h_hint(word, other => range.parse_range(other) is not none) else space_hint(word)
+    fail not_a("a range from low to high, such as Bb3-E5", word, hint)
+  }
 }

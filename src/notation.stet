@@ -1,5 +1,6 @@
 // Notes as they're written, such as `F#4/8.~=ma`, the chord `G4+B4/4` and the rest `r/4`.
 import ./pitch { Alteration, Step }
+import ./refusal { Refusal, h_hint, not_a, space_hint }
 import ./rhythm { Rhythm, rhythm_text }
 
 const max_pitches = 4  // in a chord
@@ -99,27 +100,27 @@ spec fn fit_one_stem(heads: [Head]) -> Bool {
 
 spec fn is_usual(head: Head) -> Bool { 0 <= head.step < 70 and -3 <= (head.accidental else 0) <= 3 }
 
-// Whether the note has every length, pitch and tie that there's a sign for anywhere in the word.
+// Whether the note has every length, pitch and tie that there's a symbol for anywhere in the word.
 spec fn has_all_music_of(word: [u8], note: Note) -> Bool {
   word.count_of('/') == 1
     and word.count_of('+') == max(note.heads.size - 1, 0)
     and word.count_of('~') == note.heads.count(head => head.is_tied) + Int(note.is_tied)
 }
 
-proof fn signs_are_music(note: Note) {
+proof fn symbols_are_music(note: Note) {
   claim if can_be_sent(note) { has_all_music_of(note_text(note), note) }
 
-  signs_of_heads(note.heads)
+  symbols_of_heads(note.heads)
 }
 
-proof fn signs_of_heads(heads: [Head]) {
+proof fn symbols_of_heads(heads: [Head]) {
   spec text = heads_text(heads, [])
   claim text.count_of('/') == 0
   claim text.count_of('+') == max(heads.size - 1, 0)
   claim text.count_of('~') == heads.count(head => head.is_tied)
 
   if heads.last() is some(last) {
-    signs_of_heads(heads[..heads.size - 1])
+    symbols_of_heads(heads[..heads.size - 1])
     prove pitch_text(last).count_of('/') == 0
     prove pitch_text(last).count_of('+') == 0
     prove pitch_text(last).count_of('~') == 0
@@ -129,7 +130,7 @@ proof fn signs_of_heads(heads: [Head]) {
 pub fn parse_note(word: Str) -> Note? {
   // No music is swallowed.
   claim if result is some(note) { has_all_music_of(word, note) } by {
-    if result is some(note) { signs_are_music(note) }
+    if result is some(note) { symbols_are_music(note) }
   }
 
   // Every byte of the word is in the note, and no note that may be sent is refused or misread.
@@ -145,7 +146,7 @@ pub fn parse_note(word: Str) -> Note? {
   length = try after_place
   is_tied = length.ends_with("~")
   rhythm = try rhythm.parse_rhythm(length.trim_suffix("~"))
-  if lyric is some(sung) and has_sign_of_music(sung) { return none }
+  if lyric is some(sung) and could_hide_music(sung) { return none }
   if place == "r" {
     return if is_tied or lyric is not none { none } else { Note { heads: [], rhythm } }
   }
@@ -210,15 +211,32 @@ fn can_share_stem(heads: [Head]) -> Bool {
   true
 }
 
-// Whether the word joins pitches that can't be one chord.
-pub fn has_impossible_chord(word: Str) -> Bool {
-  parse_heads(word.cut('/').0) is some(heads) and not can_share_stem(heads)
+// Nobody can always tell which text was meant as music, so a lyric may have none of its symbols.
+fn could_hide_music(lyric: Str) -> Bool { could_hide_tie(lyric) or could_hide_note(lyric) }
+
+fn could_hide_tie(lyric: Str) -> Bool { lyric.has('~') }
+
+fn could_hide_note(lyric: Str) -> Bool { lyric.has('+') or lyric.has('/') }
+
+// Says why `parse_note` refused the word, with the first hint that fits.
+pub fn not_a_note(word: Str) -> Refusal {
+  hint = lyric_hint(word)
+    else chord_hint(word)
+    else h_hint(word, other => parse_note(other) is not none)
+    else space_hint(word)
+  not_a("a note or a rest", word, hint)
 }
 
-// Nobody can always tell which text was meant as music, so a lyric may have none of its signs.
-pub fn has_sign_of_music(lyric: Str) -> Bool { lyric.has('~') or has_sign_of_note(lyric) }
+fn lyric_hint(word: Str) -> Text? {
+  lyric = try word.cut('=').1
+  if could_hide_note(lyric) { return space_hint(lyric) else "a lyric can't have + or /" }
+  if could_hide_tie(lyric) { "the ~ goes before the =" } else { none }
+}
 
-pub fn has_sign_of_note(lyric: Str) -> Bool { lyric.has('+') or lyric.has('/') }
+fn chord_hint(word: Str) -> Text? {
+  if can_share_stem(try parse_heads(word.cut('/').0)) { return none }
+  "a chord has up to four pitches, and no two with the same letter and octave"
+}
 
 // Reads a letter, an optional accidental and an octave from 0 to 9, such as "C4" or "Bb3".
 pub fn parse_head(word: Str) -> Head? {

@@ -376,25 +376,7 @@ fn read_notes(words: [Text]) -> List<Note> {
     if spell(words, notes) { succeeds and result == notes }
   }
 
-  words.map(word => notation.parse_note(word) else fail not_a_note(word))
-}
-
-fn not_a_note(word: Str) -> Refusal {
-  if word.cut('=').1 is some(lyric) and notation.has_sign_of_music(lyric) {
-    return Refusal { reason: "'{word}' isn't a note or a rest ({lyric_hint(lyric)})" }
-  }
-
-  if notation.has_impossible_chord(word) {
-    rule = "a chord has up to four pitches, and no two with the same letter and octave"
-    return Refusal { reason: "'{word}' isn't a note or a rest ({rule})" }
-  }
-
-  refusal.not_a("a note or a rest", word, other => notation.parse_note(other) is not none)
-}
-
-fn lyric_hint(lyric: Str) -> Text {
-  if not notation.has_sign_of_note(lyric) { return "the ~ goes before the =" }
-  refusal.space_hint(lyric) else "a lyric can't have + or /"
+  words.map(word => notation.parse_note(word) else fail notation.not_a_note(word))
 }
 
 // The whole choir's strain if the piece is moved by `shift`. Of two of these, the lower is kinder.

@@ -1,19 +1,15 @@
 // Why a line can't be used, in words for the member who sent it.
 pub data Refusal { reason: Text }
 
-// Refuses a word that should have been `expected`, such as "a key". `is_one` says whether another
-// word would have done.
-pub fn not_a(expected: Str, word: Str, is_one: fn(Str) -> Bool) -> Refusal {
-  // Estonian scores write H where this notation has B.
-  hint = if is_one(word.replace("H", "B")) {
-    " (write B for H, and Bb for B)"
-  } else if space_hint(word) is some(about_space) {
-    " ({about_space})"
-  } else {
-    ""
-  }
+// Refuses a word that should have been `expected`, such as "a key".
+pub fn not_a(expected: Str, word: Str, hint: Text?) -> Refusal {
+  aside: Text = if hint is some(advice) { " ({advice})" } else { "" }
+  Refusal { reason: "'{word}' isn't {expected}{aside}" }
+}
 
-  Refusal { reason: "'{word}' isn't {expected}{hint}" }
+// Estonian scores write H where this notation has B. `would_do` says whether a word can be read.
+pub fn h_hint(word: Str, would_do: fn(Str) -> Bool) -> Text? {
+  if would_do(word.replace("H", "B")) { "write B for H, and Bb for B" } else { none }
 }
 
 // A line is split at its ordinary spaces, so any that's left in a word is unusual.

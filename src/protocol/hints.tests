@@ -1,5 +1,5 @@
 // Which hint a word gets when it can't be read. NOTES.md gives their order.
-import ./helpers { replies, sing }
+import ./helpers { refusal_of, replies, sing }
 
 test "H gets a hint" {
   expect replies("transpose Hm to Am")[0].ends_with("(write B for H, and Bb for B)")
@@ -66,4 +66,16 @@ test hint_of {
   "H4+H4/1"            => ""
   "r/1=la~"            => "(the ~ goes before the =)"
   "G4/11=ma\u{a0}ei"   => "(it has a no-break or other unusual space)"
+}
+
+test "any word of a command gets the hint about an unusual space" {
+  line = each(
+    "key G_",
+    "time 3/4_",
+    "pickup _1/4",
+    "rest s 2_",
+    "voice v comfortable C4-H4_ outer C4-C5",
+  )
+  expect refusal_of([line.replace("_", "\u{a0}")])
+    .ends_with(" (it has a no-break or other unusual space)")
 }
