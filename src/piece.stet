@@ -18,8 +18,7 @@ pub type Piece {
   pub readonly score: Score,
   pub readonly given: Given = Given {},
   pub readonly announced: Key,  // the key of the last key line in the replies, before it was moved
-  keys_of_bars: KeysUsed,
-  pub readonly keys_used: KeysUsed,  // those, and any that have been given since the last bar
+  keys_since_last_bar: List<Key> = [],  // each once, so no more than the 42 that can be written
   pub readonly interval: Interval,
   pub readonly pickup: Ticks? = none,  // the length of each voice's first bar, which is then bar 0
   pub readonly parts: Map<Text, Part> = Map(),
@@ -40,14 +39,8 @@ pub type Piece {
     every name, part in old @parts { @parts.get(name) is some(now) and identical(now, part) }
   }
 
-  // Every key that the piece has been in counts toward how a suggested key is spelled.
-  claim every number: Int { @keys_of_bars.includes(@score.setting_of(number).key) }
-  claim every key: Key {
-    if @keys_of_bars.includes(key) or @given.key == key { @keys_used.includes(key) }
-  }
-
-  claim @keys_of_bars.first == @keys_used.first
-  claim every method { @keys_used.first == old @keys_used.first }
+  claim if @given.key is some(key) { @keys_since_last_bar.has(key) }
+  claim every method { @score.written_key() == (old @score).written_key() }
 
   claim every method except [add_bar, add_rest, fix_bar] { identical(@score, old @score) }
   claim every method except [set_pickup] { @pickup == old @pickup }
@@ -121,12 +114,12 @@ pub spec fn spell(words: [Text], notes: [Note]) -> Bool {
 }
 
 pub fn Piece.new(key: Key, interval: Interval) -> Piece {
-  claim result.announced == key and result.keys_used.first == key and result.interval == interval
+  claim result.announced == key and result.score.written_key() == key
+  claim result.interval == interval
   claim result.score.begins_in(key) and result.given == Given {}
   claim result.pickup is none and result.parts.is_empty()
 
-  keys = KeysUsed(key)
-  Piece { score: Score(key), announced: key, keys_of_bars: keys, keys_used: keys, interval }
+  Piece { score: Score(key), announced: key, interval }
 }
 
 pub fn Piece.new_key(self) -> Key { @announced.moved(@interval) }
@@ -137,7 +130,7 @@ pub fn Piece.change_key(edit self, written: Key) {
 
   @given.key = written
   @announced = written
-  @keys_used.add(written)
+  @keys_since_last_bar.push_unique(written)
 }
 
 pub fn Piece.change_time(edit self, time: Time) {
@@ -360,11 +353,7 @@ fn Piece.fix_bar(edit self, number: Int) -> Place {
   claim identical(@parts, old @parts)
 
   Setting { key, time } = @score.fix(number, @given)
-  if @given.key is not none {
-    @keys_of_bars.add(key)
-    @keys_used = @keys_of_bars
-  }
-
+  @keys_since_last_bar.clear()  // The score has this bar's key, and any others were replaced.
   @given = @given.after(number)
   length = if number == 0 and @pickup is some(pickup) { pickup } else { time.length() }
   Place { number, key, length }
@@ -377,6 +366,22 @@ fn read_notes(words: [Text]) -> List<Note> {
   }
 
   words.map(word => notation.parse_note(word) else fail notation.not_a_note(word))
+}
+
+// Returns the keys that count toward how a suggested key is spelled.
+pub fn Piece.keys_used(self) -> KeysUsed {
+  claim result.first == @score.written_key()
+  claim every number: Int { result.includes(@score.setting_of(number).key) }
+  claim if @given.key is some(key) { result.includes(key) }
+
+  var keys = @score.keys_used()
+  for at, key in @keys_since_last_bar {
+    invariant every done in @keys_since_last_bar[..at] { keys.includes(done) }
+
+    keys.add(key)
+  }
+
+  keys
 }
 
 // The whole choir's strain if the piece is moved by `shift`. Of two of these, the lower is kinder.

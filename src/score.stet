@@ -1,5 +1,6 @@
 // The key and the time of each bar, which go by its number and are the same for every voice.
 import ./key { Key, fifths_up }
+import ./kinder { KeysUsed }
 import ./refusal { Refusal }
 import ./rhythm { Time, common_time }
 
@@ -30,6 +31,8 @@ pub type Score {
     every earlier in 0..later { @sections[earlier].first_bar < @sections[later].first_bar }
   }
 
+  claim every method { @opening == old @opening }
+
   // A bar that's been sent keeps its key and its time, whatever is sent later.
   claim every method {
     @last_bar >= old @last_bar and every number: Int {
@@ -57,6 +60,19 @@ pub fn Given.after(self, number: Int) -> Given {
 }
 
 pub fn Score.new(key: Key) -> Score { Score { opening: Setting { key, time: common_time } } }
+
+// The key in `transpose`, which a `key` before the first bar doesn't replace.
+pub fn Score.written_key(self) -> Key { @opening.key }
+
+// Returns the written key together with those of the bars.
+pub fn Score.keys_used(self) -> KeysUsed {
+  claim result.first == @written_key()
+  claim every number: Int { result.includes(@setting_of(number).key) }
+
+  var keys = KeysUsed(@opening.key)
+  for section in @sections { keys.add(section.setting.key) }
+  keys
+}
 
 pub spec fn Score.setting_of(self, number: Int) -> Setting {
   @sections.last_where(section => section.first_bar <= number)?.setting else @opening

@@ -100,12 +100,13 @@ fn rest_line(voice: Str, first: Int, last: Int) -> Text { "bars {first}-{last} {
 
 pub fn summary_lines(piece: Piece) -> Text {
   asked = piece.asked()
-  from = piece.keys_used.first
+  from = piece.score.written_key()
+  keys = piece.keys_used()
   var lines = ""
   for voice, part in piece.parts { lines.add(part_line(voice, part, asked.shift)) }
   lines.add(trial_line("asked", from, from.moved(piece.interval), asked))
   for trial in piece.suggestions() {
-    lines.add(trial_line("kinder", from, piece.keys_used.easiest_key(trial.shift), trial))
+    lines.add(trial_line("kinder", from, keys.easiest_key(trial.shift), trial))
   }
 
   lines + "done\n"
