@@ -59,9 +59,9 @@ pub spec fn Piece.next_number(self, voice: Str) -> Int {
   (@parts.get(voice)?.bar_count else 0) + if @pickup is none { 1 } else { 0 }
 }
 
-// The length that the part's next bar should have.
-spec fn Piece.proper_length(self, part: Part, time: Time) -> Ticks {
-  if part.bar_count == 0 { @pickup else time.length() } else { time.length() }
+// The length that bar `number` should have, if it's in `time`.
+spec fn proper_length(pickup: Ticks?, number: Int, time: Time) -> Ticks {
+  if number == 0 { pickup else time.length() } else { time.length() }
 }
 
 // Whether `outcome` is the right answer to the voice's next bar, if that's written in `setting` and
@@ -76,13 +76,14 @@ pub spec fn Piece.is_answer(
 ) -> Bool {
   part = @parts.get(voice) else return false
   context = Context { key: setting.key, last_chord: part.last_chord }
+  proper = proper_length(@pickup, @next_number(voice), setting.time)
   any chords: List<Chord> {
     are_meant(context, notes, chords)
       and if can_be_sung(context, chords) {
         outcome is :transposed(_, bar)
           and is_sent_back(bar.words, context, notes, chords, @interval, new_key, part.ranges)
           and has_range_marks(bar.marks, chords, part.ranges, @interval.semitones)
-          and tells_length(bar.marks, notes, @proper_length(part, setting.time))
+          and tells_length(bar.marks, notes, proper)
       } else {
         outcome is :skipped(_, _)
       }
@@ -95,8 +96,8 @@ spec fn length_of_bars(score: Score, pickup: Ticks?, first: Int, end: Int) -> In
 
   if end <= first { return 0 }
   last = end - 1
-  full = score.setting_of(last).time.length()
-  length_of_bars(score, pickup, first, last) + if last == 0 { pickup else full } else { full }
+  length_of_bars(score, pickup, first, last)
+    + proper_length(pickup, last, score.setting_of(last).time)
 }
 
 // Whether `silence` is the right answer to a rest. Rule 9: a tie into it always costs a bar.
@@ -346,8 +347,7 @@ fn Piece.fix_bar(edit self, number: Int) -> Place {
 
   claim if succeeds {
     Setting { key, time } = @score.setting_of(number)
-    proper = if number == 0 { @pickup else time.length() } else { time.length() }
-    result == Place { number, key, length: proper }
+    result == Place { number, key, length: proper_length(@pickup, number, time) }
   }
 
   claim identical(@parts, old @parts)
