@@ -74,49 +74,26 @@ pub fn Part.add_bar(edit self, place: Place, notes: [Note], chords: [Chord]) -> 
   claim if fails { identical(self, old self) }
 
   context = Context { key: place.key, last_chord: @last_chord }
-  for at, chord in chords {
-    check_sounds_differ(chord)
-    check_ties(chords.get(at - 1) else context.last_chord, chord)
-  }
-
-  if chords.last() is some(last) { @last_chord = last }
-  @bar_count += 1
-  if notes.any(note => note.heads.size > 1) { @divided_count += 1 }
-
-  var marks = List<Mark>()
-  if length_mark(notes, place.length) is some(mark) {
-    marks.push(mark)
-    @wrong_length_count += 1
-  }
-
-  sounds = List.filled_by(notes.size, at => Sound {
-    pitches: @ranges.leeways(chords[at]),
-    length: notes[at].rhythm.ticks(),
-    bar_number: place.number,
-  })
+  check_can_be_sung(context, chords)
 
   shift = @interval.semitones
-  prove every at, chord in chords {
-    sounds[at].pitches.size == chord.size and every line, tone in chord {
-      sounds[at].pitches[line].fit(shift) == fit_of(@ranges, chord, tone, shift)
-    }
-  }
-
-  if sounds.any(sound => sound.pitches.any(pitch => pitch.fit(shift).is_too_high)) {
-    marks.push(:too_high)
-  }
-
-  if sounds.any(sound => sound.pitches.any(pitch => pitch.fit(shift).is_too_low)) {
-    marks.push(:too_low)
-  }
-
-  prove has_range_marks(marks, chords, @ranges, shift)
-  for first_bar in @measure_strain(sounds) { marks.push(:high_passage(first_bar)) }
+  sounds = sounds_of(notes, chords, @ranges, place.number)
+  wrong_length = length_mark(notes, place.length)
+  @count_bar(notes, is_wrong_length: wrong_length is not none)
+  if chords.last() is some(last) { @last_chord = last }
+  passages = @measure_strain(sounds)
 
   moved = spelling.transpose(context, notes, chords, @interval)
-  words =
-    List.filled_by(moved.size, at => range.mark_unreachable(moved[at], chords[at], @ranges, shift))
-  Bar { words, marks }
+  Bar {
+    words: marked_words(moved, sounds, shift),
+    marks: bar_marks(wrong_length, sounds, shift, passages),
+  }
+}
+
+fn Part.count_bar(edit self, notes: [Note], is_wrong_length: Bool) {
+  @bar_count += 1
+  if is_wrong_length { @wrong_length_count += 1 }
+  if notes.any(note => note.heads.size > 1) { @divided_count += 1 }
 }
 
 // Returns the first bar of each long high passage that this bar is part of, in the requested key.
@@ -168,6 +145,15 @@ pub fn Part.strain_at(self, shift: Shift) -> Strain {
   @gauges[shift].strain
 }
 
+fn check_can_be_sung(context: Context, chords: [Chord]) {
+  claim succeeds == can_be_sung(context, chords)
+
+  for at, chord in chords {
+    check_sounds_differ(chord)
+    check_ties(chords.get(at - 1) else context.last_chord, chord)
+  }
+}
+
 fn check_sounds_differ(chord: [Tone]) {
   claim succeeds == sounds_differ(chord)
 
@@ -194,6 +180,35 @@ fn name_of(chord: [Tone]) -> Text {
   } else {
     chord.map(tone => tone.pitch().name_and_octave()).join("+")
   }
+}
+
+// The marks, the words and the strain all go by these, so they agree on who sings each pitch.
+fn sounds_of(notes: [Note], chords: [Chord], ranges: VoiceRanges, bar_number: Int) -> List<Sound> {
+  List.filled_by(notes.size, at => Sound {
+    pitches: ranges.leeways(chords[at]),
+    length: notes[at].rhythm.ticks(),
+    bar_number,
+  })
+}
+
+fn marked_words(moved: [Note], sounds: [Sound], shift: Int) -> List<Text> {
+  List.filled_by(moved.size, at => range.mark_unreachable(moved[at], sounds[at].pitches, shift))
+}
+
+// Returns the marks in the order that they're sent. `passages` has the first bar of each long one.
+fn bar_marks(wrong_length: Mark?, sounds: [Sound], shift: Int, passages: [Int]) -> List<Mark> {
+  var marks = List<Mark>()
+  if wrong_length is some(mark) { marks.push(mark) }
+  if sounds.any(sound => sound.pitches.any(pitch => pitch.fit(shift).is_too_high)) {
+    marks.push(:too_high)
+  }
+
+  if sounds.any(sound => sound.pitches.any(pitch => pitch.fit(shift).is_too_low)) {
+    marks.push(:too_low)
+  }
+
+  for first_bar in passages { marks.push(:high_passage(first_bar)) }
+  marks
 }
 
 fn length_mark(notes: [Note], proper: Ticks) -> Mark? {

@@ -101,16 +101,18 @@ pub proof fn dividing_hides_nothing(ranges: VoiceRanges, chord: [Tone], tone: To
   claim if is_inside and ranges.upper is none and ranges.lower is none { not is_marked }
 }
 
-// The shifts, in semitones, that leave a pitch within the ranges of all who sing it. There may be
-// none, and then `lowest` is above `highest`.
-pub data Leeway { comfortable: Range, outer: Range }
+// The moves from `least` to `most` semitones. There are none if `least` is above `most`.
+pub data Shifts { least: Int, most: Int }
+
+// The shifts that leave a pitch within the ranges of all who sing it.
+pub data Leeway { comfortable: Shifts, outer: Shifts }
 
 pub fn Leeway.fit(self, shift: Int) -> Fit {
   Fit {
-    is_high: shift > @comfortable.highest,
-    is_low: shift < @comfortable.lowest,
-    is_too_high: shift > @outer.highest,
-    is_too_low: shift < @outer.lowest,
+    is_high: shift > @comfortable.most,
+    is_low: shift < @comfortable.least,
+    is_too_high: shift > @outer.most,
+    is_too_low: shift < @outer.least,
   }
 }
 
@@ -152,10 +154,10 @@ fn leeway_for_both(one: Ranges, other: Ranges, semitone: Int) -> Leeway {
   }
 }
 
-fn shifts_within(one: Range, other: Range, semitone: Int) -> Range {
-  Range {
-    lowest: max(one.lowest, other.lowest) - semitone,
-    highest: min(one.highest, other.highest) - semitone,
+fn shifts_within(one: Range, other: Range, semitone: Int) -> Shifts {
+  Shifts {
+    least: max(one.lowest, other.lowest) - semitone,
+    most: min(one.highest, other.highest) - semitone,
   }
 }
 
@@ -169,8 +171,10 @@ pub spec fn marked_word(note: Note, chord: [Tone], ranges: VoiceRanges, shift: I
   marked_text(note, chord.map(tone => is_out_of_reach(fit_of(ranges, chord, tone, shift))))
 }
 
-pub fn mark_unreachable(note: Note, chord: [Tone], ranges: VoiceRanges, shift: Int) -> Text {
-  claim result == marked_word(note, chord, ranges, shift)
+pub fn mark_unreachable(note: Note, leeways: [Leeway], shift: Int) -> Text {
+  claim every ranges: VoiceRanges, chord: List<Tone> {
+    if are_leeways(leeways, ranges, chord) { result == marked_word(note, chord, ranges, shift) }
+  }
 
-  note.written(chord.map(tone => ranges.leeway(chord, tone).fit(shift).is_unreachable()))
+  note.written(leeways.map(leeway => leeway.fit(shift).is_unreachable()))
 }
