@@ -86,7 +86,7 @@ pub spec fn Score.begins_in(self, key: Key) -> Bool {
 
 // Whether `setting` has the signature and the length that were given for the bar, or else those of
 // `otherwise`. A pickup takes no time of its own.
-spec fn obeys(setting: Setting, number: Int, given: Given, otherwise: Setting) -> Bool {
+spec fn is_as_given(setting: Setting, number: Int, given: Given, otherwise: Setting) -> Bool {
   unless_given = if number == 1 { given.opening_time else otherwise.time } else { otherwise.time }
   time = if number == 0 { otherwise.time } else { given.time else unless_given }
   fifths_up(setting.key) == fifths_up(given.key else otherwise.key)
@@ -95,7 +95,7 @@ spec fn obeys(setting: Setting, number: Int, given: Given, otherwise: Setting) -
 
 // Whether the bar was given another signature or length than it would otherwise have.
 spec fn Score.differs(self, number: Int, given: Given) -> Bool {
-  not obeys(@setting_of(number), number, given, @setting_of(number))
+  not is_as_given(@setting_of(number), number, given, @setting_of(number))
 }
 
 pub spec fn Score.accepts(self, number: Int, given: Given) -> Bool {
@@ -107,7 +107,7 @@ pub spec fn Score.follows(self, before: Score, number: Int, given: Given) -> Boo
   if number <= before.last_bar { return identical(self, before) }
   @last_bar == number
     and @change_count == before.change_count + (if before.differs(number, given) { 1 } else { 0 })
-    and obeys(@setting_of(number), number, given, before.setting_of(before.last_bar))
+    and is_as_given(@setting_of(number), number, given, before.setting_of(before.last_bar))
     and every earlier: Int {
       if earlier < number { @setting_of(earlier) == before.setting_of(earlier) }
     }
@@ -140,7 +140,7 @@ pub spec fn Score.follows_rest(self, before: Score, first: Int, end: Int, given:
       if number < first or number <= before.last_bar {
         @setting_of(number) == before.setting_of(number)
       } else if number < end {
-        obeys(
+        is_as_given(
           @setting_of(number),
           number,
           given.within_rest(first, number),

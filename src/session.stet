@@ -16,9 +16,17 @@ pub type Session { line_number: Int = 0, piece: Piece? = none }
 // `text` is whole lines, each with its line ending.
 pub data Reply { text: Text, is_last: Bool = false }
 
-// Whether `line` is the right reply to a bar, whose `words` may not all be notes, and which took
-// the piece from `was` to `now`. `new_key` is what the bar's key moves to.
-spec fn is_reply(
+// Whether `reply` is the right one for a bar, whose `words` may not all be notes, and which took
+// the piece from `was` to `now`. It begins with a key line just if another key was announced.
+spec fn is_bar_reply(reply: Str, was: Piece, now: Piece, voice: Str, words: [Text]) -> Bool {
+  new_key = now.score.setting_of(was.next_number(voice)).key.moved(was.interval)
+  heading: Text = if now.announced == was.announced { "" } else { key_line(now.new_key()) }
+  reply.starts_with(heading)
+    and is_bar_line(reply.bytes[heading.size..], was, now, voice, words, new_key)
+}
+
+// The same for the bar's own line. `new_key` is what the bar's key moves to.
+spec fn is_bar_line(
   line: [u8],
   was: Piece,
   now: Piece,
@@ -43,7 +51,7 @@ spec fn is_reply(
 }
 
 // Whether the settings went from `before` to `after` as the command says, with no other change.
-spec fn obeys(before: Piece?, parsed: Command, after: Piece?) -> Bool {
+spec fn obeys_command(before: Piece?, parsed: Command, after: Piece?) -> Bool {
   now = after else return parsed is :end
   was = before
     else return parsed is :transpose(from, _, _)
@@ -110,10 +118,7 @@ pub fn Session.answer(edit self, line: [u8]) -> Reply uses nothing {
       and not result.is_last
       and old @piece is some(was)
       and @piece is some(now) {
-    new_key = now.score.setting_of(was.next_number(voice)).key.moved(was.interval)
-    heading: Text = if now.announced == was.announced { "" } else { key_line(now.new_key()) }
-    result.text.starts_with(heading)
-      and is_reply(result.text.bytes[heading.size..], was, now, voice, words, new_key)
+    is_bar_reply(result.text, was, now, voice, words)
   }
 
   // A rest is refused only for an unknown voice, or as one of its bars would be.
@@ -145,7 +150,7 @@ pub fn Session.answer(edit self, line: [u8]) -> Reply uses nothing {
   // Each setting is what the member last gave for it.
   claim if command.parse_command(line) returns none { identical(@piece, old @piece) }
   claim if command.parse_command(line) returns some(parsed) and not result.is_last {
-    obeys(old @piece, parsed, @piece)
+    obeys_command(old @piece, parsed, @piece)
   }
 
   claim if command.parse_command(line) returns some(:transpose(from, to, direction))
@@ -180,10 +185,7 @@ fn Session.run(edit self, parsed: Command) -> Text {
       and parsed is :bar(voice, words)
       and old @piece is some(was)
       and @piece is some(now) {
-    new_key = now.score.setting_of(was.next_number(voice)).key.moved(was.interval)
-    heading: Text = if now.announced == was.announced { "" } else { key_line(now.new_key()) }
-    result.starts_with(heading)
-      and is_reply(result.bytes[heading.size..], was, now, voice, words, new_key)
+    is_bar_reply(result, was, now, voice, words)
   }
 
   match parsed {
@@ -220,24 +222,14 @@ fn Session.run(edit self, parsed: Command) -> Text {
 }
 
 fn answer_bar(edit piece: Piece, voice: Str, words: [Text]) -> Text {
-  claim if succeeds {
-    new_key = piece.score.setting_of((old piece).next_number(voice)).key.moved(piece.interval)
-    heading = key_line_since((old piece).announced, piece)
-    result.starts_with(heading)
-      and is_reply(result.bytes[heading.size..], old piece, piece, voice, words, new_key)
-  }
+  claim if succeeds { is_bar_reply(result, old piece, piece, voice, words) }
 
   announced = piece.announced
   line = bar_line(voice, piece.add_bar(voice, words))
-  heading = key_line_since(announced, piece)
+  heading: Text = if piece.announced == announced { "" } else { key_line(piece.new_key()) }
   reply = heading + line
   prove reply.bytes[heading.size..] == line  // So what holds of the line holds of the reply.
   reply
-}
-
-// Returns nothing unless the piece has come to announce another key.
-fn key_line_since(announced: Key, piece: Piece) -> Text {
-  if piece.announced == announced { "" } else { key_line(piece.new_key()) }
 }
 
 fn Session.begin_piece(edit self, from: Key, to: Key, direction: Direction?) -> Text {
