@@ -69,8 +69,16 @@ pub fn Score.keys_used(self) -> KeysUsed {
   claim result.first == @written_key()
   claim every number: Int { result.includes(@setting_of(number).key) }
 
-  var keys = KeysUsed(@opening.key)
-  for section in @sections { keys.add(section.setting.key) }
+  var keys = KeysUsed(@opening.key), latest = @opening.key
+  for at, section in @sections {
+    invariant keys.includes(@opening.key) and keys.includes(latest)
+    invariant every done in @sections[..at] { keys.includes(done.setting.key) }
+
+    if section.setting.key == latest { continue }  // Only the time changes here.
+    latest = section.setting.key
+    keys.add(latest)
+  }
+
   keys
 }
 
