@@ -1,13 +1,20 @@
 # Choir Parts in New Keys
 
-A TCP server that transposes choral parts as they stream in. It respells the accidentals, checks each
-bar's length, marks what strains each voice, and suggests kinder keys. It saves nothing, and has no
-sign-in or encryption.
+This program helps a song festival's repertoire committee to fit a piece to a children's or amateur choir.
+A member of the committee sends it a new key, the range of each voice, and then the music, bar by bar, as
+plain text. Each bar comes back in the new key, with the right accidentals, and with marks where it's out of
+a voice's reach, stays high for too long, or has the wrong length. At the end, the program suggests keys that
+would be kinder to the choir.
+
+It's a TCP server, which several members can use at once. It saves nothing, and has no sign-in or encryption.
+
+## Fitting a piece to a choir
+Build the server and start it, from the top of this project:
 
     stet build
     tmp/main --listen 127.0.0.1:8080
 
-Any TCP client will do. In bash, from another terminal:
+Then send it a piece. Any TCP client will do. This command is for bash, in another terminal in the same folder:
 
     exec 3<>/dev/tcp/127.0.0.1/8080; { cat examples/laul.txt; echo; } >&3; sed '/^done$/q' <&3
 
@@ -57,8 +64,15 @@ kinder G to F down | unreachable:0 long-high:0 uncomfortable:1/4
 done
 ```
 
+In B flat, the sopranos can't reach the `!A5` in bar 2, and bars 1 to 3 keep them above their comfortable range
+for too long. The first `kinder` line says that E flat has neither problem. To get the parts in that key, change
+the file's `transpose` line to `transpose G to Eb down`, and send it again.
+
+The sections below describe all that you can send, and [the last](#whats-proved-and-whats-only-tested) says how
+far you can rely on the replies. NOTES.md has the finer rules, and AGENTS.md is for programmers.
+
 ## Commands
-Each is a line of UTF-8. Blank lines, and lines that begin with `#`, get no reply. A line is blank if it
+Each command is a line of UTF-8. Blank lines, and lines that begin with `#`, get no reply. A line is blank if it
 would be with ordinary spaces in place of its no-break and other unusual ones (Unicode's category Zs). In any
 other line, an unusual space is part of a word. Every line counts toward the line numbers in errors.
 
@@ -204,13 +218,20 @@ After `end`, each `part` line counts a voice's unreachable pitches, its time in 
 the time in which anyone is outside their comfortable range. If any of its returned bars have a chord,
 `divided` says how many. `asked` adds up the three kinds of strain for the choir. Up to three `kinder`
 keys follow, best first, from those within an octave of the written key. They're compared by those
-three numbers, in that order. To try one, send `transpose` and the words before its `|`.
+three numbers, in that order. That's for the choir as a whole, so a kinder key may be worse for one voice.
+To try one, send `transpose` and the words before its `|`.
 
-A bar with a mistake in its notes gets `skipped 3 alto: REASON`, and the piece goes on without it.
+## Mistakes and limits
+A bar with a mistake in its notes gets `skipped 3 alto: REASON`, and the piece goes on without it. Its notes
+aren't marked or counted in the strain, so a suggested key may put them out of reach. A tie from it carries
+nothing, so the next note may lose its accidental. Mend the bar and send the piece again.
+
 Any other mistake gets `error line 7: REASON`, and closes the connection. A line may have 4096 bytes,
-and a piece may have 64 voices and any number of bars, and change key or time at 10,000 of them. A
-client may be silent for ten minutes between lines. One that sends over a megabyte has to read the
-replies as it goes.
+and a piece may have 64 voices and any number of bars, and change key or time at 10,000 of them.
+
+A client may be silent for ten minutes between lines. One that sends over a megabyte has to read the
+replies as it goes. One that leaves its replies backed up for a minute is cut off, even if it sent under
+a megabyte.
 
 A connection whose first line is shaped like an HTTP request, even a comment such as `# x HTTP/1.1`,
 is closed with no reply.
@@ -218,80 +239,35 @@ is closed with no reply.
 The server takes one connection for every 16 MB of its memory, which is the machine's unless you set
 a limit such as `STET_MEMORY=1G`. Anyone else gets `error: the server is full`.
 
-## What's proved, and what's tested
-The proofs begin once a line has been read as a command, and are about one line at a time. The jobs
-around them are under "Only tested".
+## What's proved, and what's only tested
+The compiler proves these rules for every input. Each is about one line, once that has been read as a command.
+- **The music is kept.** In a bar that comes back, every pitch has moved by exactly the interval that was asked for.
+  Nothing is added, lost or reordered, and rhythms, ties and lyrics are unchanged. No lyric has a `~`, a `+` or a `/`.
+- **The accidentals are right.** Every pitch reads correctly from the bar's key and its earlier notes, and a bar
+  gets a new key line exactly when it needs one.
+- **Range and length are checked.** In a bar that comes back, a pitch gets a `!` exactly when it's outside the outer
+  range of someone who sings it. The bar is found too high, too low, short or long exactly when it is.
+- **A bar is skipped only for a mistake,** and always for one: a note, rest, chord or lyric that isn't allowed, or
+  a tie that doesn't reach its sound.
+- **The voices stay together.** A bar has the signature and the length that were given for its number, or else
+  those of the bar before, and they never change once any voice has sent it. A `rest` stands for as many bars as
+  it says, and none of them is short or long.
+- **A suggested key is kinder** to the choir as a whole, going by the bars that came back, and has no more
+  unreachable notes. If any key within an octave is kinder, the kindest is suggested first.
 
-**Proved of a bar and its reply:**
-- Every pitch, alone or in a chord, moves by exactly the interval, on the staff and in sound. No pitch
-  or rest is added, lost or reordered, and rhythms, ties and lyrics come back byte for byte.
-- Every pitch reads correctly from the bar's new key and its earlier pitches, even to a singer who
-  carries accidentals into other octaves or along ties. Key signatures follow the circle of fifths.
-- A bar comes back in the signature of the last key line. It gets a new key line exactly when it needs one.
-- A tie carries its pitch to a note with no sign on the same letter and octave, and to no other.
-- A tied pitch that's sent back has its sound in the next note or chord, unless a skipped bar or `end`
-  comes first.
-- A pitch gets a `!` exactly when it's outside the outer range of someone who sings it. Dividing a voice
-  never hides a pitch that's outside the voice's own outer range.
-- A bar is found too high or too low exactly when one of its pitches is. It's found short or long exactly
-  when its lengths don't add up, and by the right amount.
-- A bar is skipped exactly when it has a note, rest, chord or lyric that isn't allowed, or a tie doesn't
-  reach its sound there.
-- No lyric that comes back has a `~`, a `+` or a `/`, and every bar with such a lyric gets `skipped`, unless
-  its line gets an error. If a bar comes back, each of those signs after its voice's name was read as a tie,
-  a chord's next pitch or a length.
+These jobs are only tested:
+- Reading the commands other than a bar, including how long a `time` or a `pickup` is, and deciding which lines
+  are blank or refused.
+- Carrying ties, strain and bar numbers from one line to the next, and a `time` from before a pickup to bar 1.
+- Putting the results into words, which covers key lines, the marks after the `|`, reasons, hints and the summary.
+- The `high-passage` mark, the summary's counts of bars, the second and third suggestions, and which of a key's
+  spellings is suggested.
+- Handling connections, and keeping members from affecting each other.
 
-**Proved of a `rest` and its reply:**
-- The reply has the numbers of the voice's next bars, as many as were asked for, and no marks or key line.
-- None of them is counted as short or long. The voice goes on from the number after them, with no tie.
-- The first is skipped exactly when a tie leads into it.
+The tests compare generated pieces with a separate, slow model, run several members at once on a simulated
+network, and send the built server the largest pieces. Overflow, indexes and finding a name for a suggested key
+are checked as the program runs. The proofs say nothing of a line that fails such a check, which would end only
+that connection.
 
-**Proved of a piece's settings:**
-- The interval lands on the key that was asked for, in the direction asked, within an octave.
-- The pickup and the ranges are the ones that were last given.
-- Each bar, sung or silent, has the signature and length that were last given for its number, or else
-  those of the bar before. They never change once any voice has sent that bar.
-- A bar or a `rest` for a known voice gets an error exactly when a `key` or `time` disagrees with a bar
-  that's been sent, or would be the 10,001st change.
-
-**Proved of the strain and the suggestions, before they're put into words:**
-- The strain counts each note or chord that was sent back at its full length, and judges each pitch by
-  the ranges of those who sing it. A `rest` is a silence as long as all of its bars should be.
-- Each suggestion is kinder than the key that was asked for, and has no more unreachable notes. That's
-  for the choir as a whole, so one voice may be worse off.
-- If any key within an octave of the written one is kinder, the kindest of them is suggested first.
-- A suggested key's name has the right pitch and mode. It has at most seven signs, unless it's the
-  written key.
-
-**What these rules leave out:**
-- A skipped bar's notes aren't marked or counted in the strain, so a suggested key may put them out of
-  reach. A tie from that bar carries nothing, so the next note may lose its accidental. Mend the bar and
-  send the piece again.
-- A pitch that's typed inside a lyric with no `~`, `+` or `/`, as in `G4/1=laB5`, isn't moved or marked.
-
-**Only tested:**
-- Reading the commands other than a bar, working out how long a `time` or `pickup` is, and which other
-  lines are refused.
-- Just which unusual spaces make a line blank. It's proved that a bar is never taken for a blank line.
-- That each voice's ties, strain and count of bars are carried from one line to the next.
-- Keeping a `time` that came before a pickup until a bar 1 arrives.
-- That a key line spells out the right name and signs, and which name it has when two keys share a
-  signature.
-- The `high-passage` mark, and the summary's `skipped`, `wrong-length` and `divided` totals.
-- The wording of the marks after the `|`, of reasons and hints, and of the summary. That includes the
-  amounts that are printed, and a suggestion's `up` or `down`.
-- That the second and third suggestions are the next best, and which of a key's spellings is the easiest.
-- Connections, and that members don't affect each other. The compiler does check that answering a
-  line can't reach anything shared, and that a connection's memory limit is within its share.
-
-Generated pieces are compared with a separate, slow model. They have major, minor and remote keys,
-both directions, changes of key and time, pickups, tuplets, ties, lyrics, chords, halves, bars of rest
-and skipped bars. Every request that can be written is tried too, and voices that are sent in any order are
-compared with each one alone. On a simulated network, members send in bits and at the same time, and
-some misbehave. A script sends the built server the longest lines, a piece of 200,000 bars, one with
-the most changes, one with the longest rests, and a hundred clients at once. Another fills a server
-that has little memory.
-
-**Checked at run time:** overflow, indexes, and that a name with at most seven signs is found for a
-suggested key. The proofs say nothing of a call that fails such a check, which would end only that
-connection.
+`stet prove --list-claims` prints exactly what's proved. `stet prove --thorough` and
+`stet test --thorough --scripts` check it all.
